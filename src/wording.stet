@@ -1,0 +1,121 @@
+// The wording of a message: which of its words are fixed, and which are slots. This module has the
+// rule for when two wordings may be unified, and no other can make a wording more general.
+import bytes { Bytes }
+import ./pieces
+
+// The percentage of fixed words that two wordings have to share.
+pub type Share = Int where 1 <= it <= 100
+
+pub type Word = fixed(List<u8>) | slot
+
+pub type Wording {
+  pub readonly words: List<Word>,
+
+  // The most fixed words in any line that went into this wording. The share is measured against
+  // this, or else each unification could take its part of what the last one left.
+  most_fixed: Size,
+}
+  claim fixed_count(@words) <= @most_fixed
+
+pub Wording is Bytes
+
+pub fn fixed_count(words: [Word]) -> Size { words.count(word => word is :fixed(_)) }
+
+// Whether a word is a slot from the start, as 0042, -97.5, 12ms, RU-0042 and e7 are. Terms such as
+// S1AP, X2 and eth0 stay fixed until similar lines show that they vary.
+pub fn is_number_like(word: [u8]) -> Bool {
+  digits = word.count(byte => byte.is_digit())
+  if digits != 1 { return digits > 1 }
+  word[0] is '0'..='9' | '+' | '-' or word.all(byte => byte is '0'..='9' | 'a'..='f')
+}
+
+pub fn Wording.of_line(line: [u8]) -> Wording {
+  var words = List<Word>()
+  for at, piece in pieces.cut(line) {
+    if at % 2 == 1 {
+      words.push(if is_number_like(piece) { :slot } else { :fixed(copy piece) })
+    }
+  }
+
+  most_fixed = fixed_count(words)
+  Wording { words, most_fixed }
+}
+
+// How many fixed words a wording has to have in common with this one, at the least.
+pub fn Wording.words_to_share(self, share: Share) -> Int { (@most_fixed * share).ceil_div(100) }
+
+// The number of positions at which both have the same fixed word.
+pub spec fn shared_count(a: [Word], b: [Word]) -> Int {
+  range_list(0, min(a.size, b.size)).count(at => a[at] is :fixed(_) and a[at] == b[at])
+}
+
+// Whether `general` is `special`, with none or some of its fixed words turned into slots.
+pub spec fn generalizes(general: [Word], special: [Word]) -> Bool {
+  general.size == special.size
+    and every at in 0..general.size { general[at] is :slot or general[at] == special[at] }
+}
+
+// Whether `original` could be one of the wordings that went into `unified`.
+pub spec fn stands_for(unified: Wording, original: Wording) -> Bool {
+  generalizes(unified.words, original.words) and original.most_fixed <= unified.most_fixed
+}
+
+// Returns how many fixed words the two share, or none if they may not be unified.
+pub fn similarity(a: Wording, b: Wording, share: Share) -> Size? {
+  claim (result is not none)
+    == (a.words.size == b.words.size
+      and 100 * shared_count(a.words, b.words) >= share * max(a.most_fixed, b.most_fixed))
+
+  if a.words.size != b.words.size { return none }
+  var shared = 0
+  for at, word in a.words {
+    if word is :fixed(_) and word == b.words[at] { shared += 1 }
+  }
+
+  if 100 * shared >= share * max(a.most_fixed, b.most_fixed) { shared } else { none }
+}
+
+// Returns the wording that has a slot wherever the two differ, or none if they share too little.
+pub fn unify(a: Wording, b: Wording, share: Share) -> Wording? {
+  claim (result is not none) == (similarity(a, b, share) is not none)
+
+  // They share the required proportion of each one's fixed words.
+  claim if result is not none {
+    100 * shared_count(a.words, b.words) >= share * fixed_count(a.words)
+      and 100 * shared_count(a.words, b.words) >= share * fixed_count(b.words)
+  }
+
+  // However many unifications came before, the result still fits every line that went into them,
+  // and still has the required proportion of that line's fixed words.
+  claim if result is some(unified) {
+    every original: Wording {
+      if stands_for(a, original) or stands_for(b, original) {
+        stands_for(unified, original)
+          and 100 * fixed_count(unified.words) >= share * fixed_count(original.words)
+      }
+    }
+  }
+
+  _ = try similarity(a, b, share)
+  var words = List<Word>()
+  for at, word in a.words {
+    words.push(if word == b.words[at] { word } else { :slot })
+  }
+
+  Wording { words, most_fixed: max(a.most_fixed, b.most_fixed) }
+}
+
+// Shows the wording with the gaps of one of its lines, and with its slots numbered from 1.
+pub fn Wording.text(self, example: [u8]) -> Text {
+  var shown = List<u8>(), slots = 0
+  for at, piece in pieces.cut(example) {
+    if at % 2 == 1 and @words[at / 2] is :slot {
+      slots += 1
+      shown.extend("<{slots}>")
+    } else {
+      shown.extend(piece)
+    }
+  }
+
+  shown.trim().utf8_lossy()
+}

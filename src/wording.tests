@@ -1,0 +1,46 @@
+fn unified(first: Str, others: [Str], share: Share) -> Text? {
+  var wording = Wording.of_line(first)
+  for other in others { wording = try unify(wording, Wording.of_line(other), share) }
+  wording.text(first)
+}
+
+test "numbers are slots from the start, and terms with one digit aren't" {
+  expect unified("RU-0042 S1AP eth0 A3 e7 rsrp=-9 gain=+2.5 t=5ms", [], 70)
+    == "<1> S1AP eth0 A3 <2> rsrp=<3> gain=<4> t=<5>"
+}
+
+test "a word that differs becomes a slot" {
+  expect unified("user ann logged in at 9", ["user  bob logged in at 10"], 70)
+    == "user <1> logged in at <2>"
+}
+
+test "exactly the required share is enough, and less isn't" {
+  expect unified("a b c d", ["a b c x"], 75) == "a b c <1>"
+  expect unified("a b c d", ["a b c x"], 76) is none
+  expect unified("link is up", ["link is down"], 70) is none
+}
+
+test "slots don't count as shared words" {
+  expect unified("1 2 3 4 5 up", ["1 2 3 4 5 down"], 1) is none
+  expect unified("a 1 2 3", ["a b c d"], 70) is none
+  expect unified("a b c d", ["a 1 2 3"], 70) is none
+}
+
+test "wordings of different lengths are never unified" {
+  expect unified("a b c d", ["a b c d e"], 1) is none
+  expect unified("", ["1"], 1) is none
+}
+
+test "wordings with no fixed words share all of them" {
+  expect unified("", ["  "], 100) == ""
+  expect unified("1 2", ["3 4"], 100) == "<1> <2>"
+}
+
+test "a chain of unifications can't wear a wording away" {
+  left = try unify(Wording.of_line("a b c d e"), Wording.of_line("a b c d x"), 70)
+  right = try unify(Wording.of_line("a b c y e"), Wording.of_line("a b c z e"), 70)
+
+  // They share three of the four words that each has left, but their lines had five.
+  expect unify(left, right, 70) is none
+  expect unify(left, right, 60) is not none
+}
