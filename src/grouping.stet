@@ -1,0 +1,81 @@
+// Groups similar wordings, without comparing each with all the others. The index here only proposes
+// candidates, and `wording.unify` decides.
+import xxh
+import ./wording { Share, Wording }
+
+// Keeps the time linear when the lines are all different but are made of the same few words. Going
+// over it can only leave two similar wordings in separate groups.
+const max_candidates = 128
+
+pub type Groups {
+  share: Share,
+  pub readonly wordings: List<Wording> = [],
+
+  // For each of `index_keys`, the groups that had it when they began.
+  index: Map<u64, List<Size>> = Map(),
+}
+
+pub fn Groups.new(share: Share) -> Groups { Groups { share } }
+
+// Unifies the wording with the most similar group that can take it, or else begins a group with it.
+// Returns the group's number. Groups are numbered in the order that they began.
+pub fn Groups.add(edit self, added: Wording) -> Size {
+  claim result < @wordings.size and wording.stands_for(@wordings[result], added)
+
+  // Either it's alone in a new group, or one group was unified with it. No other group changes.
+  claim if result == old @wordings.size {
+    @wordings == old @wordings + [added]
+  } else {
+    wording.unify((old @wordings)[result], added, @share) is some(unified)
+      and @wordings == (old @wordings).with_item_at(result, unified)
+  }
+
+  keys = index_keys(added)
+  if @most_similar(added, keys) is some(group)
+      and wording.unify(@wordings[group], added, @share) is some(unified) {
+    @wordings[group] = unified
+    return group
+  }
+
+  group = @wordings.size
+  @wordings.push(added)
+  for key in keys { @index.get_or_insert(key, []).push(group) }
+  group
+}
+
+// A tie goes to the older group.
+fn Groups.most_similar(self, added: Wording, keys: [u64]) -> Size? {
+  scored = @candidates(added, keys).filter_map(group => {
+    (try wording.similarity(@wordings[group], added, @share), group)
+  })
+
+  (try scored.min_by(((shared, group)) => (-shared, group))).1
+}
+
+// A group that may lack only n of the wording's fixed words has at least one of any n + 1 of them,
+// so it's enough to look up that many of the rarest.
+fn Groups.candidates(self, added: Wording, keys: [u64]) -> List<Size> {
+  may_lack = keys.size - added.words_to_share(@share)
+  rarest = keys.sorted_by(key => @index.get(key)?.size else 0).first_items(may_lack + 1)
+
+  var found = List<Size>()
+  for key in rarest {
+    groups = @index.get(key) else continue
+    found.extend(groups.last_items(max_candidates - found.size))
+  }
+
+  found
+}
+
+// A hash of each fixed word, with its position and the wording's length. A wording that's all slots
+// has one key, for its length alone.
+fn index_keys(of: Wording) -> List<u64> {
+  length = u64(of.words.size) <<% 32
+  var keys = List<u64>()
+  for at, word in of.words {
+    if word is :fixed(text) { keys.push(xxh.xxh64(text, length +% u64(at))) }
+  }
+
+  if keys.is_empty() { keys.push(length) }
+  keys
+}

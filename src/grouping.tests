@@ -1,0 +1,42 @@
+fn groups_of(lines: [Str], share: Share) -> List<Size> {
+  var groups = Groups.new(share)
+  lines.map(line => groups.add(Wording.of_line(line)))
+}
+
+test "similar lines share a group" {
+  lines = ["user ann logged in", "fan 1 stopped", "user bob logged in", "", "fan 2 stopped", " "]
+  expect groups_of(lines, 70) == [0, 1, 0, 2, 1, 2]
+  expect groups_of(lines, 100) == [0, 1, 2, 3, 1, 3]
+}
+
+test "a line joins the most similar group, and the older of two that tie" {
+  expect groups_of(["a b c x y", "p q c d e", "a q c d e"], 40) == [0, 1, 1]
+  expect groups_of(["a b x y", "p q c d", "a b c d"], 50) == [0, 1, 0]
+}
+
+test "a group is found among many that have its common words" {
+  var groups = Groups.new(80)
+  names = List.filled_by(3 * max_candidates, n => "x".repeat(n + 1))
+  for name in names {
+    _ = groups.add(Wording.of_line("unit info {name} {name} on"))
+  }
+
+  expect groups.wordings.size == names.size
+  expect groups.add(Wording.of_line("unit info x x off")) == 0
+}
+
+type Token = a | b | c | number
+
+fn line_of(tokens: [Token]) -> Text {
+  tokens.map(token => if token is :number { "7" } else { token.name }).join(" ")
+}
+
+test "the index misses no group that could take a wording" (lines: List<[Token; 4]>, share: Share) {
+  var groups = Groups.new(share)
+  for tokens in lines.first_items(max_candidates / 4) {
+    added = Wording.of_line(line_of(tokens))
+    could_join = groups.wordings.any(group => wording.unify(group, added, share) is not none)
+    count_before = groups.wordings.size
+    expect (groups.add(added) < count_before) == could_join
+  }
+}
