@@ -1,0 +1,42 @@
+fn Classifier.kinds_of(edit self, lines: [[u8]], first_line: LineNumber = 1) -> List<KindId> {
+  @classify(lines, Survey.of(lines), first_line)
+}
+
+fn Catalog.shown(self) -> List<Text> {
+  @kinds.map(kind => "{kind.id} from {kind.first_line}: {kind.wording.text(kind.example)}")
+}
+
+test "a batch's similar lines become kinds" {
+  var classifier = Classifier(Catalog(70))
+  expect classifier.kinds_of(["user ann logged in", "fan 1 on", "user bob logged in"]) == [1, 2, 1]
+  expect classifier.catalog.shown() == ["1 from 1: user <1> logged in", "2 from 2: fan <1> on"]
+}
+
+test "a later line gets a known kind that it fits, even in another run" {
+  var first_run = Classifier(Catalog(70))
+  _ = first_run.kinds_of(["user ann logged in", "user bob logged in", ""])
+
+  var second_run = Classifier(first_run.catalog)
+  expect second_run.kinds_of(["user cy logged in", "user 7 logged in", " ", "bye"], 4)
+    == [1, 1, 2, 3]
+  expect second_run.catalog.shown()[2] == "3 from 7: bye"
+}
+
+test "a line that's only similar to a known kind gets a new one" {
+  var classifier = Classifier(Catalog(70))
+  expect classifier.kinds_of(["user ann logged in"]) == [1]
+  expect classifier.kinds_of(["user bob logged in"], 2) == [2]
+}
+
+test "a kind with many slots doesn't swallow wordier lines" {
+  var classifier = Classifier(Catalog(70))
+  expect classifier.kinds_of(["alarm 1 2 3"]) == [1]
+  expect classifier.kinds_of(["alarm fan has stopped"], 2) == [2]
+}
+
+test "a line that fits two kinds gets the older" {
+  var classifier = Classifier(Catalog(70))
+  expect classifier.kinds_of(["a b c d"]) == [1]
+  expect classifier.kinds_of(["a b c 1"], 2) == [2]
+  expect classifier.kinds_of(["a b c d", "a b c e"], 3) == [1, 2]
+}
