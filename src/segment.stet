@@ -25,16 +25,19 @@ pub fn lines_of(text: [u8]) -> List<[u8]> {
   lines
 }
 
-// Returns the bytes to save for a text's lines, given the kind of each. The lines of one kind must
-// have the same number of words.
-pub fn seal(text: [u8], kinds: [KindId]) -> List<u8> {
-  claim if succeeds { text_of(result) == text }
+// `contents` is the bytes to save.
+pub data Sealed { contents: List<u8>, line_count: Size, text_bytes: Size }
 
-  sealed = bytes.encode(Segment.of(lines_of(text), kinds))
+// Seals a text's lines, given the kind of each. The lines of one kind must have the same number of
+// words.
+pub fn seal(text: [u8], kinds: [KindId]) -> Sealed {
+  claim if succeeds { text_of(result.contents) == text }
+
+  contents = bytes.encode(Segment.of(lines_of(text), kinds))
 
   // The store may soon have the only copy, so this is checked every time.
-  if text_of(sealed) != text { panic("a sealed segment doesn't give back its lines") }
-  sealed
+  if text_of(contents) != text { panic("a sealed segment doesn't give back its lines") }
+  Sealed { contents, line_count: kinds.size, text_bytes: text.size }
 }
 
 pub fn open(sealed: [u8]) -> Segment { bytes.try_decode<Segment>(sealed) else fail Damaged {} }

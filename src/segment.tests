@@ -1,6 +1,6 @@
 const sample = "cell=007 up\nfan on\ncell=0  up\r\n\n cell=-0.50 up\n"
 
-fn sealed_sample() -> Segment { open(seal(sample, [4, 9, 4, 2, 4])) }
+fn sealed_sample() -> Segment { open(seal(sample, [4, 9, 4, 2, 4]).contents) }
 
 test "each line is a template number and a row of values" {
   segment = sealed_sample()
@@ -23,7 +23,7 @@ test "a few lines can be rebuilt alone" {
 test "any bytes come back, even with unrelated lines in one template" (lines: List<List<u8>>) {
   text = lines.flat_map(line => concat([line, "\n"]))
   kinds: List<KindId> = lines_of(text).map(line => pieces.cut(line).size)
-  expect open(seal(text, kinds)).text() == text
+  expect open(seal(text, kinds).contents).text() == text
 }
 
 test "an order that doesn't match the groups is refused" {

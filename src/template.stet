@@ -49,7 +49,9 @@ fn piece_for(values: [[u8]]) -> Piece {
 
   var alphabet = List<u8>()
   for byte in 0..256 {
-    invariant every earlier: u8 { if earlier < byte and occurs[earlier] { alphabet.has(earlier) } }
+    invariant every earlier: u8 {
+      if earlier < byte and occurs[earlier] { alphabet.has(earlier) }
+    }
 
     if occurs[byte] { alphabet.push(u8(byte)) }
   }

@@ -1,0 +1,13 @@
+// Helpers for the tests that run the real main on a simulated machine.
+import server/scenarios { CommandResult, run_command }
+
+// Runs a command that has to succeed without complaint, and returns what it printed.
+pub fn output(arguments: Str, input: [u8] = []) -> Text {
+  result = run_command(arguments, input: input)
+  expect result.stderr == "" and result.exit_code == 0
+  result.stdout
+}
+
+pub fn refusal(message: Str) -> CommandResult {
+  CommandResult { exit_code: 1, stderr: "radiolog: {message}\n" }
+}

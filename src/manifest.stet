@@ -1,0 +1,46 @@
+// The one file that says what a store holds. A command takes effect when this file is replaced.
+import bytes { Bytes }
+import crc
+import ./catalog { Catalog, LineNumber }
+import ./column { Damaged }
+import ./wording { Share }
+
+pub type SegmentBytes = Int where it >= 1
+
+// A segment's file. `text_bytes` is the size of its lines, and `saved_bytes` that of the file.
+pub data Entry { number: Size, line_count: Size, text_bytes: Size, saved_bytes: Size, crc: u32 }
+
+pub data Manifest {
+  catalog: Catalog,
+
+  // The most text that a segment holds, unless it's a single line.
+  segment_bytes: SegmentBytes,
+
+  // In the order of their lines.
+  segments: List<Entry> = [],
+  next_segment: Size = 1,
+
+  // Whether the very last line came without a line feed. Its segment has one all the same.
+  ends_mid_line: Bool = false,
+}
+
+Manifest is Bytes { is_saved = true }
+
+pub fn Manifest.new(share: Share, segment_bytes: SegmentBytes) -> Manifest {
+  Manifest { catalog: Catalog(share), segment_bytes }
+}
+
+pub fn Manifest.line_count(self) -> Size { @segments.sum(entry => entry.line_count) }
+
+pub fn Manifest.next_line(self) -> LineNumber { @line_count() + 1 }
+
+// The file is a checksum, followed by the bytes that it covers.
+pub fn Manifest.encode(self) -> List<u8> {
+  body = bytes.encode(self)
+  concat([crc.crc32c(0, body).le_bytes(), body])
+}
+
+pub fn decode(saved: [u8]) -> Manifest {
+  if saved.size < 4 or saved.load_le32(0) != crc.crc32c(0, saved[4..]) { fail Damaged {} }
+  bytes.try_decode<Manifest>(saved[4..]) else fail Damaged {}
+}
