@@ -1,5 +1,8 @@
 // These tests run the real main on a simulated machine.
-import server/scenarios { run_command, start_command }
+import tasks
+import server/scenarios {
+  check_all_or_nothing, check_concurrent, read_file_bytes, run_command, start_command, write_file,
+}
 import ./commands { output, refusal }
 
 const morning = """
@@ -56,5 +59,73 @@ test "a reader that goes away ends the tool with 141" with scenarios {
     process = start_command("cat s")
     process.close_output()
     expect process.wait_for_exit(1m) == 141
+  })
+}
+
+// Commands for a store that holds `morning` in two segments.
+table Operation | arguments: Str {
+  add           | "add s morning"
+  cat           | "cat s"
+}
+
+const state: List<Text> = ["cat s"]
+
+fn with_morning(scene: fn()) {
+  with_store("--segment-bytes 100", () => {
+    _ = output("add s morning")
+    scene()
+  })
+}
+
+test "two commands at once act as if one ran after the other" (first: Operation, second: Operation)
+    with scenarios {
+  with_morning(() => check_concurrent(first.arguments, second.arguments, reads: state))
+}
+
+test "whatever fails, all of the lines are added or none" with scenarios {
+  with_morning(() => check_all_or_nothing("add s morning", reads: state))
+}
+
+test "whatever fails, a store is made or can still be made" with scenarios {
+  with_store("", () => check_all_or_nothing("init t", reads: ["cat t"]))
+}
+
+test "a store can be read while an add waits for its input" with scenarios {
+  with_morning(() => {
+    adding = start_command("add s")
+    adding.type_text(morning.repeat(20))
+    expect tasks.sleep(1s) is :woke
+    expect output("cat s") == morning
+    adding.close_input()
+    expect adding.wait_for_exit(1m) == 0
+    expect output("cat s") == morning.repeat(21)
+  })
+}
+
+test "a changed or truncated file is reported" (position: u16, flipped: u8) with scenarios {
+  with_morning(() => {
+    path = each("s/manifest", "s/segments/1.segment")
+    var saved = read_file_bytes(path) else panic("the store has this file")
+    at = Int(position) % saved.size
+    if flipped == 0 { saved.truncate(at) } else { saved[at] ^= flipped }
+    write_file(path, saved)
+    expect run_command("cat s") == refusal("\"{path}\" is damaged")
+  })
+}
+
+test "a segment in another's place is reported" with scenarios {
+  with_morning(() => {
+    write_file(
+      "s/segments/1.segment",
+      read_file_bytes("s/segments/2.segment") else panic("the store has this file"),
+    )
+    expect run_command("cat s") == refusal("\"s/segments/1.segment\" is damaged")
+  })
+}
+
+test "segments that have lost their manifest aren't written over" with scenarios {
+  with_store("", () => {
+    write_file("t/segments/1.segment", "lines")
+    expect run_command("init t") == refusal("there's already a store in t")
   })
 }
