@@ -50,6 +50,14 @@ pub fn Test.passes(self, value: [u8]) -> Bool {
   }
 }
 
+pub fn Test.always_passes(self) -> Bool {
+  claim if result {
+    every value: [u8] { is_anchored(@text, @anchor, value) }
+  }
+
+  @text.is_empty() and @anchor is not :whole
+}
+
 // For a fixed piece this is the exact answer.
 fn Test.may_pass(self, piece: Piece) -> Bool {
   claim every value: [u8] {
