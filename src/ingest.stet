@@ -1,5 +1,4 @@
 // Reads lines, and seals them into a store.
-import cores
 import io
 import parallel
 import ./catalog { Classifier, KindId, LineNumber }
@@ -9,11 +8,6 @@ import ./store
 import ./survey { Survey }
 
 pub data Added { first_line: LineNumber, line_count: Size, new_kinds: Size }
-
-// Each segment takes about twenty times its text in memory while it's being sealed.
-const max_segments_at_once = 8
-
-pub fn segments_at_once() -> Size { min(cores.count(), max_segments_at_once) }
 
 pub fn add(folder: Path, edit changed: Manifest, take input: io.Reader) -> Added {
   first_line = changed.next_line()
@@ -49,7 +43,7 @@ pub fn add(folder: Path, edit changed: Manifest, take input: io.Reader) -> Added
 // Returns the texts of the next few segments, each of which ends with a line feed.
 fn read_texts(edit input: io.Reader, edit changed: Manifest) -> List<List<u8>> {
   var texts = List<List<u8>>()
-  while texts.size < segments_at_once() {
+  while texts.size < store.segments_at_once() {
     var text = read_whole_lines(edit input, changed.segment_bytes)
     if text.is_empty() { break }
     changed.ends_mid_line = not text.ends_with("\n")

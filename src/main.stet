@@ -1,8 +1,10 @@
 // radiolog: a log store that keeps lines as templates and values. README.md describes the commands.
 import cli
 import io
+import ./filter { Filter }
 import ./ingest
 import ./manifest { Manifest, SegmentBytes }
+import ./reports
 import ./store
 import ./wording { Share }
 
@@ -11,6 +13,7 @@ type Command =
   | init(store: cli.File, Settings)              // make an empty store in a folder
   | add(store: cli.File, file: cli.FileOrDash?)  // seal a file's lines, or standard input's
   | cat(store: cli.File)                         // print every line, exactly as it was added
+  | search(store: cli.File, Filter, Display)     // print the lines that meet all of the conditions
 
 Command is cli.Cli
 
@@ -20,6 +23,13 @@ data Settings {
 }
 
 Settings is cli.Cli { share as "--share PERCENT" }
+
+data Display {
+  numbered: Bool,  // begin each line with its number
+  stats: Bool,     // say how much was skipped, on standard error
+}
+
+Display is cli.Cli { numbered as "-n --numbered" }
 
 fn add(folder: Path, file: Path?) {
   added = store.change(folder, (edit changed) => {
@@ -32,23 +42,16 @@ fn add(folder: Path, file: Path?) {
   Console.print("added {lines} from line {added.first_line}, with {kinds}")
 }
 
-fn cat(folder: Path) {
-  store.view(folder, held => io.with_stdout(print => {
-    for index, entry in held.segments {
-      var text = store.read_segment(folder, entry, opened => opened.text())
-      if held.ends_mid_line and index == held.segments.size - 1 { text.pop() }
-      print(text)
-    }
-  }))
-}
-
 fn run(command: Command) {
   match command {
     :init(folder, settings) => {
       store.create(folder.path(), Manifest(settings.share, settings.segment_bytes))
     }
     :add(folder, file) => add(folder.path(), file?.path())
-    :cat(folder) => cat(folder.path())
+    :cat(folder) => store.view(folder.path(), held => reports.cat(folder.path(), held))
+    :search(folder, wanted, shown) => store.view(folder.path(), held => {
+      reports.print_matches(folder.path(), held, wanted, shown.numbered, shown.stats)
+    })
   }
 }
 

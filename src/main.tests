@@ -62,10 +62,58 @@ test "a reader that goes away ends the tool with 141" with scenarios {
   })
 }
 
+fn numbers_found(conditions: Str) -> Text {
+  output("search s -n {conditions}").lines().map(line => line.cut(':').0).join(" ")
+}
+
+test "a search prints the matching lines exactly, in order" with scenarios {
+  with_store("--segment-bytes {each(1, 100, 1000)}", () => {
+    expect output("search s fan") == ""
+    _ = output("add s morning")
+    expect output("search s") == morning
+    expect output("search s 'eed  9'") == "10:00:02 RU-0042 fan speed  900 rpm\n"
+    expect output("search s -n RU-01 fan") == "4:10:00:04 RU-0107 fan speed 1200 rpm\n"
+    expect numbers_found("--value RU-0042") == "1 2"
+    expect numbers_found("--value RU-004") == ""
+    expect numbers_found("'eed 9'") == ""
+  })
+}
+
+test "a slot is searched, even in a segment where its value never varies" with scenarios {
+  with_store("--segment-bytes {each(1, 1000)}", () => {
+    _ = output("add s", "gain 1 to -2\nloss 1 to -2\ngain -2 to 1\ngain 01 to -2\n")
+    expect numbers_found("--kind 1") == "1 3 4"
+    expect numbers_found("--kind 1 --slot 1=1") == "1"
+    expect numbers_found("--kind 1 --slot 2=-2") == "1 4"
+    expect numbers_found("--kind 1 --slot 2=-2 --slot 1=01") == "4"
+    expect numbers_found("--value -2") == "1 2 3 4"
+  })
+}
+
+test "a search says how little it rebuilt" with scenarios {
+  with_store("", () => {
+    _ = output("add s morning")
+    expect run_command("search s --value bob --stats").stderr
+      == "templates skipped: 1 of 2\ncolumns searched: 1\nlines rebuilt: 1 of 4\n"
+  })
+}
+
+test "a search that makes no sense is refused" with scenarios {
+  with_morning(() => {
+    expect run_command("search s --kind 9") == refusal("there's no kind 9")
+    slot = each(0, 6)
+    expect run_command("search s --kind 2 --slot {slot}=1") == refusal("kind 2 has no slot {slot}")
+    for wrong in ["--slot 1=10", "--value ''", "--value cell=007", "--kind 1 --slot '1=a b'"] {
+      expect run_command("search s {wrong}").exit_code == 2
+    }
+  })
+}
+
 // Commands for a store that holds `morning` in two segments.
 table Operation | arguments: Str {
   add           | "add s morning"
   cat           | "cat s"
+  search        | "search s -n fan"
 }
 
 const state: List<Text> = ["cat s"]
@@ -109,7 +157,7 @@ test "a changed or truncated file is reported" (position: u16, flipped: u8) with
     at = Int(position) % saved.size
     if flipped == 0 { saved.truncate(at) } else { saved[at] ^= flipped }
     write_file(path, saved)
-    expect run_command("cat s") == refusal("\"{path}\" is damaged")
+    expect run_command(each("cat s", "search s fan")) == refusal("\"{path}\" is damaged")
   })
 }
 

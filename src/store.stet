@@ -3,13 +3,20 @@
 //
 // Writers take turns by locking STORE. Readers don't wait for them, and share a lock on
 // STORE/segments, which only keeps the files that they may need from being removed.
+import cores
 import crc
 import error
 import file_trees
 import io
+import ./catalog { LineNumber }
 import ./column { Damaged }
 import ./manifest { Entry, Manifest }
 import ./segment { Segment }
+
+// Each segment takes about twenty times its text in memory while it's being sealed.
+const max_segments_at_once = 8
+
+pub fn segments_at_once() -> Size { min(cores.count(), max_segments_at_once) }
 
 fn manifest_path(store: Path) -> Path { "{store}/manifest" }
 
@@ -84,6 +91,29 @@ pub fn read_segment<R: Owned>(
   saved = io.read(path)
   if saved.size != entry.saved_bytes or crc.crc32c(0, saved) != entry.crc { fail damaged(path) }
   read(segment.open(saved)) catch _ { fail damaged(path) }
+}
+
+// Passes `handle` what `read` makes of each segment, in order. `read` is given the number of the
+// segment's first line, and runs for several segments at once.
+pub fn scan<R: Copy + Owned, E>(
+  store: Path,
+  held: Manifest,
+  read: pure fn(Segment, LineNumber) -> R fails Damaged,
+  handle: fn(R) fails E,
+) {
+  var numbered = List<(Entry, LineNumber)>(), next_line: LineNumber = 1
+  for entry in held.segments {
+    numbered.push((entry, next_line))
+    next_line += entry.line_count
+  }
+
+  for batch in numbered.chunks(segments_at_once()) {
+    results = cores.map(batch, ((entry, first_line)) => {
+      read_segment(store, entry, opened => read(opened, first_line))
+    })
+
+    for result in results { handle(result) }
+  }
 }
 
 fn require_store(store: Path) {

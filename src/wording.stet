@@ -105,6 +105,19 @@ pub fn unify(a: Wording, b: Wording, share: Share) -> Wording? {
   Wording { words, most_fixed: max(a.most_fixed, b.most_fixed) }
 }
 
+// Returns which word is the slot with this number. Words are counted from 0, and slots from 1.
+pub fn Wording.word_of_slot(self, slot: Size) -> Size? {
+  var slots = 0
+  for at, word in @words {
+    if word is :slot {
+      slots += 1
+      if slots == slot { return at }
+    }
+  }
+
+  none
+}
+
 // Shows the wording with the gaps of one of its lines, and with its slots numbered from 1.
 pub fn Wording.text(self, example: [u8]) -> Text {
   var shown = List<u8>(), slots = 0
