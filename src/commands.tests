@@ -11,3 +11,11 @@ pub fn output(arguments: Str, input: [u8] = []) -> Text {
 pub fn refusal(message: Str) -> CommandResult {
   CommandResult { exit_code: 1, stderr: "radiolog: {message}\n" }
 }
+
+// Runs a `kinds` command, and returns each row's kind and its number of lines.
+pub fn counts(arguments: Str) -> List<(Int, Int)> {
+  output(arguments).lines()[1..].map(row => {
+    numbers = row.words().filter_map(word => word.to_int())
+    (numbers[0], numbers[1])
+  })
+}

@@ -10,10 +10,11 @@ import ./wording { Share }
 
 // Stores repetitive log lines as templates and values, and searches them.
 type Command =
-  | init(store: cli.File, Settings)              // make an empty store in a folder
+  | init(store: cli.File, Settings)  // make an empty store in a folder
   | add(store: cli.File, file: cli.FileOrDash?)  // seal a file's lines, or standard input's
-  | cat(store: cli.File)                         // print every line, exactly as it was added
-  | search(store: cli.File, Filter, Display)     // print the lines that meet all of the conditions
+  | cat(store: cli.File)  // print every line, exactly as it was added
+  | search(store: cli.File, Filter, Display)  // print the lines that meet all of the conditions
+  | kinds(store: cli.File, Filter)  // count the lines that meet all of the conditions, by kind
 
 Command is cli.Cli
 
@@ -52,6 +53,9 @@ fn run(command: Command) {
     :search(folder, wanted, shown) => store.view(folder.path(), held => {
       reports.print_matches(folder.path(), held, wanted, shown.numbered, shown.stats)
     })
+    :kinds(folder, wanted) => {
+      store.view(folder.path(), held => reports.print_kinds(folder.path(), held, wanted))
+    }
   }
 }
 

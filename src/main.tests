@@ -3,7 +3,7 @@ import tasks
 import server/scenarios {
   check_all_or_nothing, check_concurrent, read_file_bytes, run_command, start_command, write_file,
 }
-import ./commands { output, refusal }
+import ./commands { counts, output, refusal }
 
 const morning = """
   10:00:01 RU-0042 cell=007 attach accepted for ann
@@ -109,6 +109,30 @@ test "a search that makes no sense is refused" with scenarios {
   })
 }
 
+test "lines are counted by kind, commonest first" with scenarios {
+  with_store("", () => {
+    expect output("kinds s") == "kind  lines  first line  wording\n"
+    _ = output("add s morning")
+    _ = output("add s", "10:00:05 RU-0042 fan speed 0 rpm\n")
+    expect output("kinds s") == """
+      kind  lines  first line  wording
+         2      3           2  <1>:<2>:<3> <4> fan speed  <5> rpm
+         1      2           1  <1>:<2>:<3> <4> cell=<5> attach accepted for <6>
+
+      """
+    expect counts("kinds s --value RU-0042") == [(2, 2), (1, 1)]
+    expect counts("kinds s --kind 1 --slot 6=bob") == [(1, 1)]
+    expect counts("kinds s nothing") == []
+  })
+}
+
+test "a wording can't send escapes to the terminal" with scenarios {
+  with_store("", () => {
+    _ = output("add s", "red\u{1b}c\n")
+    expect output("kinds s").ends_with("  red\u{fffd}c\n")
+  })
+}
+
 // Commands for a store that holds `morning` in two segments.
 table Operation | arguments: Str {
   add           | "add s morning"
@@ -116,7 +140,7 @@ table Operation | arguments: Str {
   search        | "search s -n fan"
 }
 
-const state: List<Text> = ["cat s"]
+const state: List<Text> = ["cat s", "kinds s"]
 
 fn with_morning(scene: fn()) {
   with_store("--segment-bytes 100", () => {
@@ -157,7 +181,7 @@ test "a changed or truncated file is reported" (position: u16, flipped: u8) with
     at = Int(position) % saved.size
     if flipped == 0 { saved.truncate(at) } else { saved[at] ^= flipped }
     write_file(path, saved)
-    expect run_command(each("cat s", "search s fan")) == refusal("\"{path}\" is damaged")
+    expect run_command(each("cat s", "search s fan", "kinds s")) == refusal("\"{path}\" is damaged")
   })
 }
 

@@ -1,5 +1,7 @@
 // The commands that only read a store.
 import io
+import unicode
+import ./catalog { KindId }
 import ./filter { Filter }
 import ./manifest { Manifest }
 import ./search { Effort }
@@ -55,4 +57,26 @@ pub fn print_matches(folder: Path, held: Manifest, wanted: Filter, numbered: Boo
       lines rebuilt: {rebuilt} of {held.line_count()}
       """)
   }
+}
+
+// Lists the kinds that have matching lines, commonest first. No line is rebuilt for this.
+pub fn print_kinds(folder: Path, held: Manifest, wanted: Filter) {
+  query = wanted.query(held)
+  var counts = Map<KindId, Size>()
+  store.scan(
+    folder,
+    held,
+    (opened, _) => search.find(opened, query).count_by_kind,
+    more => {
+      for kind, count in more { counts.get_or_insert(kind, 0) += count }
+    },
+  )
+
+  found = held.catalog.kinds.filter_map(kind => (kind, try counts.get(kind.id)))
+  var rows: List<List<Text>> = [["kind", "lines", "first line", "wording"]]
+  for (kind, count) in found.sorted_by(((_, count)) => -count) {
+    rows.push(["{kind.id}", "{count}", "{kind.first_line}", kind.wording.text(kind.example)])
+  }
+
+  io.with_stdout(print => print(unicode.format_table(rows, [:right, :right, :right])))
 }
