@@ -1,6 +1,7 @@
 // radiolog: a log store that keeps lines as templates and values. README.md describes the commands.
 import cli
 import io
+import ./catalog { LineNumber }
 import ./filter { Filter }
 import ./ingest
 import ./manifest { Manifest, SegmentBytes }
@@ -10,11 +11,13 @@ import ./wording { Share }
 
 // Stores repetitive log lines as templates and values, and searches them.
 type Command =
-  | init(store: cli.File, Settings)  // make an empty store in a folder
+  | init(store: cli.File, Settings)              // make an empty store in a folder
   | add(store: cli.File, file: cli.FileOrDash?)  // seal a file's lines, or standard input's
-  | cat(store: cli.File)  // print every line, exactly as it was added
-  | search(store: cli.File, Filter, Display)  // print the lines that meet all of the conditions
-  | kinds(store: cli.File, Filter)  // count the lines that meet all of the conditions, by kind
+  | mark(store: cli.File, name: Text, Position)  // record an upgrade, after the lines so far
+  | cat(store: cli.File)                         // print every line, exactly as it was added
+  | search(store: cli.File, Filter, Display)     // print the lines that meet all of the conditions
+  | kinds(store: cli.File, Filter)               // count the matching lines by kind
+  | info(store: cli.File)                        // show the sizes, the settings and the marks
 
 Command is cli.Cli
 
@@ -24,6 +27,10 @@ data Settings {
 }
 
 Settings is cli.Cli { share as "--share PERCENT" }
+
+data Position {
+  line: LineNumber?,  // put the mark just before this line instead
+}
 
 data Display {
   numbered: Bool,  // begin each line with its number
@@ -43,12 +50,18 @@ fn add(folder: Path, file: Path?) {
   Console.print("added {lines} from line {added.first_line}, with {kinds}")
 }
 
+fn mark(folder: Path, name: Str, before: LineNumber?) {
+  line = store.change(folder, (edit changed) => changed.mark(name, before))
+  Console.print("marked {name} before line {line}")
+}
+
 fn run(command: Command) {
   match command {
     :init(folder, settings) => {
       store.create(folder.path(), Manifest(settings.share, settings.segment_bytes))
     }
     :add(folder, file) => add(folder.path(), file?.path())
+    :mark(folder, name, position) => mark(folder.path(), name, position.line)
     :cat(folder) => store.view(folder.path(), held => reports.cat(folder.path(), held))
     :search(folder, wanted, shown) => store.view(folder.path(), held => {
       reports.print_matches(folder.path(), held, wanted, shown.numbered, shown.stats)
@@ -56,6 +69,7 @@ fn run(command: Command) {
     :kinds(folder, wanted) => {
       store.view(folder.path(), held => reports.print_kinds(folder.path(), held, wanted))
     }
+    :info(folder) => store.view(folder.path(), reports.print_info)
   }
 }
 

@@ -133,14 +133,62 @@ test "a wording can't send escapes to the terminal" with scenarios {
   })
 }
 
+test "only the kinds that first appeared after an upgrade are new" with scenarios {
+  with_store("", () => {
+    expect output("mark s v1") == "marked v1 before line 1\n"
+    _ = output("add s morning")
+    expect output("mark s v2") == "marked v2 before line 5\n"
+    expect counts("kinds s --new-after v2") == []
+
+    _ = output("add s", "beam 3 lost\n{morning}beam 4 lost\n")
+    expect counts("kinds s --new-after v2") == [(3, 2)]
+    expect counts("kinds s --new-after v1") == [(1, 4), (2, 4), (3, 2)]
+    expect output("search s --new-after v2 --value 4") == "beam 4 lost\n"
+    expect run_command("kinds s --new-after v3") == refusal("there's no mark v3")
+  })
+}
+
+test "a mark can be put among earlier lines, and only moves on purpose" with scenarios {
+  with_store("", () => {
+    _ = output("add s morning")
+    expect output("mark s v2 --line 2") == "marked v2 before line 2\n"
+    expect run_command("mark s v2")
+      == refusal("mark v2 is already before line 2. To move it, give --line")
+    expect run_command("mark s v2 --line 6") == refusal("--line can be at most 5, the next line")
+    expect counts("kinds s --new-after v2") == [(2, 2)]
+
+    _ = output("mark s v2 --line 3")
+    expect counts("kinds s --new-after v2") == []
+  })
+}
+
+test "info shows what a store holds" with scenarios {
+  with_store("--share 80 --segment-bytes 500", () => {
+    _ = output("add s", "fan 1\nfan 2")
+    _ = output("mark s v2")
+    saved = read_file_bytes("s/segments/1.segment") else panic("the store has this file")
+    expect output("info s") == """
+      lines: 2
+      kinds: 1
+      segments: 1
+      bytes of text: 11
+      bytes in segments: {saved.size}
+      settings: --share 80 --segment-bytes 500
+      mark v2: before line 3
+
+      """
+  })
+}
+
 // Commands for a store that holds `morning` in two segments.
 table Operation | arguments: Str {
   add           | "add s morning"
+  mark          | "mark s v2"
   cat           | "cat s"
   search        | "search s -n fan"
 }
 
-const state: List<Text> = ["cat s", "kinds s"]
+const state: List<Text> = ["cat s", "kinds s", "info s"]
 
 fn with_morning(scene: fn()) {
   with_store("--segment-bytes 100", () => {
@@ -156,6 +204,10 @@ test "two commands at once act as if one ran after the other" (first: Operation,
 
 test "whatever fails, all of the lines are added or none" with scenarios {
   with_morning(() => check_all_or_nothing("add s morning", reads: state))
+}
+
+test "whatever fails, a mark is made or isn't" with scenarios {
+  with_morning(() => check_all_or_nothing("mark s v2", reads: state))
 }
 
 test "whatever fails, a store is made or can still be made" with scenarios {

@@ -1,6 +1,7 @@
 // The one file that says what a store holds. A command takes effect when this file is replaced.
 import bytes { Bytes }
 import crc
+import error
 import ./catalog { Catalog, LineNumber }
 import ./column { Damaged }
 import ./wording { Share }
@@ -22,6 +23,9 @@ pub data Manifest {
 
   // Whether the very last line came without a line feed. Its segment has one all the same.
   ends_mid_line: Bool = false,
+
+  // The first line after each upgrade, by the name that it was marked with.
+  marks: Map<Text, LineNumber> = Map(),
 }
 
 Manifest is Bytes { is_saved = true }
@@ -33,6 +37,22 @@ pub fn Manifest.new(share: Share, segment_bytes: SegmentBytes) -> Manifest {
 pub fn Manifest.line_count(self) -> Size { @segments.sum(entry => entry.line_count) }
 
 pub fn Manifest.next_line(self) -> LineNumber { @line_count() + 1 }
+
+// Marks an upgrade that came just before this line, or else after the last. Returns the line.
+pub fn Manifest.mark(edit self, name: Str, before: LineNumber?) -> LineNumber {
+  // Otherwise a script that's run again would move its mark, and hide the kinds that were new.
+  if before is none and @marks.get(name) is some(line) and line != @next_line() {
+    fail error.other("mark {name} is already before line {line}. To move it, give --line")
+  }
+
+  line = before else @next_line()
+  if line > @next_line() {
+    fail error.other("--line can be at most {@next_line()}, the next line")
+  }
+
+  @marks[name] = line
+  line
+}
 
 // The file is a checksum, followed by the bytes that it covers.
 pub fn Manifest.encode(self) -> List<u8> {
