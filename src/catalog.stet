@@ -24,6 +24,55 @@ pub Catalog is Bytes
 
 pub fn Catalog.new(share: Share) -> Catalog { Catalog { share } }
 
+// Unifies the kinds that have turned out to be the same. Returns, for each id that's gone, the id
+// of the kind that now has its lines.
+pub fn Catalog.unify_kinds(edit self) -> Map<KindId, KindId> {
+  (kept, positions) = unified_kinds(@kinds, @share)
+  var successors = Map<KindId, KindId>()
+  for at, kind in @kinds {
+    successor = kept[positions[at]].id
+    if successor != kind.id { successors[kind.id] = successor }
+  }
+
+  @kinds = kept
+  successors
+}
+
+// Returns the kinds that are left, and the position among them that each went to. The oldest kind
+// in each group gives it its id and its first line.
+fn unified_kinds(kinds: [Kind], share: Share) -> (List<Kind>, List<Size>) {
+  require every at in 1..kinds.size { kinds[at - 1].first_line < kinds[at].first_line }
+
+  // No kind is lost, and none comes out looking newer than it was.
+  claim result.1.size == kinds.size and every at, position in result.1 {
+    position < result.0.size
+      and wording.stands_for(result.0[position].wording, kinds[at].wording)
+      and result.0[position].first_line <= kinds[at].first_line
+  }
+
+  var groups = Groups.new(share), kept = List<Kind>(), positions = List<Size>()
+  for at, kind in kinds {
+    invariant kept.size == groups.wordings.size and positions.size == at
+    invariant every group, earlier in kept {
+      earlier.wording == groups.wordings[group]
+        and at > 0
+        and earlier.first_line <= kinds[at - 1].first_line
+    }
+
+    invariant every done, position in positions {
+      position < kept.size
+        and wording.stands_for(groups.wordings[position], kinds[done].wording)
+        and kept[position].first_line <= kinds[done].first_line
+    }
+
+    group = groups.add(kind.wording)
+    if group == kept.size { kept.push(kind) } else { kept[group].wording = groups.wordings[group] }
+    positions.push(group)
+  }
+
+  (kept, positions)
+}
+
 // A catalog, with the index that adding lines needs. The index is a trie of the kinds' wordings, in
 // which a node is the hash of the words that lead to it. A collision only proposes an extra kind.
 pub type Classifier {

@@ -40,3 +40,28 @@ test "a line that fits two kinds gets the older" {
   expect classifier.kinds_of(["a b c 1"], 2) == [2]
   expect classifier.kinds_of(["a b c d", "a b c e"], 3) == [1, 2]
 }
+
+// Each line comes in a batch of its own, so none is grouped with another.
+fn catalog_of(lines: [Str], share: Share) -> Catalog {
+  var classifier = Classifier(Catalog(share))
+  for index, line in lines { _ = classifier.kinds_of([line], index + 1) }
+  classifier.catalog
+}
+
+test "kinds that turn out to be the same are unified into the oldest" {
+  var known = catalog_of(["fan on", "user ann logged in", "fan off", "user bob logged in"], 70)
+  expect known.unify_kinds() == Map.of_pairs([(4, 2)])
+  expect known.shown() == ["1 from 1: fan on", "2 from 2: user <1> logged in", "3 from 3: fan off"]
+  expect known.unify_kinds().is_empty()
+
+  // An id that's gone is never used again.
+  var classifier = Classifier(known)
+  expect classifier.kinds_of(["user cy logged in", "bye"], 5) == [2, 5]
+}
+
+test "kinds aren't unified through a third that's like both" {
+  var known = catalog_of(["a b c d", "a b c x", "a b y x"], 75)
+  expect known.unify_kinds() == Map.of_pairs([(2, 1)])
+  expect known.unify_kinds().is_empty()
+  expect known.shown() == ["1 from 1: a b c <1>", "3 from 3: a b y x"]
+}
