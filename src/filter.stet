@@ -32,7 +32,7 @@ pub fn Filter.query(self, held: Manifest) -> Query {
   var conditions = List<Condition>()
   if @kind is some(id) {
     kind = held.catalog.kinds.first_where(kind => kind.id == id)
-      else fail error.other("there's no kind {id}")
+      else fail error.other("there's no kind {id}, or a merge has unified it with another")
     for (slot, value) in @slots { conditions.push(slot_condition(kind, slot, value)) }
   }
 

@@ -5,6 +5,7 @@ import ./catalog { LineNumber }
 import ./filter { Filter }
 import ./ingest
 import ./manifest { Manifest, SegmentBytes }
+import ./merge
 import ./reports
 import ./store
 import ./wording { Share }
@@ -14,6 +15,7 @@ type Command =
   | init(store: cli.File, Settings)              // make an empty store in a folder
   | add(store: cli.File, file: cli.FileOrDash?)  // seal a file's lines, or standard input's
   | mark(store: cli.File, name: Text, Position)  // record an upgrade, after the lines so far
+  | merge(store: cli.File)                       // unify similar kinds, and join small segments
   | cat(store: cli.File)                         // print every line, exactly as it was added
   | search(store: cli.File, Filter, Display)     // print the lines that meet all of the conditions
   | kinds(store: cli.File, Filter)               // count the matching lines by kind
@@ -55,6 +57,12 @@ fn mark(folder: Path, name: Str, before: LineNumber?) {
   Console.print("marked {name} before line {line}")
 }
 
+fn merge_store(folder: Path) {
+  merged = store.change(folder, (edit changed) => merge.run(folder, edit changed))
+  Console.print("kinds: {merged.kinds.before} -> {merged.kinds.after}")
+  Console.print("segments: {merged.segments.before} -> {merged.segments.after}")
+}
+
 fn run(command: Command) {
   match command {
     :init(folder, settings) => {
@@ -62,6 +70,7 @@ fn run(command: Command) {
     }
     :add(folder, file) => add(folder.path(), file?.path())
     :mark(folder, name, position) => mark(folder.path(), name, position.line)
+    :merge(folder) => merge_store(folder.path())
     :cat(folder) => store.view(folder.path(), held => reports.cat(folder.path(), held))
     :search(folder, wanted, shown) => store.view(folder.path(), held => {
       reports.print_matches(folder.path(), held, wanted, shown.numbered, shown.stats)

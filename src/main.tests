@@ -100,7 +100,8 @@ test "a search says how little it rebuilt" with scenarios {
 
 test "a search that makes no sense is refused" with scenarios {
   with_morning(() => {
-    expect run_command("search s --kind 9") == refusal("there's no kind 9")
+    expect run_command("search s --kind 9")
+      == refusal("there's no kind 9, or a merge has unified it with another")
     slot = each(0, 6)
     expect run_command("search s --kind 2 --slot {slot}=1") == refusal("kind 2 has no slot {slot}")
     for wrong in ["--slot 1=10", "--value ''", "--value cell=007", "--kind 1 --slot '1=a b'"] {
@@ -180,10 +181,48 @@ test "info shows what a store holds" with scenarios {
   })
 }
 
+test "a merge unifies kinds and joins segments, and the lines stay as they were" with scenarios {
+  with_store("", () => {
+    _ = output("add s", "user ann logged in at 09\n")
+    _ = output("mark s v2")
+    _ = output("add s", "fan on\nuser  bob logged in at 9")
+    expect counts("kinds s --new-after v2") == [(2, 1), (3, 1)]
+
+    expect output("merge s") == "kinds: 3 -> 2\nsegments: 2 -> 1\n"
+    expect output("cat s") == "user ann logged in at 09\nfan on\nuser  bob logged in at 9"
+    expect counts("kinds s") == [(1, 2), (2, 1)]
+    expect counts("kinds s --new-after v2") == [(2, 1)]
+    expect numbers_found("--kind 1 --slot 1=bob") == "3"
+    expect output("merge s") == "kinds: 2 -> 2\nsegments: 1 -> 1\n"
+  })
+}
+
+fn segment_files() -> List<Int> {
+  List.filled_by(9, n => n).filter(n => read_file_bytes("s/segments/{n}.segment") is not none)
+}
+
+test "a merge replaces only the segments that it has to" with scenarios {
+  with_morning(() => {
+    expect output("merge s") == "kinds: 3 -> 2\nsegments: 2 -> 2\n"
+    expect segment_files() == [1, 3]
+    expect output("cat s") == morning
+  })
+}
+
+test "a merge that meets a damaged segment changes nothing" with scenarios {
+  with_morning(() => {
+    before = output("info s")
+    write_file("s/segments/2.segment", "lines")
+    expect run_command("merge s") == refusal("\"s/segments/2.segment\" is damaged")
+    expect output("info s") == before and segment_files() == [1, 2]
+  })
+}
+
 // Commands for a store that holds `morning` in two segments.
 table Operation | arguments: Str {
   add           | "add s morning"
   mark          | "mark s v2"
+  merge         | "merge s"
   cat           | "cat s"
   search        | "search s -n fan"
 }
@@ -208,6 +247,13 @@ test "whatever fails, all of the lines are added or none" with scenarios {
 
 test "whatever fails, a mark is made or isn't" with scenarios {
   with_morning(() => check_all_or_nothing("mark s v2", reads: state))
+}
+
+test "whatever fails, a merge happens completely or not at all" with scenarios {
+  with_morning(() => {
+    for _ in 0..2 { _ = output("add s", "10:00:05 RU-0042 fan speed 0 rpm\n") }
+    check_all_or_nothing("merge s", reads: state)
+  })
 }
 
 test "whatever fails, a store is made or can still be made" with scenarios {

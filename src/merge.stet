@@ -1,0 +1,82 @@
+// Unifies a store's kinds, and seals again the segments that are small or hold a kind that's gone.
+import cores
+import ./catalog { KindId }
+import ./manifest { Entry, Manifest, SegmentBytes }
+import ./segment { Sealed }
+import ./store
+
+// How many there were before a merge, and after it.
+pub data Change { before: Size, after: Size }
+
+pub data Merged { kinds: Change, segments: Change }
+
+pub fn run(folder: Path, edit changed: Manifest) -> Merged {
+  kinds_before = changed.catalog.kinds.size
+  successors = changed.catalog.unify_kinds()
+
+  originals = replace(edit changed.segments, [])
+  for batch in runs_of(originals, changed.segment_bytes).chunks(store.segments_at_once()) {
+    for index, resealed in cores.map(batch, entries => reseal(folder, entries, successors)) {
+      entry = match resealed {
+        some(sealed) => store.save_segment(folder, edit changed, sealed)
+        none => batch[index][0]
+      }
+
+      changed.segments.push(entry)
+    }
+  }
+
+  Merged {
+    kinds: Change { before: kinds_before, after: changed.catalog.kinds.size },
+    segments: Change { before: originals.size, after: changed.segments.size },
+  }
+}
+
+// Divides the segments into runs that each fit in one. Only neighbors are joined, which keeps every
+// line's number.
+fn runs_of(entries: [Entry], limit: SegmentBytes) -> List<List<Entry>> {
+  claim result.flat_map(joined => joined) == entries
+
+  var runs = List<List<Entry>>(), current = List<Entry>(), text_bytes = 0
+  for at, entry in entries {
+    invariant runs.flat_map(joined => joined) + current == entries[..at]
+
+    if not current.is_empty() and text_bytes + entry.text_bytes > limit {
+      runs.push(replace(edit current, []))
+      text_bytes = 0
+    }
+
+    current.push(entry)
+    text_bytes += entry.text_bytes
+  }
+
+  if not current.is_empty() { runs.push(current) }
+  runs
+}
+
+// Returns the run's lines as one segment, or none if it's a single segment that can stay as it is.
+fn reseal(folder: Path, entries: [Entry], successors: Map<KindId, KindId>) -> Sealed? {
+  if entries is [only] and not has_unified_kind(folder, only, successors) { return none }
+
+  var text = List<u8>(), kinds = List<KindId>()
+  for entry in entries {
+    store.read_segment(folder, entry, opened => {
+      text.append(opened.text())
+      for place in opened.places() {
+        kind = opened.groups[place.group].kind
+        kinds.push(successors.get(kind) else kind)
+      }
+    })
+  }
+
+  segment.seal(text, kinds)
+}
+
+fn has_unified_kind(folder: Path, entry: Entry, successors: Map<KindId, KindId>) -> Bool {
+  if successors.is_empty() { return false }
+  store.read_segment(
+    folder,
+    entry,
+    opened => opened.groups.any(group => successors.has(group.kind)),
+  )
+}
