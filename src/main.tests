@@ -4,6 +4,7 @@ import server/scenarios {
   check_all_or_nothing, check_concurrent, read_file_bytes, run_command, start_command, write_file,
 }
 import ./commands { counts, output, refusal }
+import ./model
 
 const morning = """
   10:00:01 RU-0042 cell=007 attach accepted for ann
@@ -215,6 +216,17 @@ test "a merge that meets a damaged segment changes nothing" with scenarios {
     write_file("s/segments/2.segment", "lines")
     expect run_command("merge s") == refusal("\"s/segments/2.segment\" is damaged")
     expect output("info s") == before and segment_files() == [1, 2]
+  })
+}
+
+test "any adds and merges keep the spec's rules" (
+  steps: model.Steps,
+  share: Share,
+  segment_bytes: u8,
+  choice: u8,
+) with scenarios {
+  with_store("--share {share} --segment-bytes {Int(segment_bytes) + 1}", () => {
+    model.check_steps(steps, share, choice)
   })
 }
 

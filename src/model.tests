@@ -1,0 +1,136 @@
+// Runs generated commands through the real main, and checks the spec's rules against a plain list
+// of the lines. It only looks at what the commands print.
+import server/scenarios
+import ./commands { counts, output }
+
+// With so few words, generated lines are often alike.
+table Token | spelling: Str | is_number: Bool {
+  cell      | "cell"        | false
+  up        | "up"          | false
+  upper     | "upper"       | false
+  seven     | "7"           | true
+  padded    | "007"         | true
+}
+
+table Gap | spelling: Str {
+  space   | " "
+  spaces  | "  "
+  equals  | "="
+}
+
+pub data Line { tokens: [Token; 4], is_short: Bool, gap: Gap }
+
+fn Line.words(self) -> [Token] {
+  if @is_short { @tokens[..3] } else { @tokens[..] }
+}
+
+fn Line.spelled(self) -> Text { @words().map(word => word.spelling).join(@gap.spelling) }
+
+// Two lines are the same message if only their numbers and gaps differ.
+fn Line.message(self) -> Text {
+  @words().map(word => if word.is_number { "#" } else { word.spelling }).join(" ")
+}
+
+type Batch = List<Line> where it.size <= 5
+
+pub type Step = add(Batch) | merge
+
+pub type Steps = List<Step> where it.size <= 8
+
+// The store in s has to be empty, and to have this share.
+pub fn check_steps(steps: Steps, share: Int, choice: u8) {
+  var lines = List<Line>()
+  for step in steps {
+    match step {
+      :add(batch) => {
+        _ = output("add s", text_of(batch))
+        lines.extend(batch)
+      }
+      :merge => _ = output("merge s")
+    }
+  }
+
+  // Every message comes again after the mark, so that an old one could be taken for new.
+  mark = Int(choice) % (lines.size + 1) + 1
+  _ = output("mark s upgrade --line {mark}")
+  _ = output("add s", text_of(lines))
+  lines = lines + lines
+
+  expect output("cat s") == text_of(lines)
+  check_kinds(lines, share, mark)
+  check_nothing_old_is_new(lines, mark)
+  if not lines.is_empty() { check_searches(lines, choice) }
+}
+
+fn text_of(lines: [Line]) -> Text { lines.map(line => "{line.spelled()}\n").join("") }
+
+// Returns the numbers of the lines that a search prints, having checked their text.
+fn found(lines: [Line], conditions: Str) -> List<Int> {
+  output("search s -n {conditions}").lines().map(printed => {
+    (digits, text) = printed.cut(':')
+    number = digits.to_int() else panic("each line is numbered")
+    expect text == lines[number - 1].spelled()
+    number
+  })
+}
+
+fn numbers_where(lines: [Line], is_wanted: fn(Line) -> Bool) -> List<Int> {
+  List.filled_by(lines.size, index => index + 1).filter(number => is_wanted(lines[number - 1]))
+}
+
+fn check_kinds(lines: [Line], share: Int, mark: Int) {
+  var counted = List<Int>(), new_kinds = List<(Int, Int)>()
+  rows = output("kinds s").lines().map(row => row.replace("=", " "))
+  for index, (kind, count) in counts("kinds s") {
+    cells = rows[index + 1].words().list()
+    own = found(lines, "--kind {kind}")
+    expect own.size == count and cells[2] == "{own[0]}"
+    check_wording(lines, kind, own, cells[3..], share)
+    counted.extend(own)
+    if own[0] >= mark { new_kinds.push((kind, count)) }
+  }
+
+  expect counted.sorted() == numbers_where(lines, _ => true)
+  expect counts("kinds s --new-after upgrade") == new_kinds
+}
+
+// The wording has the required share of each line's fixed words, and its slots can be searched.
+fn check_wording(lines: [Line], kind: Int, own: [Int], wording: [Str], share: Int) {
+  fixed = wording.count(word => not word.starts_with("<"))
+  for number in own {
+    words = lines[number - 1].words()
+    expect words.size == wording.size
+    expect 100 * fixed >= share * words.count(word => not word.is_number)
+  }
+
+  for at, word in wording {
+    value = lines[own[own.size - 1] - 1].words()[at]
+    with_value = own.filter(number => lines[number - 1].words()[at] == value)
+    if word.starts_with("<") {
+      slot = word.trim_prefix("<").trim_suffix(">")
+      expect found(lines, "--kind {kind} --slot {slot}={value.spelling}") == with_value
+    } else {
+      expect word == value.spelling and with_value == own
+    }
+  }
+}
+
+fn check_nothing_old_is_new(lines: [Line], mark: Int) {
+  old_messages = lines[..mark - 1].map(line => line.message())
+  for number in found(lines, "--new-after upgrade") {
+    expect not old_messages.has(lines[number - 1].message())
+  }
+}
+
+fn check_searches(lines: [Line], choice: u8) {
+  for token in Token.all {
+    expect found(lines, "--value {token.spelling}")
+      == numbers_where(lines, line => line.words().has(token))
+  }
+
+  sample = lines[Int(choice) % lines.size].spelled()
+  for size in [1, 3, 7] {
+    part = sample[Int(choice) % sample.size..].first_bytes(size)
+    expect found(lines, "'{part}'") == numbers_where(lines, line => line.spelled().contains(part))
+  }
+}
