@@ -13,7 +13,7 @@ import ./column { Damaged }
 import ./manifest { Entry, Manifest }
 import ./segment { Segment }
 
-// Each segment takes about twenty times its text in memory while it's being sealed.
+// Sealing a segment takes about ten times its text in memory, and far more if its lines are tiny.
 const max_segments_at_once = 8
 
 pub fn segments_at_once() -> Size { min(cores.count(), max_segments_at_once) }
