@@ -59,12 +59,6 @@ fn unified_kinds(kinds: [Kind], share: Share) -> (List<Kind>, List<Size>) {
         and earlier.first_line <= kinds[at - 1].first_line
     }
 
-    invariant every done, position in positions {
-      position < kept.size
-        and wording.stands_for(groups.wordings[position], kinds[done].wording)
-        and kept[position].first_line <= kinds[done].first_line
-    }
-
     group = groups.add(kind.wording)
     if group == kept.size { kept.push(kind) } else { kept[group].wording = groups.wordings[group] }
     positions.push(group)

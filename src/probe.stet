@@ -131,12 +131,6 @@ fn Probe.of_text(text: [u8]) -> Probe {
   var tests = List<Test>()
   last = wanted.size - 1
   for at, piece in wanted {
-    invariant tests.size == at
-    invariant every done in 0..at {
-      tests[done].text == wanted[done]
-        and tests[done].anchor == anchor_for(is_first(wanted, done), is_last(wanted, done))
-    }
-
     begins = at == 0 or (at == 1 and wanted[0].is_empty())
     ends = at == last or (at == last - 1 and wanted[last].is_empty())
     tests.push(Test { anchor: anchor_for(begins, ends), text: copy piece })

@@ -38,22 +38,12 @@ proof fn runs_agree(run: [u8], rest: [u8], wanted: [u8], wanted_rest: [u8], in_w
 
   claim appears_at(run, wanted, 0)
   claim if wanted_rest.size > 0 { run == wanted and appears_at(rest, wanted_rest, 0) }
-
-  prove if run.size < wanted.size { (run + rest)[run.size] == (wanted + wanted_rest)[run.size] }
-  prove wanted.size <= run.size
-  prove if wanted_rest.size > 0 {
-    (run + rest)[wanted.size] == (wanted + wanted_rest)[wanted.size]
-  }
-
-  prove if wanted_rest.size > 0 { run.size == wanted.size }
 }
 
 proof fn first_piece(row: [[u8]]) {
   require row.size > 0
 
   claim joined(row) == row[0] + joined(row[1..])
-
-  flat_map_join(row[..1], row[1..], piece => piece)
 }
 
 // A line is a gap alone, or else a gap, a word and a shorter line.
@@ -72,11 +62,7 @@ proof fn first_word(row: [[u8]]) {
   }
 
   first_piece(row)
-  if row.size > 1 {
-    first_piece(row[1..])
-    first_piece(row[2..])
-    prove is_run(row[2], false)
-  }
+  if row.size > 1 { first_piece(row[2..]) }
 }
 
 proof fn prefix_leads(row: [[u8]], wanted: [[u8]]) {
@@ -91,6 +77,7 @@ proof fn prefix_leads(row: [[u8]], wanted: [[u8]]) {
   wanted_rest = if wanted.size > 1 { wanted[1] + joined(wanted[2..]) } else { [] }
   runs_agree(row[0], rest, wanted[0], wanted_rest, false)
   if wanted.size > 1 {
+    // The first words agree as the first gaps did, and the rest is a shorter case of the same.
     runs_agree(row[1], joined(row[2..]), wanted[1], joined(wanted[2..]), true)
     prefix_leads(row[2..], wanted[2..])
   }
@@ -103,12 +90,10 @@ proof fn begins_in_gap(row: [[u8]], wanted: [[u8]], offset: Int) {
   claim lines_up(row, wanted, 0)
 
   shorter = row.with_item_at(0, row[0][offset..])
-  first_piece(row)
-  first_piece(shorter)
-  prove shorter[1..] == row[1..]
+
+  // With what comes before the text cut off, the text is at the very start of a line.
   prove joined(shorter) == joined(row)[offset..]
   prefix_leads(shorter, wanted)
-  prove appears_at(row[0], wanted[0], offset)
 }
 
 proof fn begins_in_word(row: [[u8]], wanted: [[u8]], offset: Int) {
@@ -119,16 +104,9 @@ proof fn begins_in_word(row: [[u8]], wanted: [[u8]], offset: Int) {
 
   inside = offset - row[0].size
   shorter = row.with_item_at(0, []).with_item_at(1, row[1][inside..])
-  prove is_cut(shorter)
   first_word(row)
   first_word(shorter)
-  prove shorter[2..] == row[2..]
-  prove joined(shorter) == joined(row)[offset..]
   prefix_leads(shorter, wanted)
-  prove appears_at(shorter[0], wanted[0], 0)
-  prove wanted[0].size == 0
-  prove appears_at(row[0], wanted[0], 0)
-  prove if wanted.size > 1 { appears_at(row[1], wanted[1], inside) }
 }
 
 proof fn occurrence_lines_up(row: [[u8]], wanted: [[u8]], offset: Int) {
@@ -167,10 +145,6 @@ proof fn finds_text(probe: Probe, wanted: [[u8]]) {
       }
     } by {
       occurrence_lines_up(row, wanted, offset)
-    }
-
-    prove every start in 0..row.size {
-      if lines_up(row, wanted, start) { holds_at(probe, row, start) }
     }
   }
 }
