@@ -71,11 +71,11 @@ lines that have no wording in common take more room than their text.
 
 `STORE/manifest` has the kinds, the marks and a checksum for each file in `STORE/segments`. A
 command takes effect when it replaces the manifest. A segment has a template for each kind in it, a
-compressed column of values for each slot, and each line's template number. Writers take turns, and
+bit-packed column of values for each slot, and each line's template number. Writers take turns, and
 readers carry on meanwhile.
 
-On four cores, five million made-up radio lines (427 MB) took 1.8 s to add and 52 MB to store.
-Counting them by kind took under 0.01 s, and a search for a value 0.02 to 0.1 s.
+On four cores, five million made-up radio lines (427 MB) took 1.7 s to add and 56 MB to store.
+Counting them by kind took under 0.01 s, and a search for a value about 0.1 s.
 
 ## What's proved, and what's tested
 

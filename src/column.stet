@@ -1,52 +1,69 @@
 // The values that one slot takes, in the order of their lines, and how they're packed for saving.
-import zstd
-
-// Saved bytes aren't what this program wrote.
-pub data Damaged {}
-
-pub type Block = plain(List<u8>) | compressed(List<u8>)
-
-// Below this, zstd's framing takes about all that it would save.
-const min_bytes_to_compress = 64
-
-pub fn Block.of(take contents: List<u8>) -> Block {
-  if contents.size < min_bytes_to_compress { return :plain(contents) }
-
-  // The segment's file has a checksum of its own.
-  :compressed(zstd.compress(contents, checksum: false))
-}
-
-pub fn Block.contents(self) -> List<u8> {
-  match self {
-    :plain(contents) => contents
-    :compressed(packed) => zstd.decompress(packed) catch _ { fail Damaged {} }
-  }
-}
+import ./numbers { Damaged, Numbers }
 
 // Values are kept as text, which keeps their leading zeros. None has a line feed, so that ends
-// each.
+// each. `letters` has the position of each of the text's bytes in `alphabet`, so a digit usually
+// takes four bits. If there are `choices`, each value is in the text once, and they say which each
+// row has.
+pub data Block { alphabet: List<u8>, letters: Numbers, choices: Numbers? }
+
 pub fn pack(values: [[u8]]) -> Block {
+  var distinct = Map<[u8], u32>(), choices = List<u32>()
+  for value in values {
+    choices.push(distinct.get_or_insert(value, u32(distinct.size)))
+
+    // With so few repeats, the choices would cost about all that they save.
+    if 2 * distinct.size > values.size { return Block.of(values, none) }
+  }
+
+  Block.of(distinct.keys(), numbers.pack(choices))
+}
+
+fn Block.of(values: [[u8]], take choices: Numbers?) -> Block {
   var text = List<u8>()
   for value in values {
     text.extend(value)
     text.push('\n')
   }
 
-  Block.of(text)
-}
-
-// `starts` has one more item than there are values.
-pub type Column { text: List<u8>, starts: List<Size> }
-
-pub fn unpack(block: Block, count: Size) -> Column {
-  text = block.contents()
-  var starts: List<Size> = [0]
-  for at, byte in text {
-    if byte == '\n' { starts.push(at + 1) }
+  var occurs = [false; 256], positions = [u32(0); 256], alphabet = List<u8>()
+  for byte in text {
+    if not occurs[byte] {
+      occurs[byte] = true
+      positions[byte] = u32(alphabet.size)
+      alphabet.push(byte)
+    }
   }
 
-  if starts.size - 1 != count { fail Damaged {} }
-  Column { text, starts }
+  Block { alphabet, letters: numbers.pack(text.map(byte => positions[byte])), choices }
 }
 
-pub fn Column.value(self, row: Size) -> [u8] { @text[@starts[row]..@starts[row + 1] - 1] }
+data Span { start: Size, end: Size }
+
+// `spans` says where each row's value is in the text.
+pub type Column { text: List<u8>, spans: List<Span> }
+
+pub fn unpack(block: Block, count: Size) -> Column {
+  text = chosen(block.alphabet, block.letters)
+  var spans = List<Span>(), start = 0
+  for at, byte in text {
+    if byte == '\n' {
+      spans.push(Span { start, end: at })
+      start = at + 1
+    }
+  }
+
+  if block.choices is some(choices) { spans = chosen(spans, choices) }
+  if spans.size != count { fail Damaged {} }
+  Column { text, spans }
+}
+
+// Returns the item at each of the positions.
+fn chosen<T: Plain>(items: [T], positions: Numbers) -> List<T> {
+  positions.unpack().map(position => {
+    if position >= items.size { fail Damaged {} }
+    items[position]
+  })
+}
+
+pub fn Column.value(self, row: Size) -> [u8] { @text[@spans[row].start..@spans[row].end] }

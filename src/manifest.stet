@@ -3,7 +3,7 @@ import bytes { Bytes }
 import crc
 import error
 import ./catalog { Catalog, LineNumber }
-import ./column { Damaged }
+import ./numbers { Damaged }
 import ./wording { Share }
 
 pub type SegmentBytes = Int where it >= 1

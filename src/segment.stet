@@ -1,17 +1,16 @@
 // A sealed run of lines. It has a template for each kind in it, a column of values for each of a
 // template's slots, and each line's template number, in the order of the lines.
 import bytes { Bytes }
-import cursor
-import leb128
 import ./catalog { KindId }
-import ./column { Block, Column, Damaged }
+import ./column { Block, Column }
+import ./numbers { Damaged, Numbers }
 import ./pieces
 import ./template { Template }
 
 // The lines of one kind. `columns` has a block for each slot, by its position among the pieces.
 pub data Group { kind: KindId, line_count: Size, template: Template, columns: Map<Size, Block> }
 
-pub type Segment { pub readonly groups: List<Group>, order: Block }
+pub type Segment { pub readonly groups: List<Group>, order: Numbers }
 
 Segment is Bytes { is_saved = true }
 
@@ -47,14 +46,17 @@ fn text_of(sealed: [u8]) -> List<u8> { open(sealed).text() }
 fn Segment.of(lines: [[u8]], kinds: [KindId]) -> Segment {
   require lines.size == kinds.size
 
-  var lines_by_kind = Map<KindId, List<[u8]>>(), order = List<u8>()
+  var lines_by_kind = Map<KindId, List<[u8]>>(), order = List<u32>()
   for index, kind in kinds {
     group = lines_by_kind.position_or_insert(kind, [])
     lines_by_kind.value_at(group).push(lines[index])
-    leb128.put(edit order, u64(group))
+    order.push(u32(group))
   }
 
-  Segment { groups: lines_by_kind.map((kind, own) => Group.of(kind, own)), order: Block.of(order) }
+  Segment {
+    groups: lines_by_kind.map((kind, own) => Group.of(kind, own)),
+    order: numbers.pack(order),
+  }
 }
 
 fn Group.of(kind: KindId, lines: [[u8]]) -> Group {
@@ -75,10 +77,8 @@ pub fn Group.values_at(self, at: Size) -> Column {
 
 // Returns the place of every line, in order.
 pub fn Segment.places(self) -> List<Place> {
-  order = @order.contents()
-  var numbers = cursor.new(order), rows = List.filled(@groups.size, 0), places = List<Place>()
-  while not numbers.is_at_end() {
-    group = numbers.varint_size() catch _ { fail Damaged {} }
+  var rows = List.filled(@groups.size, 0), places = List<Place>()
+  for group in @order.unpack() {
     if group >= rows.size { fail Damaged {} }
     places.push(Place { line: places.size, group, row: rows[group] })
     rows[group] += 1

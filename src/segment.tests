@@ -27,6 +27,6 @@ test "any bytes come back, even with unrelated lines in one template" (lines: Li
 }
 
 test "an order that doesn't match the groups is refused" {
-  order: List<u8> = each([0, 1, 0, 2], [0, 1, 0, 3, 0], [0, 1, 0, 2, 0x80])
-  expect Segment { ..sealed_sample(), order: :plain(order) }.places() fails Damaged {}
+  order: List<u32> = each([0, 1, 0, 2], [0, 1, 0, 3, 0], [0, 1, 0, 2, 0x80])
+  expect Segment { ..sealed_sample(), order: numbers.pack(order) }.places() fails Damaged {}
 }

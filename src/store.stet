@@ -9,7 +9,7 @@ import error
 import file_trees
 import io
 import ./catalog { LineNumber }
-import ./column { Damaged }
+import ./numbers { Damaged }
 import ./manifest { Entry, Manifest }
 import ./segment { Segment }
 
