@@ -5,6 +5,7 @@ import server/scenarios {
 }
 import ./commands { counts, output, refusal }
 import ./model
+import ./older_store
 
 const morning = """
   10:00:01 RU-0042 cell=007 attach accepted for ann
@@ -227,6 +228,14 @@ test "any adds and merges keep the spec's rules" (
 ) with scenarios {
   with_store("--share {share} --segment-bytes {Int(segment_bytes) + 1}", () => {
     model.check_steps(steps, share, choice)
+  })
+}
+
+test "a store that an earlier build saved can be read and added to" with scenarios {
+  scenarios.run(main, autostart: false, () => {
+    older_store.install()
+    older_store.check_reading()
+    older_store.check_adding_again()
   })
 }
 

@@ -6,6 +6,15 @@ test "gaps and words take turns" {
   expect shown("Växjö \{x}") == "~Växjö~ \{~x~}"
 }
 
+test "the bytes that separate words are just those that README.md lists" {
+  listed = "= , ; : ( ) [ ] \{ } < > \" ' |"
+  for number in 0..256 {
+    byte = u8(number)
+    separates = byte is ' ' | '\t' | '\r' or listed.bytes.has(byte)
+    expect cut(['a', byte, 'b']).size == if separates { 5 } else { 3 }
+  }
+}
+
 test "a line with no words is one gap" {
   expect cut("").size == 1
   expect shown(" == ") == " == "
