@@ -36,5 +36,6 @@
   from the left, so a merge that adds one renumbers those after it.
 - A wording is compared with at most 128 others. Among very many kinds that are made of the same few
   words, two similar ones may stay apart, or be unified only by a later merge.
+- A text, `--value` and `--slot` may be repeated. A second value for any other option is refused.
 - A mark that exists moves only if `--line` is given.
 - A command stops at a damaged segment, and may already have printed lines from before it.

@@ -83,7 +83,8 @@ fn run(command: Command) {
 }
 
 fn main() -> u8 {
-  command = cli.read<Command>("radiolog") catch e { return cli.report(e) }
+  // Otherwise a second --kind or --new-after would quietly take the first one's place.
+  command = cli.read<Command>("radiolog", reject_repeats: true) catch e { return cli.report(e) }
   run(command) catch e { return io.report(1, "radiolog: {e}") }
   0
 }

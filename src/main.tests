@@ -92,6 +92,34 @@ test "a slot is searched, even in a segment where its value never varies" with s
   })
 }
 
+test "a line has to meet each of many conditions" with scenarios {
+  with_store("", () => {
+    // Each of the first three lines fails just one of the conditions.
+    _ = output("add s", "set 90 22 33\nset 11 90 33\nset 11 22 90\nset 11 22 33\n")
+    conditions = each(
+      "11 22 33",
+      "--value 11 --value 22 --value 33",
+      "--kind 1 --slot 1=11 --slot 2=22 --slot 3=33",
+      "11 --value 22 --kind 1 --slot 3=33",
+    )
+
+    expect numbers_found(conditions) == "4"
+    expect counts("kinds s {conditions}") == [(1, 1)]
+  })
+}
+
+test "a second --kind or --new-after is refused" with scenarios {
+  with_store("", () => {
+    _ = output("mark s v1")
+    _ = output("add s morning")
+    _ = output("mark s v2")
+    repeated = each("--kind 1 --kind 2", "--new-after v2 --new-after v1")
+    refused = run_command("{each("search", "kinds")} s {repeated}")
+    expect refused.exit_code == 2 and refused.stdout == ""
+    expect refused.stderr.contains("was given twice")
+  })
+}
+
 test "a search says how little it rebuilt" with scenarios {
   with_store("", () => {
     _ = output("add s morning")
@@ -146,6 +174,8 @@ test "only the kinds that first appeared after an upgrade are new" with scenario
     _ = output("add s", "beam 3 lost\n{morning}beam 4 lost\n")
     expect counts("kinds s --new-after v2") == [(3, 2)]
     expect counts("kinds s --new-after v1") == [(1, 4), (2, 4), (3, 2)]
+    expect counts("kinds s --new-after v2 --kind 1") == []
+    expect counts("kinds s --new-after v1 --kind 1") == [(1, 4)]
     expect output("search s --new-after v2 --value 4") == "beam 4 lost\n"
     expect run_command("kinds s --new-after v3") == refusal("there's no mark v3")
   })
