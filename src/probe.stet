@@ -82,12 +82,14 @@ spec fn holds_at(probe: Probe, row: [[u8]], start: Int) -> Bool {
     }
 }
 
-// Whether the probe holds somewhere in each line that meets the condition.
-spec fn finds(probe: Probe, condition: Condition) -> Bool {
+pub spec fn holds(probe: Probe, row: [[u8]]) -> Bool {
+  any start in 0..row.size { holds_at(probe, row, start) }
+}
+
+// Whether the probe holds in each line that meets the condition, and in no other.
+pub spec fn finds(probe: Probe, condition: Condition) -> Bool {
   every row: [[u8]] {
-    if is_cut(row) and meets(row, condition) {
-      any start in 0..row.size { holds_at(probe, row, start) }
-    }
+    if is_cut(row) { holds(probe, row) == meets(row, condition) }
   }
 }
 
@@ -111,7 +113,7 @@ fn Probe.of(condition: Condition) -> Probe {
 fn Probe.of_value(word: [u8], only_start: Size?) -> Probe {
   claim every row: [[u8]] {
     every at in 0..row.size {
-      if row[at] == word and (only_start is none or only_start == at) { holds_at(result, row, at) }
+      holds_at(result, row, at) == (row[at] == word and (only_start is none or only_start == at))
     }
   }
 
@@ -122,9 +124,7 @@ fn Probe.of_value(word: [u8], only_start: Size?) -> Probe {
 // ends can the line's piece go on.
 fn Probe.of_text(text: [u8]) -> Probe {
   claim every row: [[u8]] {
-    if is_cut(row) and joined(row).contains(text) {
-      any start in 0..row.size { holds_at(result, row, start) }
-    }
+    if is_cut(row) { holds(result, row) == joined(row).contains(text) }
   }
 
   wanted = pieces.cut(text)
@@ -138,6 +138,7 @@ fn Probe.of_text(text: [u8]) -> Probe {
 
   probe = Probe { tests }
   proof finds_text(probe, wanted)
+  proof finds_only_text(probe, wanted)
   probe
 }
 

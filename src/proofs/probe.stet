@@ -1,4 +1,4 @@
-// Why a line that contains a text has pieces that line up with the text's.
+// Why a line that contains a text has pieces that line up with the text's, and no other has.
 part of probe
 
 // Whether nothing but an empty gap comes before this piece.
@@ -128,16 +128,17 @@ proof fn occurrence_lines_up(row: [[u8]], wanted: [[u8]], offset: Int) {
   }
 }
 
-proof fn finds_text(probe: Probe, wanted: [[u8]]) {
-  require is_cut(wanted), probe.only_start is none, probe.tests.size == wanted.size
-  require every at, test in probe.tests {
+spec fn tests_for(probe: Probe, wanted: [[u8]]) -> Bool {
+  probe.only_start is none and probe.tests.size == wanted.size and every at, test in probe.tests {
     test.text == wanted[at] and test.anchor == anchor_for(is_first(wanted, at), is_last(wanted, at))
   }
+}
+
+proof fn finds_text(probe: Probe, wanted: [[u8]]) {
+  require is_cut(wanted), tests_for(probe, wanted)
 
   claim every row: [[u8]] {
-    if is_cut(row) and joined(row).contains(joined(wanted)) {
-      any start in 0..row.size { holds_at(probe, row, start) }
-    }
+    if is_cut(row) and joined(row).contains(joined(wanted)) { holds(probe, row) }
   } by {
     prove every offset in 0..joined(row).size + 1 {
       if appears_at(joined(row), joined(wanted), offset) {
@@ -146,5 +147,92 @@ proof fn finds_text(probe: Probe, wanted: [[u8]]) {
     } by {
       occurrence_lines_up(row, wanted, offset)
     }
+  }
+}
+
+proof fn split_at_piece(row: [[u8]], at: Int) {
+  require 0 <= at < row.size
+
+  claim joined(row) == joined(row[..at]) + row[at] + joined(row[at + 1..])
+
+  prove row == row[..at] + row[at..]
+
+  flat_map_join(row[..at], row[at..], piece => piece)
+  first_piece(row[at..])
+}
+
+proof fn split_at_pieces(row: [[u8]], first: Int, last: Int) {
+  require 0 <= first < last < row.size
+
+  claim joined(row)
+    == joined(row[..first])
+      + (row[first] + joined(row[first + 1..last]) + row[last])
+      + joined(row[last + 1..])
+
+  split_at_piece(row, last)
+  split_at_piece(row[..last], first)
+}
+
+proof fn contained_in_part(before: [u8], part: [u8], after: [u8], text: [u8]) {
+  require part.contains(text)
+
+  claim (before + part + after).contains(text)
+
+  prove every offset in 0..part.size + 1 {
+    if appears_at(part, text, offset) {
+      appears_at(before + part + after, text, before.size + offset)
+    }
+  }
+}
+
+proof fn spans_pieces(first: [u8], middle: [u8], last: [u8], ending: [u8], beginning: [u8]) {
+  require appears_at(first, ending, first.size - ending.size), appears_at(last, beginning, 0)
+
+  claim (first + middle + last).contains(ending + middle + beginning)
+
+  prove appears_at(first + middle + last, ending + middle + beginning, first.size - ending.size)
+}
+
+proof fn lined_up_text_occurs(row: [[u8]], wanted: [[u8]], start: Int) {
+  require is_cut(wanted), lines_up(row, wanted, start)
+
+  claim joined(row).contains(joined(wanted))
+
+  // The text is all in the pieces from `first` to `last`.
+  first = if wanted.size > 1 and wanted[0].size == 0 { 1 } else { 0 }
+  last = wanted.size - if wanted.size > 1 and wanted[wanted.size - 1].size == 0 { 2 } else { 1 }
+  prove joined(wanted[..first]) == [] and joined(wanted[last + 1..]) == []
+  before = joined(row[..start + first])
+  after = joined(row[start + last + 1..])
+  if first == last {
+    split_at_piece(wanted, first)
+    split_at_piece(row, start + first)
+    prove joined(wanted) == wanted[first]
+    contained_in_part(before, row[start + first], after, wanted[first])
+  } else {
+    split_at_pieces(wanted, first, last)
+    split_at_pieces(row, start + first, start + last)
+    prove row[start + first + 1..start + last] == wanted[first + 1..last]
+    middle = joined(wanted[first + 1..last])
+    prove joined(wanted) == wanted[first] + middle + wanted[last]
+    spans_pieces(row[start + first], middle, row[start + last], wanted[first], wanted[last])
+    contained_in_part(
+      before,
+      row[start + first] + middle + row[start + last],
+      after,
+      joined(wanted),
+    )
+  }
+}
+
+proof fn finds_only_text(probe: Probe, wanted: [[u8]]) {
+  require is_cut(wanted), tests_for(probe, wanted)
+
+  claim every row: [[u8]] {
+    every start in 0..row.size {
+      if holds_at(probe, row, start) { joined(row).contains(joined(wanted)) }
+    }
+  } by {
+    lined_up_text_occurs(row, wanted, start)
   }
 }
