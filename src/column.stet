@@ -43,6 +43,12 @@ data Span { start: Size, end: Size }
 // `spans` says where each row's value is in the text.
 pub type Column { text: List<u8>, spans: List<Span> }
 
+pub spec fn Column.has_value(self, row: Int, value: [u8]) -> Bool {
+  0 <= row < @spans.size
+    and @spans[row].start <= @spans[row].end <= @text.size
+    and @text[@spans[row].start..@spans[row].end] == value
+}
+
 pub fn unpack(block: Block, count: Size) -> Column {
   text = chosen(block.alphabet, block.letters)
   var spans = List<Span>(), start = 0

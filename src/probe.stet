@@ -39,6 +39,8 @@ spec fn is_anchored(text: [u8], anchor: Anchor, value: [u8]) -> Bool {
   }
 }
 
+pub spec fn Test.allows(self, value: [u8]) -> Bool { is_anchored(@text, @anchor, value) }
+
 pub fn Test.passes(self, value: [u8]) -> Bool {
   claim result == is_anchored(@text, @anchor, value)
 
@@ -60,6 +62,7 @@ pub fn Test.always_passes(self) -> Bool {
 
 // For a fixed piece this is the exact answer.
 fn Test.may_pass(self, piece: Piece) -> Bool {
+  claim if piece is :fixed(text) { result == is_anchored(@text, @anchor, text) }
   claim every value: [u8] {
     if template.admits(piece, value) and is_anchored(@text, @anchor, value) { result }
   }
@@ -74,7 +77,7 @@ fn Test.may_pass(self, piece: Piece) -> Bool {
 // an `only_start`, they have to begin there.
 pub type Probe { pub readonly tests: List<Test>, only_start: Size? = none }
 
-spec fn holds_at(probe: Probe, row: [[u8]], start: Int) -> Bool {
+pub spec fn holds_at(probe: Probe, row: [[u8]], start: Int) -> Bool {
   (probe.only_start is none or probe.only_start == start)
     and 0 <= start <= row.size - probe.tests.size
     and every offset, test in probe.tests {
@@ -162,8 +165,18 @@ pub fn rules_out(probes: [Probe], of: Template) -> Bool {
   probes.any(probe => probe.starts(of).is_empty())
 }
 
+// Whether the probe holds at `start` in any line of the template whose slots pass their tests.
+pub spec fn is_up_to_slots(probe: Probe, of: Template, start: Int) -> Bool {
+  (probe.only_start is none or probe.only_start == start)
+    and 0 <= start <= of.pieces.size - probe.tests.size
+    and every offset, test in probe.tests {
+      if of.pieces[start + offset] is :fixed(text) { is_anchored(test.text, test.anchor, text) }
+    }
+}
+
 // Returns the positions at which the tests could begin in one of the template's lines.
 pub fn Probe.starts(self, of: Template) -> List<Size> {
+  claim every start in result { start < of.pieces.size and is_up_to_slots(self, of, start) }
   claim every row: [[u8]] {
     every start in 0..row.size {
       if template.fits(of, row) and holds_at(self, row, start) { result.has(start) }
@@ -179,6 +192,7 @@ pub fn Probe.starts(self, of: Template) -> List<Size> {
 }
 
 fn Probe.may_start_at(self, of: Template, start: Size) -> Bool {
+  claim if result { is_up_to_slots(self, of, start) }
   claim every row: [[u8]] {
     if template.fits(of, row) and holds_at(self, row, start) { result }
   }

@@ -1,11 +1,15 @@
 // Finds a segment's matching lines from its templates and columns, without rebuilding any.
 import ./catalog { KindId }
 import ./column { Column }
-import ./probe { Probe }
+import ./probe { Probe, Test }
 import ./segment { Group, Place, Segment }
 
-// A line matches if it's of one of the kinds, and all of the probes hold.
 pub data Query { kinds: Set<KindId>, probes: List<Probe> }
+
+// Whether a line of this kind, with these pieces, matches.
+pub spec fn Query.accepts(self, kind: KindId, line: [[u8]]) -> Bool {
+  @kinds.has(kind) and every wanted in @probes { probe.holds(wanted, line) }
+}
 
 // How much a search had to look at.
 pub data Effort { templates: Size = 0, templates_skipped: Size = 0, columns_read: Size = 0 }
@@ -24,8 +28,26 @@ pub type Matches {
   // Whether each row matches, for each group in which any does.
   rows_by_group: List<List<Bool>?> = [],
 }
+  claim if @count_by_kind.is_empty() {
+    every rows in @rows_by_group { rows is none }
+  }
+
+pub spec fn Matches.has(self, group: Int, row: Int) -> Bool {
+  @rows_by_group.get(group) is some(some(rows)) and 0 <= row < rows.size and rows[row]
+}
 
 pub fn find(within: Segment, query: Query) -> Matches {
+  // It finds every line that matches, and no other.
+  claim if succeeds {
+    every index, group in within.groups {
+      every row in 0..group.line_count {
+        every line: [[u8]] {
+          if group.has_line(row, line) { result.has(index, row) == query.accepts(group.kind, line) }
+        }
+      }
+    }
+  }
+
   var found = Matches { rows_by_group: List.filled(within.groups.size, none) }
   for index, group in within.groups {
     found.effort.templates += 1
@@ -34,8 +56,8 @@ pub fn find(within: Segment, query: Query) -> Matches {
       continue
     }
 
-    var scan = Scan { group }, rows = List.filled(group.line_count, true)
-    for wanted in query.probes { rows = scan.narrow(rows, wanted) }
+    var scan = Scan { group }
+    rows = scan.rows_where_all_hold(query.probes)
     found.effort.columns_read += scan.unpacked.size
 
     count = rows.count(is_match => is_match)
@@ -50,36 +72,161 @@ pub fn find(within: Segment, query: Query) -> Matches {
 
 // Returns where the matching lines are, in order, given the segment that was searched.
 pub fn Matches.places(self, within: Segment) -> List<Place> {
+  claim if succeeds and within.places() returns all {
+    result == all.filter(place => @has(place.group, place.row))
+  }
+
   if @count_by_kind.is_empty() { return [] }
   within.places().filter(place => @rows_by_group[place.group] is some(rows) and rows[place.row])
 }
 
 // A group, with the columns that have been needed so far, by their positions.
 type Scan { group: read Group, unpacked: Map<Size, Column> = Map() }
+  claim every at, values in @unpacked {
+    @group.values_at(at) returns saved and identical(saved, values)
+  }
+
+fn Scan.rows_where_all_hold(edit self, probes: [Probe]) -> List<Bool> {
+  claim if succeeds {
+    result.size == @group.line_count and every row in 0..result.size {
+      every line: [[u8]] {
+        if @group.has_line(row, line) {
+          result[row] == every wanted in probes { probe.holds(wanted, line) }
+        }
+      }
+    }
+  }
+
+  var rows = List.filled(@group.line_count, true)
+  for done, wanted in probes {
+    invariant rows.size == @group.line_count and every row in 0..rows.size {
+      every line: [[u8]] {
+        if @group.has_line(row, line) {
+          rows[row] == every earlier in probes[..done] { probe.holds(earlier, line) }
+        }
+      }
+    }
+
+    rows = @narrow(rows, wanted)
+  }
+
+  rows
+}
 
 // Returns those of the candidate rows in which the probe holds, wherever it starts.
 fn Scan.narrow(edit self, candidates: [Bool], wanted: Probe) -> List<Bool> {
+  claim if succeeds {
+    result.size == candidates.size and every row in 0..result.size {
+      every line: [[u8]] {
+        if @group.has_line(row, line) {
+          result[row] == (candidates[row] and probe.holds(wanted, line))
+        }
+      }
+    }
+  }
+
   var kept = List.filled(candidates.size, false)
-  for start in wanted.starts(@group.template) {
-    var rows = List<Size>()
-    for row, is_candidate in candidates {
-      if is_candidate and not kept[row] { rows.push(row) }
+  starts = wanted.starts(@group.template)
+  for done, start in starts {
+    invariant kept.size == candidates.size and every row in 0..kept.size {
+      every line: [[u8]] {
+        if @group.has_line(row, line) {
+          kept[row]
+            == (candidates[row]
+              and any earlier in starts[..done] { probe.holds_at(wanted, line, earlier) })
+        }
+      }
     }
 
+    var rows = rows_left(candidates, kept)
     @keep_passing(edit rows, wanted, start)
-    for row in rows { kept[row] = true }
+    mark_rows(rows, edit kept)
   }
 
   kept
 }
 
-// The fixed pieces have already passed their tests, or this wouldn't be one of the probe's starts.
+fn rows_left(candidates: [Bool], kept: [Bool]) -> List<Size> {
+  require kept.size == candidates.size
+
+  claim every row: Size {
+    result.has(row) == (row < kept.size and candidates[row] and not kept[row])
+  }
+
+  var rows = List<Size>()
+  for row, is_candidate in candidates {
+    if is_candidate and not kept[row] { rows.push(row) }
+  }
+
+  rows
+}
+
+fn mark_rows(rows: [Size], edit kept: [Bool]) {
+  claim every row in 0..kept.size { kept[row] == ((old kept)[row] or rows.has(row)) }
+
+  for row in rows { kept[row] = true }
+}
+
+// Keeps the rows in which the probe holds at one of its starts.
 fn Scan.keep_passing(edit self, edit rows: List<Size>, wanted: Probe, start: Size) {
+  proved require probe.is_up_to_slots(wanted, @group.template, start)
+
+  claim if succeeds {
+    every row in 0..@group.line_count {
+      every line: [[u8]] {
+        if @group.has_line(row, line) {
+          rows.has(row) == ((old rows).has(row) and probe.holds_at(wanted, line, start))
+        }
+      }
+    }
+  }
+
   for offset, test in wanted.tests {
+    invariant every row in 0..@group.line_count {
+      every line: [[u8]] {
+        if @group.has_line(row, line) {
+          rows.has(row)
+            == ((old rows).has(row) and every earlier in 0..offset {
+              wanted.tests[earlier].allows(line[start + earlier])
+            })
+        }
+      }
+    }
+
     at = start + offset
     if rows.is_empty() { return }
     if @group.template.pieces[at] is :fixed(_) or test.always_passes() { continue }
-    values = @unpacked.get_or_insert_by(at, () => @group.values_at(at))
-    rows.retain(row => test.passes(values.value(row)))
+    @test_slot(edit rows, test, at)
   }
+}
+
+// Keeps the rows in which the slot at this position passes the test.
+fn Scan.test_slot(edit self, edit rows: List<Size>, test: Test, at: Size) {
+  proved require at < @group.template.pieces.size and @group.template.pieces[at] is :slot(_)
+
+  claim if succeeds {
+    every row in 0..@group.line_count {
+      every line: [[u8]] {
+        if @group.has_line(row, line) {
+          rows.has(row) == ((old rows).has(row) and test.allows(line[at]))
+        }
+      }
+    }
+  }
+
+  values = @unpacked.get_or_insert_by(at, () => @group.values_at(at))
+  prove @group.values_at(at) returns saved and identical(saved, values)
+  prove every row in 0..@group.line_count {
+    every value: [u8] {
+      if @group.has_value(row, at, value) { values.has_value(row, value) }
+    }
+  }
+
+  prove every row in 0..@group.line_count {
+    every line: [[u8]] {
+      if @group.has_line(row, line) { values.has_value(row, line[at]) }
+    }
+  }
+
+  rows.retain(row => test.passes(values.value(row)))
 }

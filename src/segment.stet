@@ -10,6 +10,20 @@ import ./template { Template }
 // The lines of one kind. `columns` has a block for each slot, by its position among the pieces.
 pub data Group { kind: KindId, line_count: Size, template: Template, columns: Map<Size, Block> }
 
+// Whether the group's template and columns have a line with these pieces in this row.
+pub spec fn Group.has_line(self, row: Int, line: [[u8]]) -> Bool {
+  0 <= row < @line_count
+    and pieces.is_cut(line)
+    and template.fits(@template, line)
+    and every at in 0..line.size {
+      if @template.pieces[at] is :slot(_) { @has_value(row, at, line[at]) }
+    }
+}
+
+pub spec fn Group.has_value(self, row: Int, at: Size, value: [u8]) -> Bool {
+  if @values_at(at) returns values { values.has_value(row, value) } else { true }
+}
+
 pub type Segment { pub readonly groups: List<Group>, order: Numbers }
 
 Segment is Bytes { is_saved = true }
