@@ -36,6 +36,10 @@ pub spec fn Matches.has(self, group: Int, row: Int) -> Bool {
   @rows_by_group.get(group) is some(some(rows)) and 0 <= row < rows.size and rows[row]
 }
 
+pub spec fn Matches.count_in(self, group: Int) -> Int {
+  if @rows_by_group.get(group) is some(some(rows)) { rows.count(is_match => is_match) } else { 0 }
+}
+
 pub fn find(within: Segment, query: Query) -> Matches {
   // It finds every line that matches, and no other.
   claim if succeeds {
@@ -48,8 +52,25 @@ pub fn find(within: Segment, query: Query) -> Matches {
     }
   }
 
+  // Each of those is counted once, under its template's kind.
+  claim if succeeds {
+    every kind: KindId {
+      (result.count_by_kind.get(kind) else 0) == range_list(0, within.groups.size).sum(index => {
+        if within.groups[index].kind == kind { result.count_in(index) } else { 0 }
+      })
+    }
+  }
+
   var found = Matches { rows_by_group: List.filled(within.groups.size, none) }
   for index, group in within.groups {
+    invariant found.rows_by_group.size == within.groups.size
+    invariant every later in index..within.groups.size { found.rows_by_group[later] is none }
+    invariant every kind: KindId {
+      (found.count_by_kind.get(kind) else 0) == range_list(0, index).sum(done => {
+        if within.groups[done].kind == kind { found.count_in(done) } else { 0 }
+      })
+    }
+
     found.effort.templates += 1
     if not query.kinds.has(group.kind) or probe.rules_out(query.probes, group.template) {
       found.effort.templates_skipped += 1
@@ -62,7 +83,7 @@ pub fn find(within: Segment, query: Query) -> Matches {
 
     count = rows.count(is_match => is_match)
     if count > 0 {
-      found.count_by_kind[group.kind] = count
+      found.count_by_kind.get_or_insert(group.kind, 0) += count
       found.rows_by_group[index] = rows
     }
   }
