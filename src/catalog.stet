@@ -2,7 +2,7 @@
 import bytes { Bytes }
 import xxh
 import ./grouping { Groups }
-import ./survey { Survey }
+import ./survey { Sample, Survey }
 import ./wording { Share, Word, Wording }
 
 pub type KindId = Int where it >= 1
@@ -13,11 +13,51 @@ pub type LineNumber = Int where it >= 1
 // `example` is the text of the kind's first line.
 pub data Kind { id: KindId, wording: Wording, first_line: LineNumber, example: List<u8> }
 
-// The kinds are in the order of their ids, which is that of their first lines.
 pub type Catalog {
   pub readonly share: Share,
   pub readonly kinds: List<Kind> = [],
   next_id: KindId = 1,
+}
+  claim is_oldest_first(@kinds)
+  claim every kind in @kinds {
+    kind.id < @next_id and wording.keeps_share(kind.wording, @share)
+  }
+
+// This only compares neighbors, since it's tested whenever a manifest is read.
+spec fn is_oldest_first(kinds: [Kind]) -> Bool {
+  every at in 1..kinds.size {
+    kinds[at - 1].id < kinds[at].id and kinds[at - 1].first_line < kinds[at].first_line
+  }
+}
+
+// Whether the kind with this id stands for the message, and had first appeared by this line.
+pub spec fn Catalog.has_message(self, id: Int, message: Wording, line: Int) -> Bool {
+  any kind in @kinds {
+    kind.id == id and wording.stands_for(kind.wording, message) and kind.first_line <= line
+  }
+}
+
+// A kind has the required proportion of the fixed words of each of its messages.
+pub proof fn kinds_keep_share(of: Catalog, id: KindId, message: Wording, line: LineNumber) {
+  require of.has_message(id, message, line)
+
+  claim every kind in of.kinds {
+    if kind.id == id {
+      100 * wording.fixed_count(kind.wording.words) >= of.share * wording.fixed_count(message.words)
+    }
+  }
+
+  all_in_order(of.kinds)
+}
+
+proof fn all_in_order(kinds: [Kind]) {
+  require is_oldest_first(kinds)
+
+  claim every later in 0..kinds.size {
+    every earlier in 0..later {
+      kinds[earlier].id < kinds[later].id and kinds[earlier].first_line < kinds[later].first_line
+    }
+  }
 }
 
 pub Catalog is Bytes
@@ -27,9 +67,27 @@ pub fn Catalog.new(share: Share) -> Catalog { Catalog { share } }
 // Unifies the kinds that have turned out to be the same. Returns, for each id that's gone, the id
 // of the kind that now has its lines.
 pub fn Catalog.unify_kinds(edit self) -> Map<KindId, KindId> {
+  // No message is lost, and none comes out looking newer than it was.
+  claim every id: KindId {
+    every message: Wording {
+      every line: LineNumber {
+        if (old self).has_message(id, message, line) {
+          @has_message(result.get(id) else id, message, line)
+        }
+      }
+    }
+  }
+
+  proof all_in_order(@kinds)
   (kept, positions) = unified_kinds(@kinds, @share)
   var successors = Map<KindId, KindId>()
   for at, kind in @kinds {
+    invariant every done in 0..at {
+      (successors.get(@kinds[done].id) else @kinds[done].id) == kept[positions[done]].id
+    }
+
+    invariant every later in at..@kinds.size { not successors.has(@kinds[later].id) }
+
     successor = kept[positions[at]].id
     if successor != kind.id { successors[kind.id] = successor }
   }
@@ -41,7 +99,14 @@ pub fn Catalog.unify_kinds(edit self) -> Map<KindId, KindId> {
 // Returns the kinds that are left, and the position among them that each went to. The oldest kind
 // in each group gives it its id and its first line.
 fn unified_kinds(kinds: [Kind], share: Share) -> (List<Kind>, List<Size>) {
-  require every at in 1..kinds.size { kinds[at - 1].first_line < kinds[at].first_line }
+  proved require is_oldest_first(kinds)
+  proved require every kind in kinds { wording.keeps_share(kind.wording, share) }
+
+  claim is_oldest_first(result.0) and every kind in result.0 {
+    wording.keeps_share(kind.wording, share)
+      and kinds.size > 0
+      and kind.id <= kinds[kinds.size - 1].id
+  }
 
   // No kind is lost, and none comes out looking newer than it was.
   claim result.1.size == kinds.size and every at, position in result.1 {
@@ -53,9 +118,11 @@ fn unified_kinds(kinds: [Kind], share: Share) -> (List<Kind>, List<Size>) {
   var groups = Groups.new(share), kept = List<Kind>(), positions = List<Size>()
   for at, kind in kinds {
     invariant kept.size == groups.wordings.size and positions.size == at
+    invariant groups.share == share and is_oldest_first(kept)
     invariant every group, earlier in kept {
       earlier.wording == groups.wordings[group]
         and at > 0
+        and earlier.id <= kinds[at - 1].id
         and earlier.first_line <= kinds[at - 1].first_line
     }
 
@@ -91,6 +158,16 @@ pub fn Classifier.new(take catalog: Catalog) -> Classifier {
   classifier
 }
 
+// Whether all of the earlier kinds are still there, with the same words and all of their messages.
+spec fn keeps_kinds(later: [Kind], earlier: [Kind]) -> Bool {
+  earlier.size <= later.size and every at, kind in earlier {
+    later[at].id == kind.id
+      and later[at].first_line == kind.first_line
+      and later[at].wording.words == kind.wording.words
+      and wording.stands_for(later[at].wording, kind.wording)
+  }
+}
+
 // Returns the kind of each line in a batch that begins at line `first_line`. A line that fits a
 // known kind gets it, and the rest are grouped into new kinds. No known kind gains a slot here.
 pub fn Classifier.classify(
@@ -99,8 +176,64 @@ pub fn Classifier.classify(
   found: Survey,
   first_line: LineNumber,
 ) -> List<KindId> {
+  require @catalog.kinds.is_empty()
+    or @catalog.kinds[@catalog.kinds.size - 1].first_line < first_line
+
+  claim @catalog.share == old @catalog.share
+  claim keeps_kinds(@catalog.kinds, old @catalog.kinds)
+
+  // No kind forgets a message.
+  claim every id: KindId {
+    every message: Wording {
+      every line: LineNumber {
+        if (old @catalog).has_message(id, message, line) { @catalog.has_message(id, message, line) }
+      }
+    }
+  }
+
+  // Each line's kind stands for it, and is no newer than the batch's first line with that wording.
+  claim result.size == found.sample_of_line.size and every index, sample in found.sample_of_line {
+    @catalog.has_message(
+      result[index],
+      found.samples[sample].wording,
+      first_line + found.samples[sample].line,
+    )
+  }
+
+  proof all_in_order(@catalog.kinds)
+  (kind_of_sample, new_kinds) = @sort_samples(found)
+  @add_kinds(new_kinds, lines, first_line)
+  found.sample_of_line.map(sample => kind_of_sample[sample])
+}
+
+// Returns each sample's kind, and the kinds that have yet to be added, with their first lines.
+fn Classifier.sort_samples(edit self, found: Survey) -> (List<KindId>, List<Sample>) {
+  claim @catalog.share == old @catalog.share and @catalog.next_id == old @catalog.next_id
+  claim @catalog.kinds.size == old @catalog.kinds.size
+    and keeps_kinds(@catalog.kinds, old @catalog.kinds)
+  claim are_new_kinds(result.1, @catalog.share)
+  claim result.0.size == found.samples.size and every at, sample in found.samples {
+    is_known(@catalog.kinds, result.0[at], sample.wording)
+      or is_new(result.1, result.0[at] - @catalog.next_id, sample)
+  }
+
   var groups = Groups.new(@catalog.share), kind_of_sample = List<KindId>(), firsts = List<Size>()
-  for sample in found.samples {
+  for at, sample in found.samples {
+    invariant groups.share == @catalog.share and @catalog.share == old @catalog.share
+    invariant @catalog.next_id == old @catalog.next_id
+    invariant @catalog.kinds.size == old @catalog.kinds.size
+      and keeps_kinds(@catalog.kinds, old @catalog.kinds)
+    invariant kind_of_sample.size == at and firsts.size == groups.wordings.size
+    invariant every group in 1..firsts.size { firsts[group - 1] < firsts[group] }
+    invariant every first in firsts { at > 0 and first <= found.samples[at - 1].line }
+    invariant every done, id in kind_of_sample {
+      group = id - @catalog.next_id
+      is_known(@catalog.kinds, id, found.samples[done].wording)
+        or (0 <= group < firsts.size
+          and wording.stands_for(groups.wordings[group], found.samples[done].wording)
+          and firsts[group] <= found.samples[done].line)
+    }
+
     if @join_known_kind(sample.wording) is some(id) {
       kind_of_sample.push(id)
     } else {
@@ -110,24 +243,66 @@ pub fn Classifier.classify(
     }
   }
 
-  for group, first in firsts {
-    @catalog.kinds.push(Kind {
-      id: @catalog.next_id,
+  (
+    kind_of_sample,
+    List.filled_by(firsts.size, group => Sample {
       wording: groups.wordings[group],
-      first_line: first_line + first,
-      example: copy lines[first],
-    })
+      line: firsts[group],
+    }),
+  )
+}
 
-    @catalog.next_id += 1
-    @index_kind(@catalog.kinds.size - 1)
+spec fn is_known(kinds: [Kind], id: Int, message: Wording) -> Bool {
+  any kind in kinds { kind.id == id and wording.stands_for(kind.wording, message) }
+}
+
+spec fn is_new(new_kinds: [Sample], at: Int, sample: Sample) -> Bool {
+  0 <= at < new_kinds.size
+    and wording.stands_for(new_kinds[at].wording, sample.wording)
+    and new_kinds[at].line <= sample.line
+}
+
+spec fn are_new_kinds(new_kinds: [Sample], share: Share) -> Bool {
+  (every added in new_kinds { wording.keeps_share(added.wording, share) })
+    and every at in 1..new_kinds.size { new_kinds[at - 1].line < new_kinds[at].line }
+}
+
+fn Classifier.add_kinds(edit self, new_kinds: [Sample], lines: [[u8]], first_line: LineNumber) {
+  proved require are_new_kinds(new_kinds, @catalog.share)
+  proved require every kind in @catalog.kinds { kind.first_line < first_line }
+
+  spec known = old @catalog.kinds
+  claim @catalog.share == old @catalog.share
+  claim @catalog.kinds.size == known.size + new_kinds.size and @catalog.kinds[..known.size] == known
+  claim every at, added in new_kinds {
+    kind = @catalog.kinds[known.size + at]
+    kind.id == old @catalog.next_id + at
+      and kind.wording == added.wording
+      and kind.first_line == first_line + added.line
   }
 
-  found.sample_of_line.map(sample => kind_of_sample[sample])
+  for added in new_kinds {
+    @catalog.add_kind(added.wording, first_line + added.line, lines[added.line])
+    @index_kind(@catalog.kinds.size - 1)
+  }
+}
+
+fn Catalog.add_kind(edit self, take added: Wording, first_line: LineNumber, example: [u8]) {
+  proved require wording.keeps_share(added, @share)
+  proved require @kinds.is_empty() or @kinds[@kinds.size - 1].first_line < first_line
+
+  @kinds.push(Kind { id: @next_id, wording: added, first_line, example: copy example })
+  @next_id += 1
 }
 
 // The oldest kind that fits is chosen, so a wording that was seen before never moves to a newer
 // one.
 fn Classifier.join_known_kind(edit self, added: Wording) -> KindId? {
+  claim @catalog.share == old @catalog.share and @catalog.next_id == old @catalog.next_id
+  claim @catalog.kinds.size == old @catalog.kinds.size
+    and keeps_kinds(@catalog.kinds, old @catalog.kinds)
+  claim if result is some(id) { is_known(@catalog.kinds, id, added) }
+
   for position in @kinds_that_may_fit(added) {
     edit kind = @catalog.kinds[position]
     if wording.unify(kind.wording, added, @catalog.share) is some(unified)

@@ -8,18 +8,21 @@ import ./wording { Share, Wording }
 const max_candidates = 128
 
 pub type Groups {
-  share: Share,
+  pub readonly share: Share,
   pub readonly wordings: List<Wording> = [],
 
   // For each of `index_keys`, the groups that had it when they began.
   index: Map<u64, List<Size>> = Map(),
 }
+  claim every group in @wordings { wording.keeps_share(group, @share) }
 
 pub fn Groups.new(share: Share) -> Groups { Groups { share } }
 
 // Unifies the wording with the most similar group that can take it, or else begins a group with it.
 // Returns the group's number. Groups are numbered in the order that they began.
 pub fn Groups.add(edit self, added: Wording) -> Size {
+  proved require wording.keeps_share(added, @share)
+
   claim result < @wordings.size and wording.stands_for(@wordings[result], added)
 
   // Either it's alone in a new group, or one group was unified with it. No other group changes.

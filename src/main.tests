@@ -229,6 +229,18 @@ test "a merge unifies kinds and joins segments, and the lines stay as they were"
   })
 }
 
+test "a kind remembers its wordiest line from one command to the next" with scenarios {
+  with_store("", () => {
+    for line in ["g h i j k l m 1 2 3", "g h i j k l m x y z", "g h i j k p q 1 2 3"] {
+      _ = output("add s", "{line}\n")
+    }
+
+    // The kinds share five of their seven fixed words, but the second line had ten.
+    expect output("merge s").starts_with("kinds: 2 -> 2\n")
+    expect counts("kinds s") == [(1, 2), (2, 1)]
+  })
+}
+
 fn segment_files() -> List<Int> {
   List.filled_by(9, n => n).filter(n => read_file_bytes("s/segments/{n}.segment") is not none)
 }

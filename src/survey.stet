@@ -13,6 +13,8 @@ pub type Survey { pub readonly samples: List<Sample>, pub readonly sample_of_lin
     sample < @samples.size and @samples[sample].line <= index
   }
 
+  claim every sample in @samples { wording.keeps_share(sample.wording, 100) }
+
   // The samples are in the order of their lines.
   claim every later in 0..@samples.size {
     @samples[later].line < @sample_of_line.size

@@ -83,6 +83,11 @@ pub spec fn stands_for(unified: Wording, original: Wording) -> Bool {
   generalizes(unified.words, original.words) and original.most_fixed <= unified.most_fixed
 }
 
+// Whether it has the required proportion of the fixed words of every line that it stands for.
+pub spec fn keeps_share(wording: Wording, share: Share) -> Bool {
+  100 * fixed_count(wording.words) >= share * wording.most_fixed
+}
+
 // Returns how many fixed words the two share, or none if they may not be unified.
 pub fn similarity(a: Wording, b: Wording, share: Share) -> Size? {
   claim (result is not none)
@@ -118,6 +123,8 @@ pub fn unify(a: Wording, b: Wording, share: Share) -> Wording? {
       }
     }
   }
+
+  claim if result is some(unified) { keeps_share(unified, share) }
 
   _ = try similarity(a, b, share)
   var words = List<Word>()
