@@ -1,9 +1,11 @@
 // The kinds of message in a store, and the choice of a kind for each line that's added.
+part proofs/catalog
+
 import bytes { Bytes }
-import xxh
 import ./grouping { Groups }
 import ./survey { Sample, Survey }
-import ./wording { Share, Word, Wording }
+import ./trie { Trie }
+import ./wording { Share, Wording }
 
 pub type KindId = Int where it >= 1
 
@@ -22,6 +24,8 @@ pub type Catalog {
   claim every kind in @kinds {
     kind.id < @next_id and wording.keeps_share(kind.wording, @share)
   }
+
+pub Catalog is Bytes
 
 // This only compares neighbors, since it's tested whenever a manifest is read.
 spec fn is_oldest_first(kinds: [Kind]) -> Bool {
@@ -49,18 +53,6 @@ pub proof fn kinds_keep_share(of: Catalog, id: KindId, message: Wording, line: L
 
   all_in_order(of.kinds)
 }
-
-proof fn all_in_order(kinds: [Kind]) {
-  require is_oldest_first(kinds)
-
-  claim every later in 0..kinds.size {
-    every earlier in 0..later {
-      kinds[earlier].id < kinds[later].id and kinds[earlier].first_line < kinds[later].first_line
-    }
-  }
-}
-
-pub Catalog is Bytes
 
 pub fn Catalog.new(share: Share) -> Catalog { Catalog { share } }
 
@@ -134,38 +126,16 @@ fn unified_kinds(kinds: [Kind], share: Share) -> (List<Kind>, List<Size>) {
   (kept, positions)
 }
 
-// A catalog, with the index that adding lines needs. The index is a trie of the kinds' wordings, in
-// which a node is the hash of the words that lead to it. A collision only proposes an extra kind.
-pub type Classifier {
-  pub readonly catalog: Catalog,
-  nodes: Set<u64> = Set(),
-  kinds_at: Map<u64, List<Size>> = Map(),
-}
-
-const root: u64 = 0
-
-// A word is never empty, so no fixed word hashes as a slot does.
-fn child(node: u64, word: Word) -> u64 {
-  match word {
-    :fixed(text) => xxh.xxh64(text, node)
-    :slot => xxh.xxh64("", node)
-  }
-}
+// A catalog, with the index that adding lines needs.
+pub type Classifier { pub readonly catalog: Catalog, index: Trie }
+  claim every position, kind in @catalog.kinds { @index.has(kind.wording.words, position) }
 
 pub fn Classifier.new(take catalog: Catalog) -> Classifier {
-  var classifier = Classifier { catalog }
-  for position in 0..classifier.catalog.kinds.size { classifier.index_kind(position) }
-  classifier
-}
+  claim result.catalog == catalog
 
-// Whether all of the earlier kinds are still there, with the same words and all of their messages.
-spec fn keeps_kinds(later: [Kind], earlier: [Kind]) -> Bool {
-  earlier.size <= later.size and every at, kind in earlier {
-    later[at].id == kind.id
-      and later[at].first_line == kind.first_line
-      and later[at].wording.words == kind.wording.words
-      and wording.stands_for(later[at].wording, kind.wording)
-  }
+  var index = Trie()
+  for position, kind in catalog.kinds { index.add(kind.wording.words, position) }
+  Classifier { catalog, index }
 }
 
 // Returns the kind of each line in a batch that begins at line `first_line`. A line that fits a
@@ -200,32 +170,45 @@ pub fn Classifier.classify(
     )
   }
 
+  // A message that comes again never gets a kind that first appeared after it did.
+  claim every index, sample in found.sample_of_line {
+    message = found.samples[sample].wording
+    every id: KindId {
+      every line: LineNumber {
+        if (old @catalog).has_message(id, message, line) {
+          @catalog.has_message(result[index], message, line)
+        }
+      }
+    }
+  }
+
   proof all_in_order(@catalog.kinds)
-  (kind_of_sample, new_kinds) = @sort_samples(found)
+  (kind_of_sample, new_kinds) = @choose_kinds(found)
   @add_kinds(new_kinds, lines, first_line)
   found.sample_of_line.map(sample => kind_of_sample[sample])
 }
 
 // Returns each sample's kind, and the kinds that have yet to be added, with their first lines.
-fn Classifier.sort_samples(edit self, found: Survey) -> (List<KindId>, List<Sample>) {
-  claim @catalog.share == old @catalog.share and @catalog.next_id == old @catalog.next_id
-  claim @catalog.kinds.size == old @catalog.kinds.size
-    and keeps_kinds(@catalog.kinds, old @catalog.kinds)
+fn Classifier.choose_kinds(edit self, found: Survey) -> (List<KindId>, List<Sample>) {
+  claim has_same_kinds(@catalog, old @catalog)
   claim are_new_kinds(result.1, @catalog.share)
   claim result.0.size == found.samples.size and every at, sample in found.samples {
     is_known(@catalog.kinds, result.0[at], sample.wording)
       or is_new(result.1, result.0[at] - @catalog.next_id, sample)
   }
 
+  claim every at, id in result.0 { is_oldest(old @catalog.kinds, id, found.samples[at].wording) }
+
   var groups = Groups.new(@catalog.share), kind_of_sample = List<KindId>(), firsts = List<Size>()
   for at, sample in found.samples {
-    invariant groups.share == @catalog.share and @catalog.share == old @catalog.share
-    invariant @catalog.next_id == old @catalog.next_id
-    invariant @catalog.kinds.size == old @catalog.kinds.size
-      and keeps_kinds(@catalog.kinds, old @catalog.kinds)
+    invariant groups.share == @catalog.share and has_same_kinds(@catalog, old @catalog)
     invariant kind_of_sample.size == at and firsts.size == groups.wordings.size
     invariant every group in 1..firsts.size { firsts[group - 1] < firsts[group] }
     invariant every first in firsts { at > 0 and first <= found.samples[at - 1].line }
+    invariant every done, id in kind_of_sample {
+      is_oldest(old @catalog.kinds, id, found.samples[done].wording)
+    }
+
     invariant every done, id in kind_of_sample {
       group = id - @catalog.next_id
       is_known(@catalog.kinds, id, found.samples[done].wording)
@@ -243,28 +226,11 @@ fn Classifier.sort_samples(edit self, found: Survey) -> (List<KindId>, List<Samp
     }
   }
 
-  (
-    kind_of_sample,
-    List.filled_by(firsts.size, group => Sample {
-      wording: groups.wordings[group],
-      line: firsts[group],
-    }),
-  )
-}
+  new_kinds = List.filled_by(firsts.size, group => {
+    Sample { wording: groups.wordings[group], line: firsts[group] }
+  })
 
-spec fn is_known(kinds: [Kind], id: Int, message: Wording) -> Bool {
-  any kind in kinds { kind.id == id and wording.stands_for(kind.wording, message) }
-}
-
-spec fn is_new(new_kinds: [Sample], at: Int, sample: Sample) -> Bool {
-  0 <= at < new_kinds.size
-    and wording.stands_for(new_kinds[at].wording, sample.wording)
-    and new_kinds[at].line <= sample.line
-}
-
-spec fn are_new_kinds(new_kinds: [Sample], share: Share) -> Bool {
-  (every added in new_kinds { wording.keeps_share(added.wording, share) })
-    and every at in 1..new_kinds.size { new_kinds[at - 1].line < new_kinds[at].line }
+  (kind_of_sample, new_kinds)
 }
 
 fn Classifier.add_kinds(edit self, new_kinds: [Sample], lines: [[u8]], first_line: LineNumber) {
@@ -282,8 +248,8 @@ fn Classifier.add_kinds(edit self, new_kinds: [Sample], lines: [[u8]], first_lin
   }
 
   for added in new_kinds {
+    @index.add(added.wording.words, @catalog.kinds.size)
     @catalog.add_kind(added.wording, first_line + added.line, lines[added.line])
-    @index_kind(@catalog.kinds.size - 1)
   }
 }
 
@@ -298,12 +264,17 @@ fn Catalog.add_kind(edit self, take added: Wording, first_line: LineNumber, exam
 // The oldest kind that fits is chosen, so a wording that was seen before never moves to a newer
 // one.
 fn Classifier.join_known_kind(edit self, added: Wording) -> KindId? {
-  claim @catalog.share == old @catalog.share and @catalog.next_id == old @catalog.next_id
-  claim @catalog.kinds.size == old @catalog.kinds.size
-    and keeps_kinds(@catalog.kinds, old @catalog.kinds)
+  claim has_same_kinds(@catalog, old @catalog)
   claim if result is some(id) { is_known(@catalog.kinds, id, added) }
+  claim is_oldest(old @catalog.kinds, result else @catalog.next_id, added)
 
-  for position in @kinds_that_may_fit(added) {
+  proof all_in_order(@catalog.kinds)
+  positions = @index.may_fit(added.words)
+  for done, position in positions {
+    invariant every passed in positions[..done] {
+      passed < @catalog.kinds.size and not wording.stands_for(@catalog.kinds[passed].wording, added)
+    }
+
     edit kind = @catalog.kinds[position]
     if wording.unify(kind.wording, added, @catalog.share) is some(unified)
         and unified.words == kind.wording.words {
@@ -313,36 +284,4 @@ fn Classifier.join_known_kind(edit self, added: Wording) -> KindId? {
   }
 
   none
-}
-
-// Returns the positions of all the kinds that have, for each word, either that word or a slot.
-fn Classifier.kinds_that_may_fit(self, added: Wording) -> List<Size> {
-  var reached: List<u64> = [root], next = List<u64>()
-  for word in added.words {
-    next.clear()
-    for node in reached {
-      next.push(child(node, :slot))
-      if word is :fixed(_) { next.push(child(node, word)) }
-    }
-
-    next.retain(node => @nodes.has(node))
-    swap(edit reached, edit next)
-  }
-
-  var positions = List<Size>()
-  for node in reached {
-    if @kinds_at.get(node) is some(here) { positions.extend(here) }
-  }
-
-  positions.sorted()
-}
-
-fn Classifier.index_kind(edit self, position: Size) {
-  var node = root
-  for word in @catalog.kinds[position].wording.words {
-    node = child(node, word)
-    @nodes.add(node)
-  }
-
-  @kinds_at.get_or_insert(node, []).push(position)
 }

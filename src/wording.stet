@@ -126,6 +126,11 @@ pub fn unify(a: Wording, b: Wording, share: Share) -> Wording? {
 
   claim if result is some(unified) { keeps_share(unified, share) }
 
+  // A wording takes any line that it already stands for, and gains no slot by it.
+  claim if stands_for(a, b) and keeps_share(a, share) {
+    result is some(unified) and unified.words == a.words
+  }
+
   _ = try similarity(a, b, share)
   var words = List<Word>()
   for at, word in a.words {

@@ -1,0 +1,52 @@
+// The terms that the steps of an add are described in.
+part of catalog
+
+proof fn all_in_order(kinds: [Kind]) {
+  require is_oldest_first(kinds)
+
+  claim every later in 0..kinds.size {
+    every earlier in 0..later {
+      kinds[earlier].id < kinds[later].id and kinds[earlier].first_line < kinds[later].first_line
+    }
+  }
+}
+
+// Whether all of the earlier kinds are still there, with the same words and all of their messages.
+spec fn keeps_kinds(later: [Kind], earlier: [Kind]) -> Bool {
+  earlier.size <= later.size and every at, kind in earlier {
+    later[at].id == kind.id
+      and later[at].first_line == kind.first_line
+      and later[at].wording.words == kind.wording.words
+      and wording.stands_for(later[at].wording, kind.wording)
+  }
+}
+
+// Whether the only change is that some kinds stand for more messages.
+spec fn has_same_kinds(later: Catalog, earlier: Catalog) -> Bool {
+  later.share == earlier.share
+    and later.next_id == earlier.next_id
+    and later.kinds.size == earlier.kinds.size
+    and keeps_kinds(later.kinds, earlier.kinds)
+}
+
+spec fn is_known(kinds: [Kind], id: Int, message: Wording) -> Bool {
+  any kind in kinds { kind.id == id and wording.stands_for(kind.wording, message) }
+}
+
+// Whether no kind that's older than this one stands for the message.
+spec fn is_oldest(kinds: [Kind], id: Int, message: Wording) -> Bool {
+  every kind in kinds {
+    if wording.stands_for(kind.wording, message) { id <= kind.id }
+  }
+}
+
+spec fn is_new(new_kinds: [Sample], at: Int, sample: Sample) -> Bool {
+  0 <= at < new_kinds.size
+    and wording.stands_for(new_kinds[at].wording, sample.wording)
+    and new_kinds[at].line <= sample.line
+}
+
+spec fn are_new_kinds(new_kinds: [Sample], share: Share) -> Bool {
+  (every added in new_kinds { wording.keeps_share(added.wording, share) })
+    and every at in 1..new_kinds.size { new_kinds[at - 1].line < new_kinds[at].line }
+}
