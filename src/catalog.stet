@@ -54,6 +54,16 @@ pub proof fn kinds_keep_share(of: Catalog, id: KindId, message: Wording, line: L
   all_in_order(of.kinds)
 }
 
+pub proof fn ids_are_unique(of: Catalog) {
+  claim every first in 0..of.kinds.size {
+    every second in 0..of.kinds.size {
+      if of.kinds[first].id == of.kinds[second].id { first == second }
+    }
+  }
+
+  all_in_order(of.kinds)
+}
+
 pub fn Catalog.new(share: Share) -> Catalog { Catalog { share } }
 
 // Unifies the kinds that have turned out to be the same. Returns, for each id that's gone, the id

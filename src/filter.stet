@@ -1,12 +1,13 @@
 // The arguments that choose lines, and the query that they stand for in a store.
 import cli
 import error
-import system
+import system { raw_name_bytes }
 import ./catalog { Kind, KindId }
 import ./manifest { Manifest }
 import ./pieces
 import ./probe { Condition }
 import ./search { Query }
+import ./wording { Wording }
 
 // A slot holds one word, so anything else would quietly match no line.
 pub type Value = Text
@@ -28,20 +29,85 @@ pub Filter is cli.Cli {
   new_after as "--new-after MARK"
 }
 
+// Whether --kind and --new-after allow this kind.
+spec fn Filter.allows_kind(self, kind: Kind, held: Manifest) -> Bool {
+  (@kind is none or @kind == kind.id) and match @new_after {
+    some(name) => held.marks.get(name) is some(line) and kind.first_line >= line
+    none => true
+  }
+}
+
+// Whether the line with these pieces has every text, value and slot that was asked for.
+spec fn Filter.allows_line(self, kind: Kind, line: [[u8]]) -> Bool {
+  (every text in @texts { pieces.joined(line).contains(raw_name_bytes(text)) })
+    and (every value in @values {
+      any piece in line { piece == raw_name_bytes(value) }
+    })
+    and every (slot, value) in @slots { has_in_slot(line, kind, slot, raw_name_bytes(value)) }
+}
+
+spec fn has_in_slot(line: [[u8]], kind: Kind, slot: Int, value: [u8]) -> Bool {
+  any word in 0..line.size / 2 {
+    kind.wording.is_slot(word, slot) and line[2 * word + 1] == value
+  }
+}
+
 pub fn Filter.query(self, held: Manifest) -> Query {
-  var conditions = List<Condition>()
+  // Every argument counts, and nothing else does.
+  claim if succeeds {
+    every kind in held.catalog.kinds {
+      every line: [[u8]] {
+        if pieces.is_cut(line) {
+          result.accepts(kind.id, line) == (@allows_kind(kind, held) and @allows_line(kind, line))
+        }
+      }
+    }
+  }
+
+  // A kind that had a message before the mark isn't new after it.
+  claim if succeeds and @new_after is some(name) and held.marks.get(name) is some(mark) {
+    every id in result.kinds {
+      every message: Wording { not held.catalog.has_message(id, message, mark - 1) }
+    }
+  }
+
+  proof catalog.ids_are_unique(held.catalog)
+  probes = probe.probes_for(@conditions(held))
+  Query { kinds: @wanted_kinds(held), probes }
+}
+
+fn Filter.conditions(self, held: Manifest) -> List<Condition> {
+  claim if succeeds {
+    every kind in held.catalog.kinds {
+      every line: [[u8]] {
+        if pieces.is_cut(line) and (@kind is none or @kind == kind.id) {
+          (every condition in result { probe.meets(line, condition) }) == @allows_line(kind, line)
+        }
+      }
+    }
+  }
+
+  proof catalog.ids_are_unique(held.catalog)
+  var in_slots = List<Condition>()
   if @kind is some(id) {
     kind = held.catalog.kinds.first_where(kind => kind.id == id)
       else fail error.other("there's no kind {id}, or a merge has unified it with another")
-    for (slot, value) in @slots { conditions.push(slot_condition(kind, slot, value)) }
+    for (slot, value) in @slots { in_slots.push(slot_condition(kind, slot, value)) }
   }
 
-  for value in @values { conditions.push(:value(system.raw_name_bytes(value))) }
-  for text in @texts { conditions.push(:text(system.raw_name_bytes(text))) }
-  Query { kinds: @wanted_kinds(held), probes: probe.probes_for(conditions) }
+  values: List<Condition> = @values.map(value => :value(raw_name_bytes(value)))
+  texts: List<Condition> = @texts.map(text => :text(raw_name_bytes(text)))
+  in_slots + values + texts
 }
 
 fn Filter.wanted_kinds(self, held: Manifest) -> Set<KindId> {
+  claim if succeeds {
+    every id: KindId {
+      result.has(id)
+        == any kind in held.catalog.kinds { kind.id == id and @allows_kind(kind, held) }
+    }
+  }
+
   new_from = match @new_after {
     some(name) => held.marks.get(name) else fail error.other("there's no mark {name}")
     none => 1
@@ -58,6 +124,14 @@ fn Filter.wanted_kinds(self, held: Manifest) -> Set<KindId> {
 // This goes by the slot's position, since a segment's template has a fixed piece there if all of
 // its lines have the same value.
 fn slot_condition(kind: Kind, slot: Size, value: Value) -> Condition {
+  claim if succeeds {
+    every line: [[u8]] {
+      if pieces.is_cut(line) {
+        probe.meets(line, result) == has_in_slot(line, kind, slot, raw_name_bytes(value))
+      }
+    }
+  }
+
   word = kind.wording.word_of_slot(slot) else fail error.other("kind {kind.id} has no slot {slot}")
-  :value_at(pieces.position_of_word(word), system.raw_name_bytes(value))
+  :value_at(pieces.position_of_word(word), raw_name_bytes(value))
 }

@@ -140,8 +140,19 @@ pub fn unify(a: Wording, b: Wording, share: Share) -> Wording? {
   Wording { words, most_fixed: max(a.most_fixed, b.most_fixed) }
 }
 
-// Returns which word is the slot with this number. Words are counted from 0, and slots from 1.
+// Whether the word at this position is the slot with this number. Words are counted from 0, and
+// slots from 1.
+pub spec fn Wording.is_slot(self, at: Int, slot: Int) -> Bool {
+  0 <= at < @words.size
+    and @words[at] is :slot
+    and @words[..at].count(word => word is :slot) == slot - 1
+}
+
+// Returns which word is the slot with this number.
 pub fn Wording.word_of_slot(self, slot: Size) -> Size? {
+  claim every at in 0..@words.size { @is_slot(at, slot) == (result == at) }
+  claim if result is some(at) { at < @words.size }
+
   var slots = 0
   for at, word in @words {
     if word is :slot {
