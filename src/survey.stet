@@ -2,6 +2,7 @@
 // work of choosing a kind is done once for each of them, and not for each line.
 part proofs/survey
 
+import ./delimited { ended }
 import ./pieces { is_cut }
 import ./wording { Wording, is_variable, is_wording_of }
 
@@ -82,7 +83,7 @@ fn write_key(line: [u8], edit key: List<u8>) {
   key.clear()
   line_pieces = pieces.cut(line)
   for word in 0..line_pieces.size / 2 {
-    invariant key == spaced(fixed_texts(line_pieces)[..word])
+    invariant key == ended(fixed_texts(line_pieces)[..word], ' ')
 
     piece = line_pieces[pieces.position_of_word(word)]
     if not wording.is_number_like(piece) { key.extend(piece) }
