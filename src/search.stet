@@ -1,6 +1,7 @@
 // Finds a segment's matching lines from its templates and columns, without rebuilding any.
 import ./catalog { KindId }
 import ./column { Column }
+import ./pieces
 import ./probe { Probe, Test }
 import ./segment { Group, Place, Segment }
 
@@ -101,11 +102,26 @@ pub fn Matches.places(self, within: Segment) -> List<Place> {
   within.places().filter(place => @rows_by_group[place.group] is some(rows) and rows[place.row])
 }
 
+// In a sealed segment, a search finds every line that matches, and no other.
+pub proof fn finds_the_matches(within: Segment, query: Query, lines: [[u8]], kinds: [KindId]) {
+  require within.holds(lines, kinds)
+
+  claim if within.places() returns _
+      and find(within, query) returns found
+      and found.places(within) returns places {
+    every index, text in lines {
+      any line: [[u8]] {
+        pieces.is_cut(line)
+          and pieces.joined(line) == text
+          and places.any(place => place.line == index) == query.accepts(kinds[index], line)
+      }
+    }
+  }
+}
+
 // A group, with the columns that have been needed so far, by their positions.
 type Scan { group: read Group, unpacked: Map<Size, Column> = Map() }
-  claim every at, values in @unpacked {
-    @group.values_at(at) returns saved and identical(saved, values)
-  }
+  claim every at, values in @unpacked { @group.has_column(at, values) }
 
 fn Scan.rows_where_all_hold(edit self, probes: [Probe]) -> List<Bool> {
   claim if succeeds {
@@ -236,18 +252,5 @@ fn Scan.test_slot(edit self, edit rows: List<Size>, test: Test, at: Size) {
   }
 
   values = @unpacked.get_or_insert_by(at, () => @group.values_at(at))
-  prove @group.values_at(at) returns saved and identical(saved, values)
-  prove every row in 0..@group.line_count {
-    every value: [u8] {
-      if @group.has_value(row, at, value) { values.has_value(row, value) }
-    }
-  }
-
-  prove every row in 0..@group.line_count {
-    every line: [[u8]] {
-      if @group.has_line(row, line) { values.has_value(row, line[at]) }
-    }
-  }
-
   rows.retain(row => test.passes(values.value(row)))
 }

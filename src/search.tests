@@ -1,4 +1,3 @@
-import ./pieces
 import ./probe { Condition }
 
 const sample =

@@ -3,6 +3,7 @@
 import bytes { Bytes }
 import ./catalog { KindId }
 import ./column { Block, Column }
+import ./delimited { none_has }
 import ./numbers { Damaged, Numbers }
 import ./pieces
 import ./template { Template }
@@ -21,7 +22,26 @@ pub spec fn Group.has_line(self, row: Int, line: [[u8]]) -> Bool {
 }
 
 pub spec fn Group.has_value(self, row: Int, at: Size, value: [u8]) -> Bool {
-  if @values_at(at) returns values { values.has_value(row, value) } else { true }
+  @columns.get(at) is some(block) and any values: [[u8]] {
+    block.holds(values)
+      and values.size == @line_count
+      and 0 <= row < values.size
+      and values[row] == value
+  }
+}
+
+// Whether the column is the one for the slot at this position.
+pub spec fn Group.has_column(self, at: Size, values: Column) -> Bool {
+  every row in 0..@line_count {
+    every value: [u8] {
+      if @has_value(row, at, value) { values.has_value(row, value) }
+    }
+  }
+}
+
+// Whether the pieces in this row add up to the text.
+pub spec fn Group.has_text(self, row: Int, text: [u8]) -> Bool {
+  any line: [[u8]] { @has_line(row, line) and pieces.joined(line) == text }
 }
 
 pub type Segment { pub readonly groups: List<Group>, order: Numbers }
@@ -31,8 +51,23 @@ Segment is Bytes { is_saved = true }
 // Where a line's values are. `line` is its index in the segment.
 pub data Place { line: Size, group: Size, row: Size }
 
+// Whether the segment has just these lines, in this order and with these kinds.
+pub spec fn Segment.holds(self, lines: [[u8]], kinds: [KindId]) -> Bool {
+  any order: [u32] {
+    @order.holds(order) and order.size == lines.size == kinds.size and every line, group in order {
+      @has_line(group, row_of(order, line), kinds[line], lines[line])
+    }
+  }
+}
+
+pub spec fn Segment.has_line(self, group: Int, row: Int, kind: KindId, text: [u8]) -> Bool {
+  0 <= group < @groups.size and @groups[group].kind == kind and @groups[group].has_text(row, text)
+}
+
 // Splits a text in which every line, including the last, ends with a line feed.
 pub fn lines_of(text: [u8]) -> List<[u8]> {
+  claim none_has(result, '\n')
+
   var lines = text.split('\n').list()
   lines.pop()
   lines
@@ -46,6 +81,13 @@ pub data Sealed { contents: List<u8>, line_count: Size, text_bytes: Size }
 pub fn seal(text: [u8], kinds: [KindId]) -> Sealed {
   claim if succeeds { text_of(result.contents) == text }
 
+  // A search sees each line as it is, in its place and under its kind.
+  claim if succeeds {
+    any sealed: Segment {
+      bytes.spells(result.contents, sealed) and sealed.holds(lines_of(text), kinds)
+    }
+  }
+
   contents = bytes.encode(Segment.of(lines_of(text), kinds))
 
   // The store may soon have the only copy, so this is checked every time.
@@ -53,15 +95,39 @@ pub fn seal(text: [u8], kinds: [KindId]) -> Sealed {
   Sealed { contents, line_count: kinds.size, text_bytes: text.size }
 }
 
-pub fn open(sealed: [u8]) -> Segment { bytes.try_decode<Segment>(sealed) else fail Damaged {} }
+pub fn open(sealed: [u8]) -> Segment {
+  claim every saved: Segment {
+    if bytes.spells(sealed, saved) { succeeds and identical(result, saved) }
+  }
+
+  proof maps_go_by_entries()
+  bytes.try_decode<Segment>(sealed) else fail Damaged {}
+}
 
 fn text_of(sealed: [u8]) -> List<u8> { open(sealed).text() }
 
 fn Segment.of(lines: [[u8]], kinds: [KindId]) -> Segment {
   require lines.size == kinds.size
 
+  claim if none_has(lines, '\n') { result.holds(lines, kinds) }
+
   var lines_by_kind = Map<KindId, List<[u8]>>(), order = List<u32>()
   for index, kind in kinds {
+    spec entries = lines_by_kind.entry_list()
+
+    invariant order.size == index
+    invariant every group, entry in entries {
+      entry.value.size == order.count(each => each == group)
+        and (if none_has(lines, '\n') { none_has(entry.value, '\n') })
+    }
+
+    invariant every done, group in order {
+      group < entries.size
+        and entries[group].key == kinds[done]
+        and row_of(order, done) < entries[group].value.size
+        and entries[group].value[row_of(order, done)] == lines[done]
+    }
+
     group = lines_by_kind.position_or_insert(kind, [])
     lines_by_kind.value_at(group).push(lines[index])
     order.push(u32(group))
@@ -73,28 +139,70 @@ fn Segment.of(lines: [[u8]], kinds: [KindId]) -> Segment {
   }
 }
 
+// How many of the lines before this one are in its group.
+spec fn row_of(order: [u32], line: Int) -> Int {
+  require 0 <= line < order.size
+
+  order[..line].count(group => group == order[line])
+}
+
 fn Group.of(kind: KindId, lines: [[u8]]) -> Group {
+  claim result.kind == kind and result.line_count == lines.size
+  claim if none_has(lines, '\n') {
+    every row, line in lines { result.has_text(row, line) }
+  }
+
   rows = lines.map(line => pieces.cut(line))
   found = Template.of(rows)
   var columns = Map<Size, Block>()
   for at, piece in found.pieces {
+    invariant every done in 0..at {
+      if found.pieces[done] is :slot(_) and none_has(lines, '\n') {
+        columns.get(done) is some(block) and block.holds(rows.map(row => row[done]))
+      }
+    }
+
     if piece is :slot(_) { columns[at] = column.pack(rows.map(row => row[at])) }
   }
 
-  Group { kind, line_count: lines.size, template: found, columns }
+  group = Group { kind, line_count: lines.size, template: found, columns }
+  prove every index, row in rows {
+    if none_has(lines, '\n') { group.has_line(index, row) }
+  }
+
+  group
 }
 
 // Unpacks the values of the slot at this position.
 pub fn Group.values_at(self, at: Size) -> Column {
+  claim if succeeds { @has_column(at, result) }
+
   column.unpack(@columns.get(at) else fail Damaged {}, @line_count)
 }
 
 // Returns the place of every line, in order.
 pub fn Segment.places(self) -> List<Place> {
+  claim every lines: [[u8]] {
+    every kinds: [KindId] {
+      if succeeds and @holds(lines, kinds) {
+        result.size == lines.size == kinds.size and every line, place in result {
+          place.line == line and @has_line(place.group, place.row, kinds[line], lines[line])
+        }
+      }
+    }
+  }
+
   var rows = List.filled(@groups.size, 0), places = List<Place>()
-  for group in @order.unpack() {
+  unpacked = @order.unpack()
+  for line, group in unpacked {
+    invariant places.size == line
+    invariant every index, count in rows { count == unpacked[..line].count(each => each == index) }
+    invariant every done, place in places {
+      place.line == done and place.group == unpacked[done] and place.row == row_of(unpacked, done)
+    }
+
     if group >= rows.size { fail Damaged {} }
-    places.push(Place { line: places.size, group, row: rows[group] })
+    places.push(Place { line, group, row: rows[group] })
     rows[group] += 1
   }
 
