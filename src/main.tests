@@ -43,6 +43,16 @@ test "a last line with no line feed gets one only when more lines follow" with s
   })
 }
 
+test "a line that takes many reads to arrive stays one line" with scenarios {
+  with_store("--segment-bytes {each(10, 50_000)}", () => {
+    text = "first\n{"long ".repeat(40_000)}{each("", "\nlast\n")}"
+    write_file("long", text)
+    _ = output(each("add s", "add s long"), text)
+    expect output("cat s") == text
+    expect numbers_found("long") == "2"
+  })
+}
+
 test "mistakes are refused, and change nothing" with scenarios {
   with_store("", () => {
     _ = output("add s morning")
