@@ -333,6 +333,38 @@ test "whatever fails, a store is made or can still be made" with scenarios {
   with_store("", () => check_all_or_nothing("init t", reads: ["cat t"]))
 }
 
+test "of two inits at once, only one makes the store" with scenarios {
+  with_store("", () => check_concurrent("init t --share 50", "init t --share 90", reads: [
+    "info t",
+  ]))
+}
+
+test "a store with no lines isn't made again" with scenarios {
+  with_store("--share 80", () => {
+    _ = output("mark s v1")
+    before = output("info s")
+    expect run_command("init s") == refusal("there's already a store in s")
+    expect output("info s") == before
+  })
+}
+
+test "a merge that fails leaves no segments behind, and other people's files are kept"
+    with scenarios {
+  with_store("--segment-bytes 12", () => {
+    write_file("s/segments/notes.txt", "mine")
+
+    // The first two are joined and saved some batches before the last is read.
+    for line in ["a", "b"] { _ = output("add s", "{line}\n") }
+    _ = output("add s", "long enough\n".repeat(2 * store.segments_at_once()))
+    for line in ["c", "d"] { _ = output("add s", "{line}\n") }
+    last = 2 * store.segments_at_once() + 4
+    write_file("s/segments/{last}.segment", "lines")
+    expect run_command("merge s") == refusal("\"s/segments/{last}.segment\" is damaged")
+    expect read_file_bytes("s/segments/{last + 1}.segment") is none
+    expect read_file_bytes("s/segments/notes.txt") == "mine".bytes
+  })
+}
+
 test "a store can be read while an add waits for its input" with scenarios {
   with_morning(() => {
     adding = start_command("add s")
