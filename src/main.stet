@@ -7,8 +7,12 @@ import ./ingest
 import ./manifest { Manifest, SegmentBytes }
 import ./merge
 import ./reports
+import ./segment
 import ./store
 import ./wording { Share }
+
+// No command reads a saved segment without testing its checksum.
+claim never uses segment.open except [store.read_segment, segment.seal]
 
 // Stores repetitive log lines as templates and values, and searches them.
 type Command =

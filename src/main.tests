@@ -1,7 +1,8 @@
 // These tests run the real main on a simulated machine.
 import tasks
 import server/scenarios {
-  check_all_or_nothing, check_concurrent, read_file_bytes, run_command, start_command, write_file,
+  check_all_or_nothing, check_concurrent, main_host, read_file_bytes, run_command, start_command,
+  write_file,
 }
 import ./commands { counts, output, refusal }
 import ./model
@@ -395,6 +396,29 @@ test "a segment in another's place is reported" with scenarios {
       read_file_bytes("s/segments/2.segment") else panic("the store has this file"),
     )
     expect run_command("cat s") == refusal("\"s/segments/1.segment\" is damaged")
+  })
+}
+
+test "a missing segment is reported" with scenarios {
+  with_morning(() => {
+    main_host().edit_disk(disk => { _ = disk.files.swap_remove("s/segments/1.segment") })
+    expect run_command(each("cat s", "search s fan", "kinds s", "merge s"))
+      == refusal("\"s/segments/1.segment\": no such file or folder")
+  })
+}
+
+test "a damaged manifest stops every command, and nothing is written over" with scenarios {
+  with_morning(() => {
+    saved = read_file_bytes("s/manifest") else panic("the store has this file")
+
+    // Four zeros are the right checksum for nothing at all.
+    damaged = copy saved[..each(0, saved.size - 1)] + List.filled(each(0, 4), u8(0))
+    write_file("s/manifest", damaged)
+    expect run_command(each(Operation.all).arguments) == refusal("\"s/manifest\" is damaged")
+    expect read_file_bytes("s/manifest") == damaged
+
+    write_file("s/manifest", saved)
+    expect output("cat s") == morning
   })
 }
 

@@ -61,6 +61,8 @@ pub fn Manifest.encode(self) -> List<u8> {
 }
 
 pub fn decode(saved: [u8]) -> Manifest {
+  claim if succeeds { saved.le32(0) == crc.crc32c(0, saved[4..]) }
+
   if saved.size < 4 or saved.load_le32(0) != crc.crc32c(0, saved[4..]) { fail Damaged {} }
   bytes.try_decode<Manifest>(saved[4..]) else fail Damaged {}
 }

@@ -87,6 +87,10 @@ pub fn read_segment<R: Owned>(
   entry: Entry,
   read: fn(Segment) -> R fails Damaged,
 ) -> R {
+  claim before segment.open(opened) {
+    opened.size == entry.saved_bytes and crc.crc32c(0, opened) == entry.crc
+  }
+
   path = segment_path(store, entry.number)
   saved = io.read(path)
   if saved.size != entry.saved_bytes or crc.crc32c(0, saved) != entry.crc { fail damaged(path) }
