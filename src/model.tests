@@ -86,6 +86,7 @@ fn check_kinds(lines: [Line], share: Int, mark: Int) {
     own = found(lines, "--kind {kind}")
     expect own.size == count and cells[2] == "{own[0]}"
     check_wording(lines, kind, own, cells[3..], share)
+    expect found(lines, "--kind {kind} --new-after upgrade") == own.filter(_ => own[0] >= mark)
     counted.extend(own)
     if own[0] >= mark { new_kinds.push((kind, count)) }
   }
@@ -128,7 +129,11 @@ fn check_searches(lines: [Line], choice: u8) {
       == numbers_where(lines, line => line.words().has(token))
   }
 
-  sample = lines[Int(choice) % lines.size].spelled()
+  chosen = lines[Int(choice) % lines.size]
+  expect found(lines, chosen.words().map(word => "--value {word.spelling}").join(" "))
+    == numbers_where(lines, line => chosen.words().all(word => line.words().has(word)))
+
+  sample = chosen.spelled()
   for size in [1, 3, 7] {
     part = sample[Int(choice) % sample.size..].first_bytes(size)
     expect found(lines, "'{part}'") == numbers_where(lines, line => line.spelled().contains(part))
