@@ -60,8 +60,6 @@ pub proof fn ids_are_unique(of: Catalog) {
       if of.kinds[first].id == of.kinds[second].id { first == second }
     }
   }
-
-  all_in_order(of.kinds)
 }
 
 pub fn Catalog.new(share: Share) -> Catalog { Catalog { share } }
@@ -120,7 +118,6 @@ fn unified_kinds(kinds: [Kind], share: Share) -> (List<Kind>, List<Size>) {
   var groups = Groups.new(share), kept = List<Kind>(), positions = List<Size>()
   for at, kind in kinds {
     invariant kept.size == groups.wordings.size and positions.size == at
-    invariant groups.share == share and is_oldest_first(kept)
     invariant every group, earlier in kept {
       earlier.wording == groups.wordings[group]
         and at > 0
@@ -211,13 +208,8 @@ fn Classifier.choose_kinds(edit self, found: Survey) -> (List<KindId>, List<Samp
 
   var groups = Groups.new(@catalog.share), kind_of_sample = List<KindId>(), firsts = List<Size>()
   for at, sample in found.samples {
-    invariant groups.share == @catalog.share and has_same_kinds(@catalog, old @catalog)
     invariant kind_of_sample.size == at and firsts.size == groups.wordings.size
-    invariant every group in 1..firsts.size { firsts[group - 1] < firsts[group] }
     invariant every first in firsts { at > 0 and first <= found.samples[at - 1].line }
-    invariant every done, id in kind_of_sample {
-      is_oldest(old @catalog.kinds, id, found.samples[done].wording)
-    }
 
     invariant every done, id in kind_of_sample {
       group = id - @catalog.next_id

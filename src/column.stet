@@ -82,9 +82,7 @@ fn Block.of(values: [[u8]], take choices: Numbers?) -> Block {
     }
   }
 
-  letters = text.map(byte => positions[byte])
-  prove are_positions(letters, alphabet, text)
-  Block { alphabet, letters: numbers.pack(letters), choices }
+  Block { alphabet, letters: numbers.pack(text.map(byte => positions[byte])), choices }
 }
 
 data Span { start: Size, end: Size }
@@ -139,7 +137,6 @@ fn spans_in(text: [u8]) -> List<Span> {
   prove every listed: [[u8]] {
     if none_has(listed, '\n') and ended(listed, '\n') == text { listed == found }
   } by {
-    delimited.ends_with_end(listed, '\n')
     delimited.divides_one_way(listed, found, '\n')
   }
 

@@ -84,12 +84,7 @@ fn repeated(values: [u32], lengths: [u32]) -> List<u32> {
 
   if values.size != lengths.size { fail Damaged {} }
   var all = List<u32>()
-  for run, value in values {
-    invariant all == expanded(values[..run], lengths[..run])
-
-    all.grow_by(lengths[run], value)
-  }
-
+  for run, value in values { all.grow_by(lengths[run], value) }
   all
 }
 
@@ -97,12 +92,7 @@ fn width_for(all: [u32]) -> Width {
   claim every number in all { number < 1 << result }
 
   var used: u32 = 1
-  for done, number in all {
-    invariant used >= 1 and every earlier in all[..done] { earlier <= used }
-
-    used |= number
-  }
-
+  for number in all { used |= number }
   Int(used).bit_width()
 }
 

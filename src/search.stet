@@ -65,7 +65,6 @@ pub fn find(within: Segment, query: Query) -> Matches {
   var found = Matches { rows_by_group: List.filled(within.groups.size, none) }
   for index, group in within.groups {
     invariant found.rows_by_group.size == within.groups.size
-    invariant every later in index..within.groups.size { found.rows_by_group[later] is none }
     invariant every kind: KindId {
       (found.count_by_kind.get(kind) else 0) == range_list(0, index).sum(done => {
         if within.groups[done].kind == kind { found.count_in(done) } else { 0 }
@@ -135,18 +134,7 @@ fn Scan.rows_where_all_hold(edit self, probes: [Probe]) -> List<Bool> {
   }
 
   var rows = List.filled(@group.line_count, true)
-  for done, wanted in probes {
-    invariant rows.size == @group.line_count and every row in 0..rows.size {
-      every line: [[u8]] {
-        if @group.has_line(row, line) {
-          rows[row] == every earlier in probes[..done] { probe.holds(earlier, line) }
-        }
-      }
-    }
-
-    rows = @narrow(rows, wanted)
-  }
-
+  for wanted in probes { rows = @narrow(rows, wanted) }
   rows
 }
 

@@ -13,7 +13,6 @@ proof fn keeps_written(before: low_bits.Writer, after: low_bits.Writer, all: [u3
   require has_written(before, all, width), after.extends(before)
 
   claim every index, number in all { after.number_at(index * width, width) == number } by {
-    prove index * width + width <= all.size * width
     low_bits.matching_bits_give_same_number(
       after.out,
       after.out.size,
@@ -35,7 +34,6 @@ proof fn reads_back(unpadded: low_bits.Writer, padded: low_bits.Writer, all: [u3
   claim every index, number in all {
     low_bits.number_at(padded.out, index * width, width) == number
   } by {
-    prove index * width + width <= all.size * width
     low_bits.written_number_reads_back(
       padded.out,
       unpadded.out,

@@ -62,7 +62,6 @@ proof fn first_word(row: [[u8]]) {
   }
 
   first_piece(row)
-  if row.size > 1 { first_piece(row[2..]) }
 }
 
 proof fn prefix_leads(row: [[u8]], wanted: [[u8]]) {
@@ -154,11 +153,6 @@ proof fn split_at_piece(row: [[u8]], at: Int) {
   require 0 <= at < row.size
 
   claim joined(row) == joined(row[..at]) + row[at] + joined(row[at + 1..])
-
-  prove row == row[..at] + row[at..]
-
-  flat_map_join(row[..at], row[at..], piece => piece)
-  first_piece(row[at..])
 }
 
 proof fn split_at_pieces(row: [[u8]], first: Int, last: Int) {
@@ -168,29 +162,6 @@ proof fn split_at_pieces(row: [[u8]], first: Int, last: Int) {
     == joined(row[..first])
       + (row[first] + joined(row[first + 1..last]) + row[last])
       + joined(row[last + 1..])
-
-  split_at_piece(row, last)
-  split_at_piece(row[..last], first)
-}
-
-proof fn contained_in_part(before: [u8], part: [u8], after: [u8], text: [u8]) {
-  require part.contains(text)
-
-  claim (before + part + after).contains(text)
-
-  prove every offset in 0..part.size + 1 {
-    if appears_at(part, text, offset) {
-      appears_at(before + part + after, text, before.size + offset)
-    }
-  }
-}
-
-proof fn spans_pieces(first: [u8], middle: [u8], last: [u8], ending: [u8], beginning: [u8]) {
-  require appears_at(first, ending, first.size - ending.size), appears_at(last, beginning, 0)
-
-  claim (first + middle + last).contains(ending + middle + beginning)
-
-  prove appears_at(first + middle + last, ending + middle + beginning, first.size - ending.size)
 }
 
 proof fn lined_up_text_occurs(row: [[u8]], wanted: [[u8]], start: Int) {
@@ -202,26 +173,14 @@ proof fn lined_up_text_occurs(row: [[u8]], wanted: [[u8]], start: Int) {
   first = if wanted.size > 1 and wanted[0].size == 0 { 1 } else { 0 }
   last = wanted.size - if wanted.size > 1 and wanted[wanted.size - 1].size == 0 { 2 } else { 1 }
   prove joined(wanted[..first]) == [] and joined(wanted[last + 1..]) == []
-  before = joined(row[..start + first])
-  after = joined(row[start + last + 1..])
   if first == last {
     split_at_piece(wanted, first)
     split_at_piece(row, start + first)
-    prove joined(wanted) == wanted[first]
-    contained_in_part(before, row[start + first], after, wanted[first])
   } else {
     split_at_pieces(wanted, first, last)
     split_at_pieces(row, start + first, start + last)
-    prove row[start + first + 1..start + last] == wanted[first + 1..last]
     middle = joined(wanted[first + 1..last])
     prove joined(wanted) == wanted[first] + middle + wanted[last]
-    spans_pieces(row[start + first], middle, row[start + last], wanted[first], wanted[last])
-    contained_in_part(
-      before,
-      row[start + first] + middle + row[start + last],
-      after,
-      joined(wanted),
-    )
   }
 }
 

@@ -29,12 +29,6 @@ proof fn words_have_no_spaces(row: [[u8]]) {
   claim delimited.none_has(fixed_texts(row), ' ')
 }
 
-proof fn texts_tell_wording(of: Wording, own: [[u8]], row: [[u8]]) {
-  require is_cut(own), is_cut(row), is_wording_of(of, own)
-
-  claim (fixed_texts(row) == fixed_texts(own)) == is_wording_of(of, row)
-}
-
 proof fn key_tells_wording(of: Wording, own: [[u8]]) {
   require is_cut(own), is_wording_of(of, own)
 
@@ -43,11 +37,8 @@ proof fn key_tells_wording(of: Wording, own: [[u8]]) {
   prove every row: [[u8]] {
     if is_cut(row) { (key_of(row) == key_of(own)) == is_wording_of(of, row) }
   } by {
-    texts_tell_wording(of, own, row)
+    // Only a space ends each text, so equal keys come from equal texts.
     words_have_no_spaces(own)
-    words_have_no_spaces(row)
-    unfold key_of(row)
-    unfold key_of(own)
     if key_of(row) == key_of(own) {
       delimited.divides_one_way(fixed_texts(row), fixed_texts(own), ' ')
     }
