@@ -53,6 +53,14 @@ pub fn find(within: Segment, query: Query) -> Matches {
     }
   }
 
+  claim if succeeds {
+    every index, group in within.groups {
+      every row: Size {
+        if result.has(index, row) { row < group.line_count }
+      }
+    }
+  }
+
   // Each of those is counted once, under its template's kind.
   claim if succeeds {
     every kind: KindId {
