@@ -25,9 +25,9 @@
 ## Other rules
 - A line is any bytes up to a line feed. A last line with no line feed gets one when more lines are
   added, and whenever a search prints it.
-- A word is a slot from the start if it has two digits or more, or has one and begins with a digit
-  or a sign, or is lower-case hex. So `-9`, `5ms` and `e7` are slots, and `S1AP` and `eth0` are fixed
-  until similar lines show that they vary.
+- A word is a slot from the start if it has two digits or more, or has one and either begins with a
+  digit or a sign or is lower-case hex. So `-9`, `5ms` and `e7` are slots, and `S1AP`, `eth0` and
+  `face` are fixed until similar lines show that they vary.
 - Only lines with the same number of words share a kind, and a fixed word is shared only if it's in
   the same position. What separates the words doesn't count.
 - A line that fits several kinds gets the oldest, and keeps it until a merge unifies that kind. So

@@ -80,22 +80,38 @@ Counting them by kind took under 0.01 s, and a search for a value about 0.1 s.
 ## What's proved, and what's tested
 
 **Proved**
+
+These hold for the calls that succeed. That a valid command isn't refused is only tested.
 - Two wordings are unified only if they share the required proportion of each one's fixed words.
-  However many unifications came before, the result still fits each wording that went into it, and
-  still has that proportion of its fixed words. Telling fixed words from numbers is only tested.
-- A template fits every line that it was made from. When a search rules a template out by a text or
-  a value, no line that fits it could match. Saving templates, choosing them by kind, finding a
-  slot by its number and picking the lines in the other templates are only tested.
-- When a merge groups the kinds, each goes to a kind that fits it and is at least as old. When it
-  chooses segments to join, it takes each once, in order. Rewriting them is only tested.
+  Through any adds and merges, a kind still fits each line that it was given, and still has that
+  proportion of the line's fixed words.
+- When a message comes again, in the same batch of lines or a later one, it gets a kind that had
+  appeared by the time that the message first did. A merge never makes a message's kind look newer,
+  and `--new-after` leaves out every kind that appeared before the mark.
+- A sealed segment holds each of its lines, in order and with the kind that it was given, and its
+  packed columns give back their values.
+- In such a segment, a search picks every line that meets all of the conditions on the command line,
+  and no other, whichever templates it skips. Each of those lines is counted once, under its kind.
+- When a merge chooses segments to join, it takes each once, in order.
+- No command opens a saved segment or accepts a manifest unless its checksum is right.
+
+The proofs stop at a catalog of kinds and at a single segment. The code that joins those up into a
+store is only tested: splitting the input into lines and numbering them, passing each batch to be
+classified and sealed, saving the kinds and marks, giving lines their new kinds in a merge, parsing
+the command line, adding up the segments' counts and printing the lines that were picked.
 
 **Checked on every call**
-- Before a segment is saved, it's read back and compared with its lines, byte for byte.
+- Before a segment is saved, its text is rebuilt and compared with its lines, byte for byte.
+- When a manifest is read, its kinds have to be in order of age, and each has to have the required
+  proportion of fixed words. A batch's line numbers have to come after every kind's first line.
 
 **Only tested**
 - A whole store gives back every line exactly, a search finds just the lines that match, each line
   is counted once, and an old message is never listed as new. Generated adds and merges are compared
   with a plain list of lines, and a script runs two million lines through the built program.
+- Words are separated by the bytes that are listed above, and numbers are told from fixed words as
+  NOTES.md says. A store that an earlier build saved, in src/samples, is read and added to as it was
+  then.
 - A command happens completely or not at all, under simulated kills, power cuts and disk failures,
-  and beside other commands.
-- A changed, truncated or swapped file is reported.
+  and beside other commands. A reader that's stuck doesn't hold up a merge, or lose lines to it.
+- A changed, truncated, missing or swapped file is reported.
