@@ -1,5 +1,5 @@
 #!/usr/bin/env python3
-"""Merges a store while a reader of it is stuck on a full pipe, which the simulated machine lacks."""
+"""Merges a store with $PROGRAM while a reader of it is stuck on a full pipe."""
 import os
 import subprocess
 
@@ -9,8 +9,9 @@ def command(name, *arguments):
 
 
 def run(name, *arguments, text=b""):
-    return subprocess.run(
-        command(name, *arguments), input=text, stdout=subprocess.PIPE, check=True, timeout=60).stdout
+    done = subprocess.run(
+        command(name, *arguments), input=text, stdout=subprocess.PIPE, check=True, timeout=60)
+    return done.stdout
 
 
 # Each pair of adds makes two segments that a merge joins, with far more text than a pipe holds.
