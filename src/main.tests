@@ -168,6 +168,22 @@ test "lines are counted by kind, commonest first" with scenarios {
   })
 }
 
+test "copies of a line are counted under one kind, whichever segments they're in" with scenarios {
+  // The last line is like both of the kinds before it, and more like the newer.
+  text = """
+    INFO cell went from idle to active cause load
+    INFO cell went from locked to failed cause load
+    WARN cell went from blocked to idle cause load
+    INFO cell went from blocked to idle cause load
+
+    """
+  with_store("--segment-bytes {text.size}", () => {
+    _ = output("add s", text.repeat(2))
+    _ = output("merge s")
+    expect counts("kinds s 'INFO cell went from blocked'") == [(1, 2)]
+  })
+}
+
 test "a wording can't send escapes to the terminal" with scenarios {
   with_store("", () => {
     _ = output("add s", "red\u{1b}c\n")
