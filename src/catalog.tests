@@ -41,6 +41,29 @@ test "a line that fits two kinds gets the older" {
   expect classifier.kinds_of(["a b c d", "a b c e"], 3) == [1, 2]
 }
 
+table Token | spelling: Str {
+  up        | "up"
+  down      | "down"
+  number    | "7"
+}
+
+// These never make more kinds than a wording is compared with.
+type Batch = List<[Token; 5]> where it.size <= 30
+
+test "until a merge, a message always gets the same kind" (batches: [Batch; 3], share: Share) {
+  var classifier = Classifier(Catalog(share)), first_kinds = Map<Text, KindId>(), next_line = 1
+  for _ in 0..2 {
+    for batch in batches {
+      lines = batch.map(tokens => tokens.map(token => token.spelling).join(" "))
+      for index, kind in classifier.kinds_of(lines.map(line => line.bytes), next_line) {
+        expect first_kinds.get_or_insert(lines[index], kind) == kind
+      }
+
+      next_line += lines.size
+    }
+  }
+}
+
 // Each line comes in a batch of its own, so none is grouped with another.
 fn catalog_of(lines: [Str], share: Share) -> Catalog {
   var classifier = Classifier(Catalog(share))
