@@ -18,8 +18,11 @@ pub type Groups {
 
 pub fn Groups.new(share: Share) -> Groups { Groups { share } }
 
-// Unifies the wording with the most similar group that can take it, or else begins a group with it.
+// Unifies the wording with the oldest group that can take it, or else begins a group with it.
 // Returns the group's number. Groups are numbered in the order that they began.
+//
+// It has to be the oldest, since that's where later copies of the line will go. A group only loses
+// fixed words, so one that can't take the wording now never comes to fit it.
 pub fn Groups.add(edit self, added: Wording) -> Size {
   proved require wording.keeps_share(added, @share)
 
@@ -34,7 +37,7 @@ pub fn Groups.add(edit self, added: Wording) -> Size {
   }
 
   keys = index_keys(added)
-  if @most_similar(added, keys) is some(group)
+  if @oldest_similar(added, keys) is some(group)
       and wording.unify(@wordings[group], added, @share) is some(unified) {
     @wordings[group] = unified
     return group
@@ -46,13 +49,12 @@ pub fn Groups.add(edit self, added: Wording) -> Size {
   group
 }
 
-// A tie goes to the older group.
-fn Groups.most_similar(self, added: Wording, keys: [u64]) -> Size? {
-  scored = @candidates(added, keys).filter_map(group => {
-    (try wording.similarity(@wordings[group], added, @share), group)
-  })
+fn Groups.oldest_similar(self, added: Wording, keys: [u64]) -> Size? {
+  for group in @candidates(added, keys).sorted() {
+    if wording.are_similar(@wordings[group], added, @share) { return group }
+  }
 
-  (try scored.min_by(((shared, group)) => (-shared, group))).1
+  none
 }
 
 // A group that may lack only n of the wording's fixed words has at least one of any n + 1 of them,

@@ -9,8 +9,9 @@ test "similar lines share a group" {
   expect groups_of(lines, 100) == [0, 1, 2, 3, 1, 3]
 }
 
-test "a line joins the most similar group, and the older of two that tie" {
-  expect groups_of(["a b c x y", "p q c d e", "a q c d e"], 40) == [0, 1, 1]
+test "a line joins the oldest group that can take it, even if another is more similar" {
+  expect groups_of(["a b c x y", "p q c d e", "a q c d e"], 40) == [0, 1, 0]
+  expect groups_of(["a b c x y", "p q c d e", "a q c d e"], 50) == [0, 1, 1]
   expect groups_of(["a b x y", "p q c d", "a b c d"], 50) == [0, 1, 0]
 }
 
@@ -35,8 +36,8 @@ test "the index misses no group that could take a wording" (lines: List<[Token; 
   var groups = Groups.new(share)
   for tokens in lines.first_items(max_candidates / 4) {
     added = Wording.of_line(line_of(tokens))
-    could_join = groups.wordings.any(group => wording.unify(group, added, share) is not none)
-    count_before = groups.wordings.size
-    expect (groups.add(added) < count_before) == could_join
+    oldest = groups.wordings.find_where(group => wording.unify(group, added, share) is not none)
+    expected = oldest else groups.wordings.size
+    expect groups.add(added) == expected
   }
 }

@@ -88,24 +88,24 @@ pub spec fn keeps_share(wording: Wording, share: Share) -> Bool {
   100 * fixed_count(wording.words) >= share * wording.most_fixed
 }
 
-// Returns how many fixed words the two share, or none if they may not be unified.
-pub fn similarity(a: Wording, b: Wording, share: Share) -> Size? {
-  claim (result is not none)
+// Whether the two may be unified.
+pub fn are_similar(a: Wording, b: Wording, share: Share) -> Bool {
+  claim result
     == (a.words.size == b.words.size
       and 100 * shared_count(a.words, b.words) >= share * max(a.most_fixed, b.most_fixed))
 
-  if a.words.size != b.words.size { return none }
+  if a.words.size != b.words.size { return false }
   var shared = 0
   for at, word in a.words {
     if word is :fixed(_) and word == b.words[at] { shared += 1 }
   }
 
-  if 100 * shared >= share * max(a.most_fixed, b.most_fixed) { shared } else { none }
+  100 * shared >= share * max(a.most_fixed, b.most_fixed)
 }
 
 // Returns the wording that has a slot wherever the two differ, or none if they share too little.
 pub fn unify(a: Wording, b: Wording, share: Share) -> Wording? {
-  claim (result is not none) == (similarity(a, b, share) is not none)
+  claim (result is not none) == are_similar(a, b, share)
 
   // They share the required proportion of each one's fixed words.
   claim if result is not none {
@@ -131,7 +131,7 @@ pub fn unify(a: Wording, b: Wording, share: Share) -> Wording? {
     result is some(unified) and unified.words == a.words
   }
 
-  _ = try similarity(a, b, share)
+  if not are_similar(a, b, share) { return none }
   var words = List<Word>()
   for at, word in a.words {
     words.push(if word == b.words[at] { word } else { :slot })
