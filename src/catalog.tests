@@ -88,3 +88,16 @@ test "kinds aren't unified through a third that's like both" {
   expect known.unify_kinds().is_empty()
   expect known.shown() == ["1 from 1: a b c <1>", "3 from 3: a b y x"]
 }
+
+test "long kinds are unified, even if another begins as one of them does" {
+  var known = catalog_of(
+    [
+      "on ".repeat(150) + "idle ".repeat(350),
+      "off ".repeat(150) + "busy ".repeat(350),
+      "on ".repeat(150) + "busy ".repeat(350),
+    ],
+    70,
+  )
+
+  expect known.unify_kinds() == Map.of_pairs([(3, 2)])
+}
