@@ -28,14 +28,16 @@ test "a group is found among many that have its common words" {
 
 type Token = a | b | c | number
 
-fn line_of(tokens: [Token]) -> Text {
-  tokens.map(token => if token is :number { "7" } else { token.name }).join(" ")
+// Each token stands for `width` words.
+fn line_of(tokens: [Token], width: Size) -> Text {
+  tokens.map(token => "{if token is :number { "7" } else { token.name }} ".repeat(width)).join("")
 }
 
 test "the index misses no group that could take a wording" (lines: List<[Token; 4]>, share: Share) {
+  width = each(1, 10, max_candidates)
   var groups = Groups.new(share)
-  for tokens in lines.first_items(max_candidates / 4) {
-    added = Wording.of_line(line_of(tokens))
+  for tokens in lines.first_items(max_candidates + 1) {
+    added = Wording.of_line(line_of(tokens, width))
     oldest = groups.wordings.find_where(group => wording.unify(group, added, share) is not none)
     expected = oldest else groups.wordings.size
     expect groups.add(added) == expected
