@@ -63,13 +63,16 @@ fn Groups.candidates(self, added: Wording, keys: [u64]) -> List<Size> {
   may_lack = keys.size - added.words_to_share(@share)
   rarest = keys.sorted_by(key => @index.get(key)?.size else 0).first_items(may_lack + 1)
 
-  var found = List<Size>()
+  var found = Set<Size>()
   for key in rarest {
     groups = @index.get(key) else continue
-    found.extend(groups.last_items(max_candidates - found.size))
+    for group in reverse groups {
+      if found.size == max_candidates { break }
+      found.add(group)
+    }
   }
 
-  found
+  found.keys()
 }
 
 // A hash of each fixed word, with its position and the wording's length. A wording that's all slots
