@@ -24,6 +24,8 @@ fn with_store(settings: Str, scene: fn()) {
   })
 }
 
+fn saved_file(path: Str) -> List<u8> { read_file_bytes(path) else panic("the store has this file") }
+
 test "lines come back as they were added, whatever the size of a segment" with scenarios {
   with_store("--segment-bytes {each(1, 50, 86, 1000)}", () => {
     expect output("cat s") == ""
@@ -226,7 +228,7 @@ test "info shows what a store holds" with scenarios {
   with_store("--share 80 --segment-bytes 500", () => {
     _ = output("add s", "fan 1\nfan 2")
     _ = output("mark s v2")
-    saved = read_file_bytes("s/segments/1.segment") else panic("the store has this file")
+    saved = saved_file("s/segments/1.segment")
     expect output("info s") == """
       lines: 2
       kinds: 1
@@ -397,7 +399,7 @@ test "a store can be read while an add waits for its input" with scenarios {
 test "a changed or truncated file is reported" (position: u16, flipped: u8) with scenarios {
   with_morning(() => {
     path = each("s/manifest", "s/segments/1.segment")
-    var saved = read_file_bytes(path) else panic("the store has this file")
+    var saved = saved_file(path)
     at = Int(position) % saved.size
     if flipped == 0 { saved.truncate(at) } else { saved[at] ^= flipped }
     write_file(path, saved)
@@ -407,10 +409,7 @@ test "a changed or truncated file is reported" (position: u16, flipped: u8) with
 
 test "a segment in another's place is reported" with scenarios {
   with_morning(() => {
-    write_file(
-      "s/segments/1.segment",
-      read_file_bytes("s/segments/2.segment") else panic("the store has this file"),
-    )
+    write_file("s/segments/1.segment", saved_file("s/segments/2.segment"))
     expect run_command("cat s") == refusal("\"s/segments/1.segment\" is damaged")
   })
 }
@@ -425,7 +424,7 @@ test "a missing segment is reported" with scenarios {
 
 test "a damaged manifest stops every command, and nothing is written over" with scenarios {
   with_morning(() => {
-    saved = read_file_bytes("s/manifest") else panic("the store has this file")
+    saved = saved_file("s/manifest")
 
     // Four zeros are the right checksum for nothing at all.
     damaged = copy saved[..each(0, saved.size - 1)] + List.filled(each(0, 4), u8(0))
@@ -435,6 +434,17 @@ test "a damaged manifest stops every command, and nothing is written over" with 
 
     write_file("s/manifest", saved)
     expect output("cat s") == morning
+  })
+}
+
+test "a manifest from before a merge doesn't get the merged segment removed" with scenarios {
+  with_morning(() => {
+    stale = saved_file("s/manifest")
+    _ = output("merge s")
+    write_file("s/manifest", stale)
+    marked = run_command("mark s v2")
+    expect segment_files() == [1, 3]
+    expect marked == refusal("\"s/segments/2.segment\": no such file or folder")
   })
 }
 
