@@ -448,6 +448,46 @@ test "a manifest from before a merge doesn't get the merged segment removed" wit
   })
 }
 
+type Mishap = segment_lost | segment_cut_short | stale_manifest | foreign_manifest
+
+// Leaves s with a manifest that doesn't go with its segments.
+fn Mishap.happen(self) {
+  match self {
+    :segment_lost => {
+      path = "s/segments/{each(1, 2)}.segment"
+      main_host().edit_disk(disk => { _ = disk.files.swap_remove(path) })
+    }
+    :segment_cut_short => {
+      path = "s/segments/{each(1, 2)}.segment"
+      write_file(path, saved_file(path)[..10])
+    }
+    :stale_manifest => {
+      stale = saved_file("s/manifest")
+      _ = output("merge s")
+      write_file("s/manifest", stale)
+    }
+    :foreign_manifest => {
+      _ = output("init t")
+      _ = output("add t", "another store's line\n")
+      write_file("s/manifest", saved_file("t/manifest"))
+    }
+  }
+}
+
+fn store_files() -> List<List<u8>> {
+  segment_files().map(n => saved_file("s/segments/{n}.segment")) + [saved_file("s/manifest")]
+}
+
+test "if the manifest and the segments disagree, commands fail and touch nothing" with scenarios {
+  with_morning(() => {
+    each(Mishap.all).happen()
+    before = store_files()
+    failed = run_command(each(Operation.all).arguments)
+    expect failed.exit_code == 1 and failed.stderr.starts_with("radiolog: \"s/segments/")
+    expect store_files() == before
+  })
+}
+
 test "segments that have lost their manifest aren't written over" with scenarios {
   with_store("", () => {
     write_file("t/segments/1.segment", "lines")
