@@ -282,10 +282,13 @@ test "a merge replaces only the segments that it has to" with scenarios {
   })
 }
 
+// The size stays the same, so the damage only shows when the file is read.
+fn damage(path: Str) { write_file(path, saved_file(path).reversed()) }
+
 test "a merge that meets a damaged segment changes nothing" with scenarios {
   with_morning(() => {
     before = output("info s")
-    write_file("s/segments/2.segment", "lines")
+    damage("s/segments/2.segment")
     expect run_command("merge s") == refusal("\"s/segments/2.segment\" is damaged")
     expect output("info s") == before and segment_files() == [1, 2]
   })
@@ -377,7 +380,7 @@ test "a merge that fails leaves no segments behind, and other people's files are
     _ = output("add s", "long enough\n".repeat(2 * store.segments_at_once()))
     for line in ["c", "d"] { _ = output("add s", "{line}\n") }
     last = 2 * store.segments_at_once() + 4
-    write_file("s/segments/{last}.segment", "lines")
+    damage("s/segments/{last}.segment")
     expect run_command("merge s") == refusal("\"s/segments/{last}.segment\" is damaged")
     expect read_file_bytes("s/segments/{last + 1}.segment") is none
     expect read_file_bytes("s/segments/notes.txt") == "mine".bytes

@@ -49,6 +49,7 @@ pub fn change<R: Owned, E>(store: Path, edit_store: fn(edit Manifest) -> R fails
   require_store(store)
   _lock = io.lock("{store}/")
   var changed = load_manifest(store)
+  require_segments(store, changed)
   first_new = changed.next_segment
   outcome = edit_store(edit changed) catch failure {
     remove_segments(store, number => number >= first_new)
@@ -123,6 +124,16 @@ pub fn scan<R: Copy + Owned, E>(
 fn require_store(store: Path) {
   if not io.exists(manifest_path(store)) {
     fail error.other("there's no store in {store}. `radiolog init` makes one")
+  }
+}
+
+// A change removes or overwrites the segments that the manifest doesn't list. If it has the wrong
+// manifest, as after a partial restore, those may be the only copy of some lines.
+fn require_segments(store: Path, held: Manifest) {
+  for entry in held.segments {
+    path = segment_path(store, entry.number)
+    found = io.stat(path) else fail io.error(path, :missing)
+    if found.size != entry.saved_bytes { fail damaged(path) }
   }
 }
 
