@@ -77,6 +77,16 @@ test "a reader that goes away ends the tool with 141" with scenarios {
   })
 }
 
+test "an add that stored its lines succeeds, even if nobody reads its summary" with scenarios {
+  with_store("", () => {
+    process = start_command("add s morning")
+    process.close_output()
+    exit_code = process.wait_for_exit(1m)
+    expect output("cat s") == morning
+    expect exit_code == 0
+  })
+}
+
 fn numbers_found(conditions: Str) -> Text {
   output("search s -n {conditions}").lines().map(line => line.cut(':').0).join(" ")
 }

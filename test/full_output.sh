@@ -1,0 +1,20 @@
+#!/bin/sh
+# Runs each command of $PROGRAM with its output on a full disk.
+set -eu
+
+echo 'fan 1 on' > lines
+"$PROGRAM" init store
+"$PROGRAM" add store lines
+
+# A report fails. A change doesn't, since it's saved before its summary is printed.
+for report in cat search kinds info; do
+  code=0
+  "$PROGRAM" $report store > /dev/full 2> errors || code=$?
+  [ $code = 1 ]
+  grep -q 'the disk is full' errors
+done
+
+for change in 'add store lines' 'mark store v2' 'merge store'; do
+  "$PROGRAM" $change > /dev/full 2> errors
+  grep -q 'the change was saved' errors
+done
