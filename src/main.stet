@@ -68,6 +68,9 @@ fn merge_store(folder: Path) {
 }
 
 fn run(command: Command) {
+  // A plain print that's lost ends the program with 101, whatever the command has done.
+  claim never uses Console except [io.with_stdout, io.write_stdout]
+
   match command {
     :init(folder, settings) => {
       store.create(folder.path(), Manifest(settings.share, settings.segment_bytes))
