@@ -45,26 +45,36 @@ data Display {
 
 Display is cli.Cli { numbered as "-n --numbered" }
 
+// Prints the summary of a change that's been saved. If that made the command fail, a script would
+// try again, and add its lines twice.
+fn confirm(summary: Str) {
+  io.write_stdout("{summary}\n") catch e {
+    Log.line("radiolog: the change was saved, but its summary was lost: {e}")
+  }
+}
+
 fn add(folder: Path, file: Path?) {
   added = store.change(folder, (edit changed) => {
     ingest.add(folder, edit changed, io.reader_or_stdin(file))
   })
 
-  if added.line_count == 0 { return Console.print("added no lines") }
+  if added.line_count == 0 { return confirm("added no lines") }
   lines = added.line_count.with_noun("line", "lines")
   kinds = added.new_kinds.with_noun("new kind", "new kinds")
-  Console.print("added {lines} from line {added.first_line}, with {kinds}")
+  confirm("added {lines} from line {added.first_line}, with {kinds}")
 }
 
 fn mark(folder: Path, name: Str, before: LineNumber?) {
   line = store.change(folder, (edit changed) => changed.mark(name, before))
-  Console.print("marked {name} before line {line}")
+  confirm("marked {name} before line {line}")
 }
 
 fn merge_store(folder: Path) {
   merged = store.change(folder, (edit changed) => merge.run(folder, edit changed))
-  Console.print("kinds: {merged.kinds.before} -> {merged.kinds.after}")
-  Console.print("segments: {merged.segments.before} -> {merged.segments.after}")
+  confirm("""
+    kinds: {merged.kinds.before} -> {merged.kinds.after}
+    segments: {merged.segments.before} -> {merged.segments.after}
+    """)
 }
 
 fn run(command: Command) {
