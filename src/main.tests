@@ -196,6 +196,13 @@ test "copies of a line are counted under one kind, whichever segments they're in
   })
 }
 
+test "a wording shows tabs and carriage returns as spaces" with scenarios {
+  with_store("", () => {
+    _ = output("add s", "fan\t900\rrpm\r\n")
+    expect output("kinds s").ends_with("  fan <1> rpm\n")
+  })
+}
+
 test "a wording can't send escapes to the terminal" with scenarios {
   with_store("", () => {
     _ = output("add s", "red\u{1b}c\n")
