@@ -164,7 +164,8 @@ pub fn Wording.word_of_slot(self, slot: Size) -> Size? {
   none
 }
 
-// Shows the wording with the gaps of one of its lines, and with its slots numbered from 1.
+// Shows the wording with the gaps of one of its lines, and with its slots numbered from 1. Tabs and
+// carriage returns become spaces, since a table can't hold them.
 pub fn Wording.text(self, example: [u8]) -> Text {
   var shown = List<u8>(), slots = 0
   for at, piece in pieces.cut(example) {
@@ -176,5 +177,5 @@ pub fn Wording.text(self, example: [u8]) -> Text {
     }
   }
 
-  shown.trim().utf8_lossy()
+  shown.trim().utf8_lossy().replace("\t", " ").replace("\r", " ")
 }
