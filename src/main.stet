@@ -1,4 +1,5 @@
 // radiolog: a log store that keeps lines as templates and values. README.md describes the commands.
+import bytes
 import cli
 import io
 import ./catalog { LineNumber }
@@ -11,8 +12,9 @@ import ./segment
 import ./store
 import ./wording { Share }
 
-// No command reads a saved segment without testing its checksum.
+// No command reads a saved segment or a manifest without testing its checksum.
 claim never uses segment.open except [store.read_segment, segment.seal]
+claim never uses bytes.try_decode except [segment.open, manifest.decode]
 
 // Stores repetitive log lines as templates and values, and searches them.
 type Command =
