@@ -64,6 +64,8 @@ pub proof fn ids_are_unique(of: Catalog) {
 
 pub fn Catalog.new(share: Share) -> Catalog { Catalog { share } }
 
+pub fn Catalog.ids(self) -> Set<KindId> { Set.of(@kinds.map(kind => kind.id)) }
+
 // Unifies the kinds that have turned out to be the same. Returns, for each id that's gone, the id
 // of the kind that now has its lines.
 pub fn Catalog.unify_kinds(edit self) -> Map<KindId, KindId> {

@@ -4,7 +4,8 @@ import unicode
 import ./catalog { KindId }
 import ./filter { Filter }
 import ./manifest { Manifest }
-import ./search { Effort }
+import ./search { Effort, Matches, Query }
+import ./segment { Segment }
 import ./store
 
 pub fn cat(folder: Path, held: Manifest) {
@@ -22,18 +23,28 @@ pub fn cat(folder: Path, held: Manifest) {
   })
 }
 
+// A query only has kinds from the catalog, so the lines of any other would quietly be left out.
+fn matches_in(opened: Segment, query: Query, known: Set<KindId>) -> Matches {
+  if not opened.groups.all(group => known.has(group.kind)) {
+    panic("a segment has a kind that isn't in the catalog")
+  }
+
+  search.find(opened, query)
+}
+
 // The matching lines of one segment.
 data Excerpt { text: List<u8>, line_count: Size, effort: Effort }
 
 pub fn print_matches(folder: Path, held: Manifest, wanted: Filter, numbered: Bool, stats: Bool) {
   query = wanted.query(held)
+  known = held.catalog.ids()
   var effort = Effort {}, rebuilt = 0
   io.with_stdout(print => {
     store.scan(
       folder,
       held,
       (opened, first_line) => {
-        found = search.find(opened, query)
+        found = matches_in(opened, query, known)
         places = found.places(opened)
         var text = List<u8>()
         opened.rebuild(places, edit text, (place, edit out) => {
@@ -62,11 +73,12 @@ pub fn print_matches(folder: Path, held: Manifest, wanted: Filter, numbered: Boo
 // Lists the kinds that have matching lines, commonest first. No line is rebuilt for this.
 pub fn print_kinds(folder: Path, held: Manifest, wanted: Filter) {
   query = wanted.query(held)
+  known = held.catalog.ids()
   var counts = Map<KindId, Size>()
   store.scan(
     folder,
     held,
-    (opened, _) => search.find(opened, query).count_by_kind,
+    (opened, _) => matches_in(opened, query, known).count_by_kind,
     more => {
       for kind, count in more { counts.get_or_insert(kind, 0) += count }
     },
