@@ -9,7 +9,24 @@
   there, or if both first came in one segment. Otherwise it's listed as new until a merge unifies
   them.
 - **How does the store know of an upgrade?** Here it's told, with a named mark between two lines. It
-  doesn't read timestamps, so a mark is for the whole store, and not for one radio unit.
+  doesn't read timestamps, so a mark is for the whole store, and not for one radio unit. A mark
+  waits for an add that's running, and goes after all of its lines, so a message that came through
+  that pipe after the upgrade counts as old. Should a mark be refused then, unless it has `--line`?
+- **Are `ff` in a hex dump, and `NA` in place of a number, fixed words?** Here they are, so such a
+  message gets a kind for most of its lines, and these are listed as new. 100,000 dumps of 32 bytes
+  made 81,000 kinds. With 40 fields that are `NA` half the time, an add's time also grows with about
+  the square of the lines: 5 s for 50,000, and 80 s for 200,000. `--share 20` avoids both, but
+  unifies other messages too freely. A store could instead be given words that are always values.
+- **Should a merge give each line its kind afresh?** Here it only unifies whole kinds. If that gives
+  an older kind a slot, later copies of a message may go to it while earlier ones stay where they
+  are, so `--kind` and `--new-after` find only some of the copies. Moving them would mean reading
+  more segments in a merge, and a kind could lose lines or get a later first line.
+- **Should a merge find every similar pair?** Here a wording is compared with at most 128 others. If
+  more kinds than that have its words, two similar ones may stay apart for good, and copies of a
+  message may be counted under both. Comparing them all takes time in the square of the kinds.
+- **Should the rest of a damaged store be readable?** Here a command stops at a damaged segment, and
+  may already have printed lines from before it. No later line can be read until the file is
+  restored. It could instead report the damage, carry on and exit with 1.
 
 ## Rules that must always hold
 1. Every line comes back exactly as I gave it, spacing and leading zeros included, in my order.
@@ -30,12 +47,11 @@
   `face` are fixed until similar lines show that they vary.
 - Only lines with the same number of words share a kind, and a fixed word is shared only if it's in
   the same position. What separates the words doesn't count.
-- A line that fits several kinds gets the oldest, and keeps it until a merge unifies that kind. So
-  if an older kind gains a slot, later copies of a message may be counted under that one.
+- A line or a kind that could join several kinds joins the oldest, and not the most similar.
 - Unified kinds take the oldest one's id, and the other ids are never used again. Slots are numbered
   from the left, so a merge that adds one renumbers those after it.
-- A wording is compared with at most 128 others. Among very many kinds that are made of the same few
-  words, two similar ones may stay apart, or be unified only by a later merge.
 - A text, `--value` and `--slot` may be repeated. A second value for any other option is refused.
 - A mark that exists moves only if `--line` is given.
-- A command stops at a damaged segment, and may already have printed lines from before it.
+- `add`, `mark` and `merge` are refused while a listed segment is missing or has the wrong size.
+  Other damage shows only when the segment is read, and `info` doesn't look at segments.
+- A listed wording shows tabs and carriage returns as spaces.

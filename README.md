@@ -61,18 +61,23 @@ A line matches if it meets all of the conditions:
 | `--new-after MARK` | is of a kind that first appeared after this upgrade |
 
 Words are separated by spaces, tabs, carriage returns and `= , ; : ( ) [ ] { } < > " ' |`. The exit
-code is 1 for a failure, 2 for a wrong command line, and otherwise 0, even if nothing matched.
+code is 1 for a failure, 2 for a wrong command line, and otherwise 0, even if nothing matched. A
+report whose reader has gone, as with `| head`, ends with 141. A change that was saved exits with 0,
+even if its summary couldn't be printed.
 
 If short messages that differ in a name, such as `login ann`, each get a kind of their own, use a
-lower `--share`. Every command loads all of the kinds, at a kilobyte or more of memory each, and
-lines that have no wording in common take more room than their text.
+lower `--share`. That also helps with hex dumps, and with rows of numbers and `NA`, which can
+otherwise make an add very slow. Every command loads all of the kinds, at a kilobyte or more of
+memory each, and lines that have no wording in common take more room than their text. Millions of
+blank lines, or one line of tens of megabytes, take gigabytes of memory to add.
 
 ## How it's stored
 
 `STORE/manifest` has the kinds, the marks and a checksum for each file in `STORE/segments`. A
 command takes effect when it replaces the manifest. A segment has a template for each kind in it, a
 bit-packed column of values for each slot, and each line's template number. Writers take turns, and
-readers carry on meanwhile.
+readers carry on meanwhile. Back up and restore a store as a whole: a change takes any segment that
+the manifest doesn't list for a leftover, and removes it.
 
 On four cores, five million made-up radio lines (427 MB) took 1.7 s to add and 56 MB to store.
 Counting them by kind took under 0.01 s, and a search for a value about 0.1 s.
@@ -104,14 +109,18 @@ the command line, adding up the segments' counts and printing the lines that wer
 - Before a segment is saved, its text is rebuilt and compared with its lines, byte for byte.
 - When a manifest is read, its kinds have to be in order of age, and each has to have the required
   proportion of fixed words. A batch's line numbers have to come after every kind's first line.
+- Each kind in a segment that's searched or counted has to be in the catalog.
 
 **Only tested**
 - A whole store gives back every line exactly, a search finds just the lines that match, each line
   is counted once, and an old message is never listed as new. Generated adds and merges are compared
   with a plain list of lines, and a script runs two million lines through the built program.
+- Similar kinds do get unified, and copies of a message get the same kind until a merge. NOTES.md
+  has the limits of both.
 - Words are separated by the bytes that are listed above, and numbers are told from fixed words as
   NOTES.md says. A store that an earlier build saved, in src/samples, is read and added to as it was
   then.
 - A command happens completely or not at all, under simulated kills, power cuts and disk failures,
   and beside other commands. A reader that's stuck doesn't hold up a merge, or lose lines to it.
-- A changed, truncated, missing or swapped file is reported.
+- A changed, truncated, missing or swapped segment is reported, and so is a changed or truncated
+  manifest. An older manifest is noticed only if a segment that it lists has gone.
