@@ -1,29 +1,13 @@
 # Notes
 
 ## Open questions about the spec
-- **What is "the required proportion of fixed words"?** The spec gives no number and no measure.
-  Here it's 70% unless the store was made with another, and it's measured against the wordiest line
-  that has ever gone into either template, so that a chain of merges can't wear a template away.
-- **Is a message new if it differs from an old one in a word or two?** Here it isn't once the two
-  share a kind, since that kind is an old one. They share one at once if the old kind has slots
-  there, or if both first came in one segment. Otherwise it's listed as new until a merge unifies
-  them.
-- **How does the store know of an upgrade?** Here it's told, with a named mark between two lines. It
-  doesn't read timestamps, so a mark is for the whole store, and not for one radio unit. A mark
-  waits for an add that's running, and goes after all of its lines, so a message that came through
-  that pipe after the upgrade counts as old. Should a mark be refused then, unless it has `--line`?
+- **Should a mark be refused if it waited for an add, unless it has `--line`?** Here it goes after
+  all of that add's lines, so a message that came through that pipe after the upgrade counts as old.
 - **Are `ff` in a hex dump, and `NA` in place of a number, fixed words?** Here they are, so such a
   message gets a kind for most of its lines, and these are listed as new. 100,000 dumps of 32 bytes
   made 81,000 kinds. With 40 fields that are `NA` half the time, an add's time also grows with about
   the square of the lines: 5 s for 50,000, and 80 s for 200,000. `--share 20` avoids both, but
   unifies other messages too freely. A store could instead be given words that are always values.
-- **Should a merge give each line its kind afresh?** Here it only unifies whole kinds. If that gives
-  an older kind a slot, later copies of a message may go to it while earlier ones stay where they
-  are, so `--kind` and `--new-after` find only some of the copies. Moving them would mean reading
-  more segments in a merge, and a kind could lose lines or get a later first line.
-- **Should a merge find every similar pair?** Here a wording is compared with at most 128 others. If
-  more kinds than that have its words, two similar ones may stay apart for good, and copies of a
-  message may be counted under both. Comparing them all takes time in the square of the kinds.
 - **Should the rest of a damaged store be readable?** Here a command stops at a damaged segment, and
   may already have printed lines from before it. No later line can be read until the file is
   restored. It could instead report the damage, carry on and exit with 1.
@@ -47,6 +31,15 @@
   `face` are fixed until similar lines show that they vary.
 - Only lines with the same number of words share a kind, and a fixed word is shared only if it's in
   the same position. What separates the words doesn't count.
+- The required proportion is 70% unless the store was made with another. It's measured against the
+  wordiest line that has ever gone into either template, so a chain of merges can't wear one away.
+- A reworded message may share an old kind, and then isn't new. It does so at once if the old kind
+  has slots where they differ, or if both first came in one segment, and otherwise at a merge.
+- A mark is for the whole store, and not for one radio unit. Timestamps aren't read.
+- A merge unifies whole kinds, and never gives a line its kind afresh. If that gives an older kind a
+  slot, later copies of a message may go to it while earlier ones stay where they are.
+- A wording is compared with at most 128 others. If more kinds than that have its words, two similar
+  ones may stay apart for good.
 - A line or a kind that could join several kinds joins the oldest, and not the most similar.
 - Unified kinds take the oldest one's id, and the other ids are never used again. Slots are numbered
   from the left, so a merge that adds one renumbers those after it.

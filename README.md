@@ -60,6 +60,10 @@ A line matches if it meets all of the conditions:
 | `--slot N=VALUE` | has this in slot `<N>` of that kind |
 | `--new-after MARK` | is of a kind that first appeared after this upgrade |
 
+A merge unifies whole kinds, and compares each with at most 128 others, so copies of one message can
+end up under two kinds. `--kind` can therefore miss some of them, and so can `--new-after`. A search
+by text or `--value` finds them all.
+
 Words are separated by spaces, tabs, carriage returns and `= , ; : ( ) [ ] { } < > " ' |`. The exit
 code is 1 for a failure, 2 for a wrong command line, and otherwise 0, even if nothing matched. A
 report whose reader has gone, as with `| head`, ends with 141. A change that was saved exits with 0,
