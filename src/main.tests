@@ -196,6 +196,17 @@ test "copies of a line are counted under one kind, whichever segments they're in
   })
 }
 
+test "hex dumps and MAC addresses make one kind each, and aren't new after a mark" with scenarios {
+  with_store("", () => {
+    _ = output("add s", "RU-0042 rx pdu 0a ff be\npeer aa:bb:cc:dd:ee:ff added\n")
+    _ = output("mark s v2")
+    _ = output("add s", "RU-0042 rx pdu C3 AB 00\npeer 00:1b:44:fe:3a:b7 added\n")
+    _ = output("add s", "RU-0042 rx pdu de ad ef\n")
+    expect counts("kinds s") == [(1, 3), (2, 2)]
+    expect counts("kinds s --new-after v2") == []
+  })
+}
+
 test "a wording shows tabs and carriage returns as spaces" with scenarios {
   with_store("", () => {
     _ = output("add s", "fan\t900\rrpm\r\n")
