@@ -10,6 +10,7 @@ table Token | spelling: Str | is_number: Bool {
   upper     | "upper"       | false
   seven     | "7"           | true
   padded    | "007"         | true
+  hex       | "be"          | false
 }
 
 table Gap | spelling: Str {
@@ -26,9 +27,18 @@ fn Line.words(self) -> [Token] {
 
 fn Line.spelled(self) -> Text { @words().map(word => word.spelling).join(@gap.spelling) }
 
-// Two lines are the same message if only their numbers and gaps differ.
-fn Line.message(self) -> Text {
-  @words().map(word => if word.is_number { "#" } else { word.spelling }).join(" ")
+// The line's words, with # for each that's a slot from the start. Two lines are the same message if
+// these are the same.
+fn Line.message(self) -> List<Text> {
+  words = @words()
+  List.filled_by(words.size, at => {
+    has_company = [at - 1, at + 1].any(near => {
+      words.get(near) is some(word) and (word.is_number or word is :hex)
+    })
+
+    is_slot = words[at].is_number or (words[at] is :hex and has_company)
+    if is_slot { "#" } else { "{words[at].spelling}" }
+  })
 }
 
 type Batch = List<Line> where it.size <= 5
@@ -95,18 +105,21 @@ fn check_kinds(lines: [Line], share: Int, mark: Int) {
   expect counts("kinds s --new-after upgrade") == new_kinds
 }
 
-// The wording has the required share of each line's fixed words, and its slots can be searched.
+// The wording has the required share of each line's fixed words. It has slots just where it needs
+// them, and they can be searched.
 fn check_wording(lines: [Line], kind: Int, own: [Int], wording: [Str], share: Int) {
   fixed = wording.count(word => not word.starts_with("<"))
   for number in own {
-    words = lines[number - 1].words()
+    words = lines[number - 1].message()
     expect words.size == wording.size
-    expect 100 * fixed >= share * words.count(word => not word.is_number)
+    expect 100 * fixed >= share * words.count(word => word != "#")
   }
 
   for at, word in wording {
     value = lines[own[own.size - 1] - 1].words()[at]
     with_value = own.filter(number => lines[number - 1].words()[at] == value)
+    starts_as_slot = own.any(number => lines[number - 1].message()[at] == "#")
+    expect word.starts_with("<") == (starts_as_slot or with_value != own)
     if word.starts_with("<") {
       slot = word.trim_prefix("<").trim_suffix(">")
       expect found(lines, "--kind {kind} --slot {slot}={value.spelling}") == with_value

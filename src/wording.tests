@@ -9,6 +9,38 @@ test "numbers are slots from the start, and terms with one digit aren't" {
     == "<1> S1AP eth0 A3 <2> rsrp=<3> gain=<4> t=<5>"
 }
 
+type Sort = number | hex | other
+
+table Token    | spelling: Str | sort: Sort {
+  digit        | "3"           | :number
+  unit         | "RU-0042"     | :number
+  lower        | "be"          | :hex
+  upper        | "A3"          | :hex
+  long_lower   | "deadbeef"    | :hex
+  long_upper   | "ABC1"        | :hex
+  mixed        | "dB"          | :other
+  odd          | "added"       | :other
+  past_f       | "fg"          | :other
+  past_upper_f | "FG"          | :other
+}
+
+test "a hex word is a slot just if it's beside a number or another hex word" {
+  tokens = [each(Token.all), each(Token.all), each(Token.all)]
+  words = Wording.of_line(tokens.map(token => token.spelling).join(": ")).words
+  for at, token in tokens {
+    has_company = [at - 1, at + 1].any(near => (tokens.get(near)?.sort else :other) != :other)
+    expect (words[at] is :slot) == (token.sort is :number or (token.sort is :hex and has_company))
+  }
+}
+
+type Dump = List<u8> where it.size >= 2
+
+test "a dump's wording doesn't depend on its bytes" (dump: Dump, is_upper: Bool) {
+  digits = dump.map(byte => Int(byte).hex(2)).join(each(" ", ":"))
+  line = "pdu {if is_upper { digits.upper_ascii() } else { digits }} sent"
+  expect Wording.of_line(line) == Wording.of_line("pdu {"00 ".repeat(dump.size)} sent")
+}
+
 test "a word that differs becomes a slot" {
   expect unified("user ann logged in at 9", ["user  bob logged in at 10"], 70)
     == "user <1> logged in at <2>"
