@@ -1,13 +1,15 @@
 # Notes
 
 ## Open questions about the spec
+- **Is a message new if a name in it becomes a number, beside a hex word?** Here it can be. A store
+  that has `unit port <1> dead now`, from `eth0` and `eth1`, gives `unit port eth10 dead now` a new
+  kind, since `dead` is a slot from the start there. It's a reworded message, which a merge unifies
+  if the two share enough. It could instead join the old kind, but then lines that differ only in
+  their slots, such as that one with `beef`, would get different kinds, and one would look new.
 - **Should a mark be refused if it waited for an add, unless it has `--line`?** Here it goes after
   all of that add's lines, so a message that came through that pipe after the upgrade counts as old.
-- **Are `ff` in a hex dump, and `NA` in place of a number, fixed words?** Here they are, so such a
-  message gets a kind for most of its lines, and these are listed as new. 100,000 dumps of 32 bytes
-  made 81,000 kinds. With 40 fields that are `NA` half the time, an add's time also grows with about
-  the square of the lines: 5 s for 50,000, and 80 s for 200,000. `--share 20` avoids both, but
-  unifies other messages too freely. A store could instead be given words that are always values.
+- **Is `NA` in place of a number a fixed word?** Here it is, so such a message gets a kind for most
+  of its lines. A store could instead be given words that are always values.
 - **Should the rest of a damaged store be readable?** Here a command stops at a damaged segment, and
   may already have printed lines from before it. No later line can be read until the file is
   restored. It could instead report the damage, carry on and exit with 1.
@@ -18,7 +20,8 @@
 3. A search skips a template only when none of its lines could match. It finds every line that
    matches, and no other.
 4. Every line is counted once, under one kind.
-5. A message that I had before an upgrade is never listed as new after it.
+5. A message that I had before an upgrade is never listed as new after it. So a store keeps
+   the rule for slots that it was made with.
 6. Whatever crashes, a command has happened completely or not at all, and what it reported as
    stored stays stored.
 7. A damaged file is reported, and never read as other lines.
@@ -28,7 +31,8 @@
   added, and whenever a search prints it.
 - A word is a slot from the start if it has two digits or more, or has one and either begins with a
   digit or a sign or is lower-case hex. So `-9`, `5ms` and `e7` are slots, and `S1AP`, `eth0` and
-  `face` are fixed until similar lines show that they vary.
+  a lone `face` are fixed until similar lines show that they vary. README.md has the rule for hex
+  words.
 - Only lines with the same number of words share a kind, and a fixed word is shared only if it's in
   the same position. What separates the words doesn't count.
 - The required proportion is 70% unless the store was made with another. It's measured against the

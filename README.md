@@ -70,10 +70,28 @@ report whose reader has gone, as with `| head`, ends with 141. A change that was
 even if its summary couldn't be printed.
 
 If short messages that differ in a name, such as `login ann`, each get a kind of their own, use a
-lower `--share`. That also helps with hex dumps, and with rows of numbers and `NA`, which can
+lower `--share`. That also helps with rows of numbers and `NA`, which can
 otherwise make an add very slow. Every command loads all of the kinds, at a kilobyte or more of
 memory each, and lines that have no wording in common take more room than their text. Millions of
 blank lines, or one line of tens of megabytes, take gigabytes of memory to add.
+
+## Slots
+
+A number is a slot from the start, and most other words are fixed until similar lines show that they
+vary. A hex word has an even number of characters, all from `0-9a-f` or all from `0-9A-F`. It's a
+slot from the start if the word before or after it is a hex word, or is a slot from the start by
+another rule. So dumps of one length make one kind, and so do MAC addresses, while `dB`, `added`,
+and `be` in `could not be sent` stay fixed. The limit is that `dead` in `link 3 dead` becomes a slot.
+
+A store that was made before the rule for hex words goes on without it, in later adds too, so that
+its old messages never look new. To get the rule, copy its lines into a new store:
+
+```sh
+radiolog cat old > lines && radiolog init new && radiolog add new lines
+```
+
+Give `init` the settings that `info old` shows, and make each of its marks again with
+`radiolog mark new NAME --line N`. The lines keep their numbers, and the kinds get new ids.
 
 ## How it's stored
 

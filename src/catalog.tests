@@ -1,5 +1,7 @@
+import ./slots { SlotRule }
+
 fn Classifier.kinds_of(edit self, lines: [[u8]], first_line: LineNumber = 1) -> List<KindId> {
-  @classify(lines, Survey.of(lines), first_line)
+  @classify(lines, Survey.of(lines, SlotRule()), first_line)
 }
 
 fn Catalog.shown(self) -> List<Text> {

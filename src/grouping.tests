@@ -1,6 +1,10 @@
+import ./slots { SlotRule }
+
+fn wording_of(line: Str) -> Wording { Wording.of_line(line, SlotRule()) }
+
 fn groups_of(lines: [Str], share: Share) -> List<Size> {
   var groups = Groups.new(share)
-  lines.map(line => groups.add(Wording.of_line(line)))
+  lines.map(line => groups.add(wording_of(line)))
 }
 
 test "similar lines share a group" {
@@ -18,12 +22,10 @@ test "a line joins the oldest group that can take it, even if another is more si
 test "a group is found among many that have its common words" {
   var groups = Groups.new(80)
   names = List.filled_by(3 * max_candidates, n => "x".repeat(n + 1))
-  for name in names {
-    _ = groups.add(Wording.of_line("unit info {name} {name} on"))
-  }
+  for name in names { _ = groups.add(wording_of("unit info {name} {name} on")) }
 
   expect groups.wordings.size == names.size
-  expect groups.add(Wording.of_line("unit info x x off")) == 0
+  expect groups.add(wording_of("unit info x x off")) == 0
 }
 
 type Token = a | b | c | number
@@ -37,7 +39,7 @@ test "the index misses no group that could take a wording" (lines: List<[Token; 
   width = each(1, 10, max_candidates)
   var groups = Groups.new(share)
   for tokens in lines.first_items(max_candidates + 1) {
-    added = Wording.of_line(line_of(tokens, width))
+    added = wording_of(line_of(tokens, width))
     oldest = groups.wordings.find_where(group => wording.unify(group, added, share) is not none)
     expected = oldest else groups.wordings.size
     expect groups.add(added) == expected

@@ -18,7 +18,7 @@ pub fn add(folder: Path, edit changed: Manifest, take input: io.Reader) -> Added
     if texts.is_empty() { break }
 
     // Only the choice of kinds has to be made in order.
-    surveys = parallel.map(texts, text => Survey.of(segment.lines_of(text)))
+    surveys = parallel.map(texts, text => Survey.of(segment.lines_of(text), changed.slot_rule))
     var batches = List<([u8], List<KindId>)>()
     for index, text in texts {
       kinds = classifier.classify(segment.lines_of(text), surveys[index], next_line)

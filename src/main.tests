@@ -329,7 +329,13 @@ test "any adds and merges keep the spec's rules" (
   choice: u8,
 ) with scenarios {
   with_store("--share {share} --segment-bytes {Int(segment_bytes) + 1}", () => {
-    model.check_steps(steps, share, choice)
+    age = each(model.Age.all)
+    if age is :older {
+      older = Manifest { catalog: catalog.Catalog(share), segment_bytes: Int(segment_bytes) + 1 }
+      write_file("s/manifest", older.encode())
+    }
+
+    model.check_steps(steps, share, age, choice)
   })
 }
 
@@ -338,6 +344,20 @@ test "a store that an earlier build saved can be read and added to" with scenari
     older_store.install()
     older_store.check_reading()
     older_store.check_adding_again()
+  })
+}
+
+test "an older store goes on taking hex words as fixed, and a copy of it doesn't" with scenarios {
+  scenarios.run(main, autostart: false, () => {
+    older_store.install()
+    for change in ["add s", "mark s v3", "merge s"] { _ = output(change, "rx ff 00\n") }
+    _ = output("add s", "rx ff 01\n")
+    expect counts("kinds s --new-after v3") == []
+    expect output("kinds s 'rx '").ends_with("  rx ff <1>\n")
+
+    _ = output("init t")
+    _ = output("add t", output("cat s"))
+    expect output("kinds t 'rx '").ends_with("  rx <1> <2>\n")
   })
 }
 

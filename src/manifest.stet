@@ -4,6 +4,7 @@ import crc
 import error
 import ./catalog { Catalog, LineNumber }
 import ./numbers { Damaged }
+import ./slots { SlotRule }
 import ./wording { Share }
 
 pub type SegmentBytes = Int where it >= 1
@@ -26,12 +27,15 @@ pub data Manifest {
 
   // The first line after each upgrade, by the name that it was marked with.
   marks: Map<Text, LineNumber> = Map(),
+
+  // The default is for the stores that were made before this was saved.
+  slot_rule: SlotRule = SlotRule { takes_hex: false },
 }
 
 Manifest is Bytes { is_saved = true }
 
 pub fn Manifest.new(share: Share, segment_bytes: SegmentBytes) -> Manifest {
-  Manifest { catalog: Catalog(share), segment_bytes }
+  Manifest { catalog: Catalog(share), segment_bytes, slot_rule: SlotRule() }
 }
 
 pub fn Manifest.line_count(self) -> Size { @segments.sum(entry => entry.line_count) }

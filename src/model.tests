@@ -27,16 +27,19 @@ fn Line.words(self) -> [Token] {
 
 fn Line.spelled(self) -> Text { @words().map(word => word.spelling).join(@gap.spelling) }
 
+// A store that was made before hex words could be slots is `older`.
+pub type Age = older | current
+
 // The line's words, with # for each that's a slot from the start. Two lines are the same message if
 // these are the same.
-fn Line.message(self) -> List<Text> {
+fn Line.message(self, age: Age) -> List<Text> {
   words = @words()
   List.filled_by(words.size, at => {
     has_company = [at - 1, at + 1].any(near => {
       words.get(near) is some(word) and (word.is_number or word is :hex)
     })
 
-    is_slot = words[at].is_number or (words[at] is :hex and has_company)
+    is_slot = words[at].is_number or (age is :current and words[at] is :hex and has_company)
     if is_slot { "#" } else { "{words[at].spelling}" }
   })
 }
@@ -47,8 +50,8 @@ pub type Step = add(Batch) | merge
 
 pub type Steps = List<Step> where it.size <= 8
 
-// The store in s has to be empty, and to have this share.
-pub fn check_steps(steps: Steps, share: Int, choice: u8) {
+// The store in s has to be empty, and to have this share and age.
+pub fn check_steps(steps: Steps, share: Int, age: Age, choice: u8) {
   var lines = List<Line>()
   for step in steps {
     match step {
@@ -67,8 +70,8 @@ pub fn check_steps(steps: Steps, share: Int, choice: u8) {
   lines = lines + lines
 
   expect output("cat s") == text_of(lines)
-  check_kinds(lines, share, mark)
-  check_nothing_old_is_new(lines, mark)
+  check_kinds(lines, share, age, mark)
+  check_nothing_old_is_new(lines, age, mark)
   if not lines.is_empty() { check_searches(lines, choice) }
 }
 
@@ -88,14 +91,14 @@ fn numbers_where(lines: [Line], is_wanted: fn(Line) -> Bool) -> List<Int> {
   List.filled_by(lines.size, index => index + 1).filter(number => is_wanted(lines[number - 1]))
 }
 
-fn check_kinds(lines: [Line], share: Int, mark: Int) {
+fn check_kinds(lines: [Line], share: Int, age: Age, mark: Int) {
   var counted = List<Int>(), new_kinds = List<(Int, Int)>()
   rows = output("kinds s").lines().map(row => row.replace("=", " "))
   for index, (kind, count) in counts("kinds s") {
     cells = rows[index + 1].words().list()
     own = found(lines, "--kind {kind}")
     expect own.size == count and cells[2] == "{own[0]}"
-    check_wording(lines, kind, own, cells[3..], share)
+    check_wording(lines, kind, own, cells[3..], share, age)
     expect found(lines, "--kind {kind} --new-after upgrade") == own.filter(_ => own[0] >= mark)
     counted.extend(own)
     if own[0] >= mark { new_kinds.push((kind, count)) }
@@ -107,10 +110,10 @@ fn check_kinds(lines: [Line], share: Int, mark: Int) {
 
 // The wording has the required share of each line's fixed words. It has slots just where it needs
 // them, and they can be searched.
-fn check_wording(lines: [Line], kind: Int, own: [Int], wording: [Str], share: Int) {
+fn check_wording(lines: [Line], kind: Int, own: [Int], wording: [Str], share: Int, age: Age) {
   fixed = wording.count(word => not word.starts_with("<"))
   for number in own {
-    words = lines[number - 1].message()
+    words = lines[number - 1].message(age)
     expect words.size == wording.size
     expect 100 * fixed >= share * words.count(word => word != "#")
   }
@@ -118,7 +121,7 @@ fn check_wording(lines: [Line], kind: Int, own: [Int], wording: [Str], share: In
   for at, word in wording {
     value = lines[own[own.size - 1] - 1].words()[at]
     with_value = own.filter(number => lines[number - 1].words()[at] == value)
-    starts_as_slot = own.any(number => lines[number - 1].message()[at] == "#")
+    starts_as_slot = own.any(number => lines[number - 1].message(age)[at] == "#")
     expect word.starts_with("<") == (starts_as_slot or with_value != own)
     if word.starts_with("<") {
       slot = word.trim_prefix("<").trim_suffix(">")
@@ -129,10 +132,10 @@ fn check_wording(lines: [Line], kind: Int, own: [Int], wording: [Str], share: In
   }
 }
 
-fn check_nothing_old_is_new(lines: [Line], mark: Int) {
-  old_messages = lines[..mark - 1].map(line => line.message())
+fn check_nothing_old_is_new(lines: [Line], age: Age, mark: Int) {
+  old_messages = lines[..mark - 1].map(line => line.message(age))
   for number in found(lines, "--new-after upgrade") {
-    expect not old_messages.has(lines[number - 1].message())
+    expect not old_messages.has(lines[number - 1].message(age))
   }
 }
 

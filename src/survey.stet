@@ -4,7 +4,8 @@ part proofs/survey
 
 import ./delimited { ended }
 import ./pieces { is_cut }
-import ./wording { Wording, is_variable, is_wording_of }
+import ./slots { SlotRule }
+import ./wording { Wording, is_wording_of }
 
 // A wording, and the index of the first line that has it.
 pub data Sample { wording: Wording, line: Size }
@@ -22,17 +23,17 @@ pub type Survey { pub readonly samples: List<Sample>, pub readonly sample_of_lin
       and every earlier in 0..later { @samples[earlier].line < @samples[later].line }
   }
 
-pub fn Survey.of(lines: [[u8]]) -> Survey {
+pub fn Survey.of(lines: [[u8]], rule: SlotRule) -> Survey {
   claim result.sample_of_line.size == lines.size
 
   // Each line's sample has its wording, and no line before the sample's own has.
   claim every index, sample in result.sample_of_line {
-    is_wording_of(result.samples[sample].wording, pieces.cut(lines[index]))
+    is_wording_of(result.samples[sample].wording, pieces.cut(lines[index]), rule)
   }
 
   claim every sample in result.samples {
     every earlier in 0..sample.line {
-      not is_wording_of(sample.wording, pieces.cut(lines[earlier]))
+      not is_wording_of(sample.wording, pieces.cut(lines[earlier]), rule)
     }
   }
 
@@ -43,7 +44,7 @@ pub fn Survey.of(lines: [[u8]]) -> Survey {
     invariant every done, sample in sample_of_line {
       sample < samples.size
         and samples[sample].line <= done
-        and is_wording_of(samples[sample].wording, pieces.cut(lines[done]))
+        and is_wording_of(samples[sample].wording, pieces.cut(lines[done]), rule)
     }
 
     invariant every later in 0..samples.size {
@@ -52,21 +53,21 @@ pub fn Survey.of(lines: [[u8]]) -> Survey {
     }
 
     invariant every known, sample in seen {
-      sample < samples.size and is_key_of(known, samples[sample].wording)
+      sample < samples.size and is_key_of(known, samples[sample].wording, rule)
     }
 
-    invariant every done in 0..index { is_among(key_of(pieces.cut(lines[done])), seen) }
+    invariant every done in 0..index { is_among(key_of(pieces.cut(lines[done]), rule), seen) }
     invariant every sample in samples {
       every earlier in 0..sample.line {
-        not is_wording_of(sample.wording, pieces.cut(lines[earlier]))
+        not is_wording_of(sample.wording, pieces.cut(lines[earlier]), rule)
       }
     }
 
-    write_key(line, edit key)
+    write_key(line, rule, edit key)
     sample = seen.get_or_insert(key, samples.size)
     if sample == samples.size {
-      first = Wording.of_line(line)
-      proof key_tells_wording(first, pieces.cut(line))
+      first = Wording.of_line(line, rule)
+      proof key_tells_wording(first, pieces.cut(line), rule)
       samples.push(Sample { wording: first, line: index })
     }
 
@@ -77,16 +78,16 @@ pub fn Survey.of(lines: [[u8]]) -> Survey {
 }
 
 // Two lines have the same key exactly when they have the same wording.
-fn write_key(line: [u8], edit key: List<u8>) {
-  claim key == key_of(pieces.cut(line))
+fn write_key(line: [u8], rule: SlotRule, edit key: List<u8>) {
+  claim key == key_of(pieces.cut(line), rule)
 
   key.clear()
   line_pieces = pieces.cut(line)
   for word in 0..line_pieces.size / 2 {
-    invariant key == ended(fixed_texts(line_pieces)[..word], ' ')
+    invariant key == ended(fixed_texts(line_pieces, rule)[..word], ' ')
 
-    piece = line_pieces[pieces.position_of_word(word)]
-    if not wording.is_number_like(piece) { key.extend(piece) }
+    at = pieces.position_of_word(word)
+    if not rule.is_slot(line_pieces, at) { key.extend(line_pieces[at]) }
     key.push(' ')
   }
 }

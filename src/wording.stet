@@ -2,6 +2,7 @@
 // rule for when two wordings may be unified, and no other can make a wording more general.
 import bytes { Bytes }
 import ./pieces
+import ./slots { SlotRule }
 
 // The percentage of fixed words that two wordings have to share.
 pub type Share = Int where 1 <= it <= 100
@@ -21,42 +22,27 @@ pub Wording is Bytes
 
 pub fn fixed_count(words: [Word]) -> Size { words.count(word => word is :fixed(_)) }
 
-// Whether a word is a slot from the start, as 0042, -97.5, 12ms, RU-0042 and e7 are. Terms such as
-// S1AP, X2 and eth0 stay fixed until similar lines show that they vary.
-pub spec fn is_variable(word: [u8]) -> Bool {
-  digits = word.count(byte => byte is '0'..='9')
-  digits >= 2
-    or (digits == 1
-      and word.size > 0
-      and (word[0] is '0'..='9' | '+' | '-'
-        or every byte in word { byte is '0'..='9' | 'a'..='f' }))
-}
-
-pub fn is_number_like(word: [u8]) -> Bool {
-  claim result == is_variable(word)
-
-  digits = word.count(byte => byte.is_digit())
-  if digits != 1 { return digits > 1 }
-  word[0] is '0'..='9' | '+' | '-' or word.all(byte => byte is '0'..='9' | 'a'..='f')
-}
-
 // Whether this is the wording of the line with these pieces, before any unification.
-pub spec fn is_wording_of(wording: Wording, row: [[u8]]) -> Bool {
+pub spec fn is_wording_of(wording: Wording, row: [[u8]], rule: SlotRule) -> Bool {
   wording.most_fixed == fixed_count(wording.words)
     and wording.words.size == row.size / 2
     and every at, word in wording.words {
-      piece = row[2 * at + 1]
-      if is_variable(piece) { word is :slot } else { word is :fixed(text) and text == piece }
+      if rule.starts_as_slot(row, 2 * at + 1) {
+        word is :slot
+      } else {
+        word is :fixed(text) and text == row[2 * at + 1]
+      }
     }
 }
 
-pub fn Wording.of_line(line: [u8]) -> Wording {
-  claim is_wording_of(result, pieces.cut(line))
+pub fn Wording.of_line(line: [u8], rule: SlotRule) -> Wording {
+  claim is_wording_of(result, pieces.cut(line), rule)
 
+  row = pieces.cut(line)
   var words = List<Word>()
-  for at, piece in pieces.cut(line) {
+  for at, piece in row {
     if at % 2 == 1 {
-      words.push(if is_number_like(piece) { :slot } else { :fixed(copy piece) })
+      words.push(if rule.is_slot(row, at) { :slot } else { :fixed(copy piece) })
     }
   }
 

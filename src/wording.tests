@@ -1,12 +1,14 @@
+fn wording_of(line: Str) -> Wording { Wording.of_line(line, SlotRule()) }
+
 fn unified(first: Str, others: [Str], share: Share) -> Text? {
-  var wording = Wording.of_line(first)
-  for other in others { wording = try unify(wording, Wording.of_line(other), share) }
+  var wording = wording_of(first)
+  for other in others { wording = try unify(wording, wording_of(other), share) }
   wording.text(first)
 }
 
 test "numbers are slots from the start, and terms with one digit aren't" {
-  expect unified("RU-0042 S1AP eth0 A3 e7 rsrp=-9 gain=+2.5 t=5ms", [], 70)
-    == "<1> S1AP eth0 A3 <2> rsrp=<3> gain=<4> t=<5>"
+  expect unified("RU-0042 S1AP A3 eth0 e7 rsrp=-9 gain=+2.5 t=5ms", [], 70)
+    == "<1> S1AP A3 eth0 <2> rsrp=<3> gain=<4> t=<5>"
 }
 
 type Sort = number | hex | other
@@ -26,7 +28,7 @@ table Token    | spelling: Str | sort: Sort {
 
 test "a hex word is a slot just if it's beside a number or another hex word" {
   tokens = [each(Token.all), each(Token.all), each(Token.all)]
-  words = Wording.of_line(tokens.map(token => token.spelling).join(": ")).words
+  words = wording_of(tokens.map(token => token.spelling).join(": ")).words
   for at, token in tokens {
     has_company = [at - 1, at + 1].any(near => (tokens.get(near)?.sort else :other) != :other)
     expect (words[at] is :slot) == (token.sort is :number or (token.sort is :hex and has_company))
@@ -38,7 +40,7 @@ type Dump = List<u8> where it.size >= 2
 test "a dump's wording doesn't depend on its bytes" (dump: Dump, is_upper: Bool) {
   digits = dump.map(byte => Int(byte).hex(2)).join(each(" ", ":"))
   line = "pdu {if is_upper { digits.upper_ascii() } else { digits }} sent"
-  expect Wording.of_line(line) == Wording.of_line("pdu {"00 ".repeat(dump.size)} sent")
+  expect wording_of(line) == wording_of("pdu {"00 ".repeat(dump.size)} sent")
 }
 
 test "a word that differs becomes a slot" {
@@ -69,8 +71,8 @@ test "wordings with no fixed words share all of them" {
 }
 
 test "a chain of unifications can't wear a wording away" {
-  left = try unify(Wording.of_line("a b c d e"), Wording.of_line("a b c d x"), 70)
-  right = try unify(Wording.of_line("a b c y e"), Wording.of_line("a b c z e"), 70)
+  left = try unify(wording_of("a b c d e"), wording_of("a b c d x"), 70)
+  right = try unify(wording_of("a b c y e"), wording_of("a b c z e"), 70)
 
   // They share three of the four words that each has left, but their lines had five.
   expect unify(left, right, 70) is none

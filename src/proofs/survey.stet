@@ -2,45 +2,47 @@
 part of survey
 
 // Each of the line's words, or nothing in its place if it's a slot.
-spec fn fixed_texts(row: [[u8]]) -> [[u8]] {
+spec fn fixed_texts(row: [[u8]], rule: SlotRule) -> [[u8]] {
   range_list(0, row.size / 2).map(word => {
-    if is_variable(row[2 * word + 1]) { [] } else { row[2 * word + 1] }
+    if rule.starts_as_slot(row, 2 * word + 1) { [] } else { row[2 * word + 1] }
   })
 }
 
-spec fn key_of(row: [[u8]]) -> [u8] {
+spec fn key_of(row: [[u8]], rule: SlotRule) -> [u8] {
   opaque
-  ended(fixed_texts(row), ' ')
+  ended(fixed_texts(row, rule), ' ')
 }
 
 spec fn is_among(key: [u8], seen: Map<List<u8>, Size>) -> Bool {
   any known, _ in seen { known == key }
 }
 
-spec fn is_key_of(key: [u8], of: Wording) -> Bool {
+spec fn is_key_of(key: [u8], of: Wording, rule: SlotRule) -> Bool {
   every row: [[u8]] {
-    if is_cut(row) { (key_of(row) == key) == is_wording_of(of, row) }
+    if is_cut(row) { (key_of(row, rule) == key) == is_wording_of(of, row, rule) }
   }
 }
 
-proof fn words_have_no_spaces(row: [[u8]]) {
+proof fn words_have_no_spaces(row: [[u8]], rule: SlotRule) {
   require is_cut(row)
 
-  claim delimited.none_has(fixed_texts(row), ' ')
+  claim delimited.none_has(fixed_texts(row, rule), ' ')
 }
 
-proof fn key_tells_wording(of: Wording, own: [[u8]]) {
-  require is_cut(own), is_wording_of(of, own)
+proof fn key_tells_wording(of: Wording, own: [[u8]], rule: SlotRule) {
+  require is_cut(own), is_wording_of(of, own, rule)
 
-  claim is_key_of(key_of(own), of)
+  claim is_key_of(key_of(own, rule), of, rule)
 
   prove every row: [[u8]] {
-    if is_cut(row) { (key_of(row) == key_of(own)) == is_wording_of(of, row) }
+    if is_cut(row) {
+      (key_of(row, rule) == key_of(own, rule)) == is_wording_of(of, row, rule)
+    }
   } by {
     // Only a space ends each text, so equal keys come from equal texts.
-    words_have_no_spaces(own)
-    if key_of(row) == key_of(own) {
-      delimited.divides_one_way(fixed_texts(row), fixed_texts(own), ' ')
+    words_have_no_spaces(own, rule)
+    if key_of(row, rule) == key_of(own, rule) {
+      delimited.divides_one_way(fixed_texts(row, rule), fixed_texts(own, rule), ' ')
     }
   }
 }

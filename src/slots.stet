@@ -1,0 +1,66 @@
+// Which of a line's words are slots from the start, before it's compared with any other line.
+
+// A store keeps the rule that it was made with. Under another, a message that it already has could
+// get a new wording, and be listed as new.
+pub data SlotRule { takes_hex: Bool }
+
+pub fn SlotRule.new() -> SlotRule { SlotRule { takes_hex: true } }
+
+// Whether the word is like 0042, -97.5, 12ms, RU-0042 or e7. Terms such as S1AP, X2 and eth0 stay
+// fixed until similar lines show that they vary.
+spec fn is_variable(word: [u8]) -> Bool {
+  digits = word.count(byte => byte is '0'..='9')
+  digits >= 2
+    or (digits == 1
+      and word.size > 0
+      and (word[0] is '0'..='9' | '+' | '-'
+        or every byte in word { byte is '0'..='9' | 'a'..='f' }))
+}
+
+fn is_number_like(word: [u8]) -> Bool {
+  claim result == is_variable(word)
+
+  digits = word.count(byte => byte.is_digit())
+  if digits != 1 { return digits > 1 }
+  word[0] is '0'..='9' | '+' | '-' or word.all(byte => byte is '0'..='9' | 'a'..='f')
+}
+
+spec fn is_hex_word(word: [u8]) -> Bool {
+  word.size % 2 == 0
+    and ((every byte in word { byte is '0'..='9' | 'a'..='f' })
+      or every byte in word { byte is '0'..='9' | 'A'..='F' })
+}
+
+fn is_hex(word: [u8]) -> Bool {
+  claim result == is_hex_word(word)
+
+  word.size % 2 == 0
+    and (word.all(byte => byte is '0'..='9' | 'a'..='f')
+      or word.all(byte => byte is '0'..='9' | 'A'..='F'))
+}
+
+// Whether the word at this position among a line's pieces is a slot from the start. A hex word
+// alone may well be English, as `be` is, so it needs a value beside it.
+pub spec fn SlotRule.starts_as_slot(self, row: [[u8]], at: Int) -> Bool {
+  require 0 <= at < row.size
+
+  is_variable(row[at])
+    or (@takes_hex
+      and is_hex_word(row[at])
+      and (may_be_value(row, at - 2) or may_be_value(row, at + 2)))
+}
+
+spec fn may_be_value(row: [[u8]], at: Int) -> Bool {
+  0 <= at < row.size and (is_hex_word(row[at]) or is_variable(row[at]))
+}
+
+pub fn SlotRule.is_slot(self, row: [[u8]], at: Size) -> Bool {
+  require at < row.size
+
+  claim result == @starts_as_slot(row, at)
+
+  if is_number_like(row[at]) { return true }
+  @takes_hex and is_hex(row[at]) and [at - 2, at + 2].any(near => {
+    row.get(near) is some(word) and (is_hex(word) or is_number_like(word))
+  })
+}
