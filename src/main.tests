@@ -207,6 +207,16 @@ test "hex dumps and MAC addresses make one kind each, and aren't new after a mar
   })
 }
 
+test "rows of numbers and a slot word make one kind" with scenarios {
+  with_store("--slot-word NA", () => {
+    _ = output("add s", "counters 12 NA 7 NA\ncounters NA 3 NA 9\n")
+    _ = output("mark s v2")
+    _ = output("add s", "counters NA NA NA NA\n")
+    expect counts("kinds s") == [(1, 3)]
+    expect numbers_found("--kind 1 --slot 1=NA") == "2 3"
+  })
+}
+
 test "a wording shows tabs and carriage returns as spaces" with scenarios {
   with_store("", () => {
     _ = output("add s", "fan\t900\rrpm\r\n")
