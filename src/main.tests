@@ -217,6 +217,27 @@ test "rows of numbers and a slot word make one kind" with scenarios {
   })
 }
 
+test "exactly the slot words are slots, and info lists each once" with scenarios {
+  word = each("NA", "-", "--", "-nan", "n/a", "\u{2014}")
+  with_store("--slot-word {word} --slot-word ? --slot-word {word}", () => {
+    _ = output("add s", "x {word} na {word}x ? be\n")
+    _ = output("merge s")
+    expect output("kinds s").ends_with("  x <1> na {word}x <2> <3>\n")
+    expect output("info s").ends_with(" 4194304 --slot-word {word} --slot-word ?\n")
+  })
+}
+
+test "a slot word that no line could have as a word is refused" with scenarios {
+  with_store("", () => {
+    separator = each(" \t\r\n=,;:()[]\{}<>\"'|".char_list())
+    word = each("", "{separator}", "not{separator}set")
+    quoted = if separator == '\'' { "\"{word}\"" } else { "'{word}'" }
+    refused = run_command("init t --slot-word NA --slot-word {quoted}")
+    expect refused.exit_code == 2 and refused.stderr.contains("has to be one word")
+    expect run_command("info t") == refusal("there's no store in t. `radiolog init` makes one")
+  })
+}
+
 test "a wording shows tabs and carriage returns as spaces" with scenarios {
   with_store("", () => {
     _ = output("add s", "fan\t900\rrpm\r\n")
@@ -338,14 +359,14 @@ test "any adds and merges keep the spec's rules" (
   segment_bytes: u8,
   choice: u8,
 ) with scenarios {
-  with_store("--share {share} --segment-bytes {Int(segment_bytes) + 1}", () => {
-    age = each(model.Age.all)
-    if age is :older {
+  rule = each(model.Rule.all)
+  with_store("--share {share} --segment-bytes {Int(segment_bytes) + 1} {rule.settings}", () => {
+    if rule is :older {
       older = Manifest { catalog: catalog.Catalog(share), segment_bytes: Int(segment_bytes) + 1 }
       write_file("s/manifest", older.encode())
     }
 
-    model.check_steps(steps, share, age, choice)
+    model.check_steps(steps, share, rule, choice)
   })
 }
 

@@ -11,6 +11,7 @@ table Token | spelling: Str | is_number: Bool {
   seven     | "7"           | true
   padded    | "007"         | true
   hex       | "be"          | false
+  missing   | "n/a"         | false
 }
 
 table Gap | spelling: Str {
@@ -27,19 +28,27 @@ fn Line.words(self) -> [Token] {
 
 fn Line.spelled(self) -> Text { @words().map(word => word.spelling).join(@gap.spelling) }
 
-// A store that was made before hex words could be slots is `older`.
-pub type Age = older | current
+// How a store tells its slots. An `older` one was made before hex words could be slots.
+pub table Rule | settings: Str {
+  older        | ""
+  plain        | ""
+  with_word    | "--slot-word n/a"
+}
+
+fn Rule.is_value(self, word: Token) -> Bool {
+  word.is_number or (self is :with_word and word is :missing)
+}
 
 // The line's words, with # for each that's a slot from the start. Two lines are the same message if
 // these are the same.
-fn Line.message(self, age: Age) -> List<Text> {
+fn Line.message(self, rule: Rule) -> List<Text> {
   words = @words()
   List.filled_by(words.size, at => {
     has_company = [at - 1, at + 1].any(near => {
-      words.get(near) is some(word) and (word.is_number or word is :hex)
+      words.get(near) is some(word) and (rule.is_value(word) or word is :hex)
     })
 
-    is_slot = words[at].is_number or (age is :current and words[at] is :hex and has_company)
+    is_slot = rule.is_value(words[at]) or (rule is not :older and words[at] is :hex and has_company)
     if is_slot { "#" } else { "{words[at].spelling}" }
   })
 }
@@ -50,8 +59,8 @@ pub type Step = add(Batch) | merge
 
 pub type Steps = List<Step> where it.size <= 8
 
-// The store in s has to be empty, and to have this share and age.
-pub fn check_steps(steps: Steps, share: Int, age: Age, choice: u8) {
+// The store in s has to be empty, and to have this share and rule.
+pub fn check_steps(steps: Steps, share: Int, rule: Rule, choice: u8) {
   var lines = List<Line>()
   for step in steps {
     match step {
@@ -70,8 +79,8 @@ pub fn check_steps(steps: Steps, share: Int, age: Age, choice: u8) {
   lines = lines + lines
 
   expect output("cat s") == text_of(lines)
-  check_kinds(lines, share, age, mark)
-  check_nothing_old_is_new(lines, age, mark)
+  check_kinds(lines, share, rule, mark)
+  check_nothing_old_is_new(lines, rule, mark)
   if not lines.is_empty() { check_searches(lines, choice) }
 }
 
@@ -91,14 +100,14 @@ fn numbers_where(lines: [Line], is_wanted: fn(Line) -> Bool) -> List<Int> {
   List.filled_by(lines.size, index => index + 1).filter(number => is_wanted(lines[number - 1]))
 }
 
-fn check_kinds(lines: [Line], share: Int, age: Age, mark: Int) {
+fn check_kinds(lines: [Line], share: Int, rule: Rule, mark: Int) {
   var counted = List<Int>(), new_kinds = List<(Int, Int)>()
   rows = output("kinds s").lines().map(row => row.replace("=", " "))
   for index, (kind, count) in counts("kinds s") {
     cells = rows[index + 1].words().list()
     own = found(lines, "--kind {kind}")
     expect own.size == count and cells[2] == "{own[0]}"
-    check_wording(lines, kind, own, cells[3..], share, age)
+    check_wording(lines, kind, own, cells[3..], share, rule)
     expect found(lines, "--kind {kind} --new-after upgrade") == own.filter(_ => own[0] >= mark)
     counted.extend(own)
     if own[0] >= mark { new_kinds.push((kind, count)) }
@@ -110,10 +119,10 @@ fn check_kinds(lines: [Line], share: Int, age: Age, mark: Int) {
 
 // The wording has the required share of each line's fixed words. It has slots just where it needs
 // them, and they can be searched.
-fn check_wording(lines: [Line], kind: Int, own: [Int], wording: [Str], share: Int, age: Age) {
+fn check_wording(lines: [Line], kind: Int, own: [Int], wording: [Str], share: Int, rule: Rule) {
   fixed = wording.count(word => not word.starts_with("<"))
   for number in own {
-    words = lines[number - 1].message(age)
+    words = lines[number - 1].message(rule)
     expect words.size == wording.size
     expect 100 * fixed >= share * words.count(word => word != "#")
   }
@@ -121,7 +130,7 @@ fn check_wording(lines: [Line], kind: Int, own: [Int], wording: [Str], share: In
   for at, word in wording {
     value = lines[own[own.size - 1] - 1].words()[at]
     with_value = own.filter(number => lines[number - 1].words()[at] == value)
-    starts_as_slot = own.any(number => lines[number - 1].message(age)[at] == "#")
+    starts_as_slot = own.any(number => lines[number - 1].message(rule)[at] == "#")
     expect word.starts_with("<") == (starts_as_slot or with_value != own)
     if word.starts_with("<") {
       slot = word.trim_prefix("<").trim_suffix(">")
@@ -132,10 +141,10 @@ fn check_wording(lines: [Line], kind: Int, own: [Int], wording: [Str], share: In
   }
 }
 
-fn check_nothing_old_is_new(lines: [Line], age: Age, mark: Int) {
-  old_messages = lines[..mark - 1].map(line => line.message(age))
+fn check_nothing_old_is_new(lines: [Line], rule: Rule, mark: Int) {
+  old_messages = lines[..mark - 1].map(line => line.message(rule))
   for number in found(lines, "--new-after upgrade") {
-    expect not old_messages.has(lines[number - 1].message(age))
+    expect not old_messages.has(lines[number - 1].message(rule))
   }
 }
 
