@@ -8,8 +8,6 @@
   their slots, such as that one with `beef`, would get different kinds, and one would look new.
 - **Should a mark be refused if it waited for an add, unless it has `--line`?** Here it goes after
   all of that add's lines, so a message that came through that pipe after the upgrade counts as old.
-- **Is `NA` in place of a number a fixed word?** Here it is, so such a message gets a kind for most
-  of its lines. A store could instead be given words that are always values.
 - **Should the rest of a damaged store be readable?** Here a command stops at a damaged segment, and
   may already have printed lines from before it. No later line can be read until the file is
   restored. It could instead report the damage, carry on and exit with 1.
@@ -31,8 +29,10 @@
   added, and whenever a search prints it.
 - A word is a slot from the start if it has two digits or more, or has one and either begins with a
   digit or a sign or is lower-case hex. So `-9`, `5ms` and `e7` are slots, and `S1AP`, `eth0` and
-  a lone `face` are fixed until similar lines show that they vary. README.md has the rule for hex
-  words.
+  a lone `face` are fixed until similar lines show that they vary. README.md has the rules for hex
+  words and slot words.
+- A slot word is matched byte for byte, so `NA` isn't `na`. It may begin with a dash, as in
+  `--slot-word --`. A store's slot words can't be changed.
 - Only lines with the same number of words share a kind, and a fixed word is shared only if it's in
   the same position. What separates the words doesn't count.
 - The required proportion is 70% unless the store was made with another. It's measured against the

@@ -41,7 +41,7 @@ $ radiolog search logs -n --value RU-0107 'fan speed'
 
 | Command | What it does |
 |-|-|
-| `init STORE` | Makes an empty store. `--share` is the percentage of fixed words that templates must share to be unified (70), and `--segment-bytes` the most text in a segment (4 MiB). |
+| `init STORE` | Makes an empty store. `--share` is the percentage of fixed words that templates must share to be unified (70), and `--segment-bytes` the most text in a segment (4 MiB). `--slot-word WORD`, which may be repeated, makes that word always a slot. |
 | `add STORE [FILE]` | Seals the lines of a file or of standard input. They all appear at once, when the input ends. |
 | `mark STORE NAME` | Records an upgrade after the lines so far, or before `--line N`. |
 | `merge STORE` | Unifies similar kinds, and joins small segments. |
@@ -70,10 +70,9 @@ report whose reader has gone, as with `| head`, ends with 141. A change that was
 even if its summary couldn't be printed.
 
 If short messages that differ in a name, such as `login ann`, each get a kind of their own, use a
-lower `--share`. That also helps with rows of numbers and `NA`, which can
-otherwise make an add very slow. Every command loads all of the kinds, at a kilobyte or more of
-memory each, and lines that have no wording in common take more room than their text. Millions of
-blank lines, or one line of tens of megabytes, take gigabytes of memory to add.
+lower `--share`. Every command loads all of the kinds, at a kilobyte or more of memory each, and
+lines that have no wording in common take more room than their text. Millions of blank lines, or one
+line of tens of megabytes, take gigabytes of memory to add.
 
 ## Slots
 
@@ -83,8 +82,13 @@ slot from the start if the word before or after it is a hex word, or is a slot f
 another rule. So dumps of one length make one kind, and so do MAC addresses, while `dB`, `added`,
 and `be` in `could not be sent` stay fixed. The limit is that `dead` in `link 3 dead` becomes a slot.
 
-A store that was made before the rule for hex words goes on without it, in later adds too, so that
-its old messages never look new. To get the rule, copy its lines into a new store:
+If a placeholder such as `NA` can stand in place of a number, give it to `init` as a `--slot-word`,
+and exactly that word is always a slot from the start. Otherwise rows of numbers and `NA` make a
+kind for most lines, and can make an add very slow. A slot word can't be empty, or hold a separator
+or a line feed.
+
+A store that was made before these two rules goes on without them, in later adds too, so that its
+old messages never look new. To get them, or other slot words, copy its lines into a new store:
 
 ```sh
 radiolog cat old > lines && radiolog init new && radiolog add new lines

@@ -2,13 +2,16 @@
 import bytes
 import cli
 import io
+import system { raw_name_bytes }
 import ./catalog { LineNumber }
 import ./filter { Filter }
 import ./ingest
 import ./manifest { Manifest, SegmentBytes }
 import ./merge
+import ./pieces
 import ./reports
 import ./segment
+import ./slots { SlotRule }
 import ./store
 import ./wording { Share }
 
@@ -29,12 +32,16 @@ type Command =
 
 Command is cli.Cli
 
+fn is_one_word(text: Str) -> Bool { pieces.is_word(text) and not text.has('\n') }
+
+// A slot word is an AnyText because it may begin with a dash, as -- and -nan do.
 data Settings {
   share: Share = 70,  // the percentage of fixed words that templates must share to be unified
   segment_bytes: SegmentBytes = 4_194_304,  // the most text to seal in one segment
-}
+  slot_words: List<cli.AnyText>,  // a word that's always a slot, such as NA
+} where slot_words.all(word => is_one_word(word.text())), "--slot-word has to be one word"
 
-Settings is cli.Cli { share as "--share PERCENT" }
+Settings is cli.Cli { share as "--share PERCENT", slot_words as "--slot-word WORD" }
 
 data Position {
   line: LineNumber?,  // put the mark just before this line instead
@@ -85,7 +92,8 @@ fn run(command: Command) {
 
   match command {
     :init(folder, settings) => {
-      store.create(folder.path(), Manifest(settings.share, settings.segment_bytes))
+      rule = SlotRule(settings.slot_words.map(word => raw_name_bytes(word.text())))
+      store.create(folder.path(), Manifest(settings.share, settings.segment_bytes, rule))
     }
     :add(folder, file) => add(folder.path(), file?.path())
     :mark(folder, name, position) => mark(folder.path(), name, position.line)

@@ -34,8 +34,12 @@ pub data Manifest {
 
 Manifest is Bytes { is_saved = true }
 
-pub fn Manifest.new(share: Share, segment_bytes: SegmentBytes) -> Manifest {
-  Manifest { catalog: Catalog(share), segment_bytes, slot_rule: SlotRule() }
+pub fn Manifest.new(
+  share: Share,
+  segment_bytes: SegmentBytes,
+  take slot_rule: SlotRule,
+) -> Manifest {
+  Manifest { catalog: Catalog(share), segment_bytes, slot_rule }
 }
 
 pub fn Manifest.line_count(self) -> Size { @segments.sum(entry => entry.line_count) }

@@ -95,16 +95,19 @@ pub fn print_kinds(folder: Path, held: Manifest, wanted: Filter) {
 
 pub fn print_info(held: Manifest) {
   text_bytes = held.segments.sum(entry => entry.text_bytes) - Int(held.ends_mid_line)
-  var report = """
+  summary = """
     lines: {held.line_count()}
     kinds: {held.catalog.kinds.size}
     segments: {held.segments.size}
     bytes of text: {text_bytes}
     bytes in segments: {held.segments.sum(entry => entry.saved_bytes)}
     settings: --share {held.catalog.share} --segment-bytes {held.segment_bytes}
-
     """
 
-  for name, line in held.marks { report.add("mark {name}: before line {line}\n") }
-  io.with_stdout(print => print(report))
+  io.with_stdout(print => {
+    print(summary)
+    for word in held.slot_rule.slot_words { print(concat([" --slot-word ", word])) }
+    print("\n")
+    for name, line in held.marks { print("mark {name}: before line {line}\n") }
+  })
 }

@@ -2,9 +2,16 @@
 
 // A store keeps the rule that it was made with. Under another, a message that it already has could
 // get a new wording, and be listed as new.
-pub data SlotRule { takes_hex: Bool }
+pub data SlotRule {
+  takes_hex: Bool,
 
-pub fn SlotRule.new() -> SlotRule { SlotRule { takes_hex: true } }
+  // Placeholders such as NA, in the order that they were given.
+  slot_words: Set<List<u8>> = Set(),
+}
+
+pub fn SlotRule.new(slot_words: [List<u8>] = []) -> SlotRule {
+  SlotRule { takes_hex: true, slot_words: Set.of(slot_words) }
+}
 
 // Whether the word is like 0042, -97.5, 12ms, RU-0042 or e7. Terms such as S1AP, X2 and eth0 stay
 // fixed until similar lines show that they vary.
@@ -39,19 +46,30 @@ fn is_hex(word: [u8]) -> Bool {
       or word.all(byte => byte is '0'..='9' | 'A'..='F'))
 }
 
+// Whether the word is a slot wherever it stands.
+spec fn SlotRule.always_takes(self, word: [u8]) -> Bool {
+  is_variable(word) or @slot_words.has(word)
+}
+
+fn SlotRule.is_value(self, word: [u8]) -> Bool {
+  claim result == @always_takes(word)
+
+  is_number_like(word) or @slot_words.has(word)
+}
+
 // Whether the word at this position among a line's pieces is a slot from the start. A hex word
 // alone may well be English, as `be` is, so it needs a value beside it.
 pub spec fn SlotRule.starts_as_slot(self, row: [[u8]], at: Int) -> Bool {
   require 0 <= at < row.size
 
-  is_variable(row[at])
+  @always_takes(row[at])
     or (@takes_hex
       and is_hex_word(row[at])
-      and (may_be_value(row, at - 2) or may_be_value(row, at + 2)))
+      and (@may_be_value(row, at - 2) or @may_be_value(row, at + 2)))
 }
 
-spec fn may_be_value(row: [[u8]], at: Int) -> Bool {
-  0 <= at < row.size and (is_hex_word(row[at]) or is_variable(row[at]))
+spec fn SlotRule.may_be_value(self, row: [[u8]], at: Int) -> Bool {
+  0 <= at < row.size and (is_hex_word(row[at]) or @always_takes(row[at]))
 }
 
 pub fn SlotRule.is_slot(self, row: [[u8]], at: Size) -> Bool {
@@ -59,8 +77,8 @@ pub fn SlotRule.is_slot(self, row: [[u8]], at: Size) -> Bool {
 
   claim result == @starts_as_slot(row, at)
 
-  if is_number_like(row[at]) { return true }
+  if @is_value(row[at]) { return true }
   @takes_hex and is_hex(row[at]) and [at - 2, at + 2].any(near => {
-    row.get(near) is some(word) and (is_hex(word) or is_number_like(word))
+    row.get(near) is some(word) and (is_hex(word) or @is_value(word))
   })
 }
