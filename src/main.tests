@@ -504,6 +504,23 @@ test "a missing segment is reported" with scenarios {
   })
 }
 
+test "the segments around a missing one can still be read" with scenarios {
+  with_store("", () => {
+    for text in ["fan 1\n", "fan 2\nbeam lost\n", "beam lost\nfan 3"] { _ = output("add s", text) }
+    main_host().edit_disk(disk => { _ = disk.files.swap_remove("s/segments/2.segment") })
+    (arguments, printed) = each(
+      ("cat s", "fan 1\nbeam lost\nfan 3"),
+      ("search s -n fan", "1:fan 1\n5:fan 3\n"),
+      ("kinds s beam", "kind  lines  first line  wording\n   2      1           3  beam lost\n"),
+    )
+
+    answer = run_command(arguments)
+    expect answer.stdout == printed and answer.exit_code == 1
+    expect answer.stderr
+      == "radiolog: left out lines 2 to 3: \"s/segments/2.segment\": no such file or folder\n"
+  })
+}
+
 test "a damaged manifest stops every command, and nothing is written over" with scenarios {
   with_morning(() => {
     saved = saved_file("s/manifest")
