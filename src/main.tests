@@ -5,6 +5,7 @@ import server/scenarios {
   write_file,
 }
 import ./commands { counts, output, refusal }
+import ./damaged_store
 import ./model
 import ./older_store
 
@@ -518,6 +519,30 @@ test "the segments around a missing one can still be read" with scenarios {
     expect answer.stdout == printed and answer.exit_code == 1
     expect answer.stderr
       == "radiolog: left out lines 2 to 3: \"s/segments/2.segment\": no such file or folder\n"
+  })
+}
+
+test "damage costs only the lines of the damaged segments" (
+  parts: damaged_store.Parts,
+  ends_mid_line: Bool,
+) with scenarios {
+  with_store("", () => damaged_store.check_reading(parts, ends_mid_line))
+}
+
+test "if the whole folder of segments is gone, each of them is named" with scenarios {
+  with_morning(() => {
+    main_host().edit_disk(disk => {
+      disk.files.retain((path, _) => not path.starts_with("s/segments/"))
+      _ = disk.folders.swap_remove("s/segments")
+    })
+
+    answer = run_command("cat s")
+    expect answer.stdout == "" and answer.exit_code == 1
+    expect answer.stderr == """
+      radiolog: left out lines 1 to 2: "s/segments/1.segment": no such file or folder
+      radiolog: left out lines 3 to 4: "s/segments/2.segment": no such file or folder
+
+      """
   })
 }
 

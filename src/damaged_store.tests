@@ -1,0 +1,80 @@
+// Damages any of a store's segments, and checks what can still be read against a plain list of the
+// other segments' lines.
+import server/scenarios { main_host, read_file_bytes, run_command, write_file }
+import ./commands { output }
+
+pub type Harm = missing | cut_short | changed | unreadable
+
+fn Harm.happen(self, path: Str) {
+  saved = read_file_bytes(path) else panic("the store has this file")
+  match self {
+    :missing => main_host().edit_disk(disk => { _ = disk.files.swap_remove(path) })
+    :cut_short => write_file(path, saved[..saved.size - 1])
+    :changed => write_file(path, saved.reversed())
+    :unreadable => main_host().edit_disk(disk => disk.denied.push(path))
+  }
+}
+
+type Message = fan | beam
+
+type Messages = List<Message> where 1 <= it.size <= 3
+
+// One add, which makes one segment.
+pub data Part { messages: Messages, harm: Harm? }
+
+// There may be more than are read at once.
+pub type Parts = List<Part> where it.size <= 10
+
+data Line { number: Int, message: Message, is_lost: Bool }
+
+fn Line.text(self) -> Text { "{@message.name} {@number}\n" }
+
+// The store in s has to be empty.
+pub fn check_reading(parts: Parts, ends_mid_line: Bool) {
+  var lines = List<Line>(), complaints = List<Text>()
+  for index, part in parts {
+    first = lines.size + 1
+    for message in part.messages {
+      lines.push(Line { number: lines.size + 1, message, is_lost: part.harm is not none })
+    }
+
+    text = lines[first - 1..].map(line => line.text()).join("")
+    _ = output("add s", if ends_mid_line { text.trim_end() } else { text })
+    if part.harm is not none {
+      complaints.push("lines {first} to {lines.size}: \"s/segments/{index + 1}.segment\"")
+    }
+  }
+
+  for index, part in parts {
+    if part.harm is some(harm) { harm.happen("s/segments/{index + 1}.segment") }
+  }
+
+  kept = lines.filter(line => not line.is_lost)
+  text = kept.map(line => line.text()).join("")
+  lacks_line_feed = ends_mid_line and kept.last()?.number == lines.size
+  expect answer("cat s", complaints) == if lacks_line_feed { text.trim_end() } else { text }
+
+  fans = kept.filter(line => line.message is :fan)
+  expect answer("search s -n fan", complaints)
+    == fans.map(line => "{line.number}:{line.text()}").join("")
+  expect answer("search s nothing", complaints) == ""
+
+  rows = answer("kinds s", complaints).lines()[1..].map(row => row.words().list()[1..].join(" "))
+  expected = Message.all.filter_map(message => {
+    first = try lines.first_where(line => line.message == message)
+    count = kept.count(line => line.message == message)
+    if count == 0 { none } else { "{count} {first.number} {message.name} <1>" }
+  })
+
+  expect rows.sorted() == expected.sorted()
+}
+
+// Returns what a command printed, having checked that it owned up to just these losses.
+fn answer(arguments: Str, complaints: [Text]) -> Text {
+  result = run_command(arguments)
+  expect result.exit_code == if complaints.is_empty() { 0 } else { 1 }
+  logged = result.stderr.lines()
+  expect logged.size == complaints.size
+  for index, complaint in complaints { expect logged[index].contains(complaint) }
+  result.stdout
+}
