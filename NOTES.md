@@ -8,21 +8,20 @@
   their slots, such as that one with `beef`, would get different kinds, and one would look new.
 - **Should a mark be refused if it waited for an add, unless it has `--line`?** Here it goes after
   all of that add's lines, so a message that came through that pipe after the upgrade counts as old.
-- **Should the rest of a damaged store be readable?** Here a command stops at a damaged segment, and
-  may already have printed lines from before it. No later line can be read until the file is
-  restored. It could instead report the damage, carry on and exit with 1.
 
 ## Rules that must always hold
 1. Every line comes back exactly as I gave it, spacing and leading zeros included, in my order.
 2. Two templates are unified only if they share the required proportion of fixed words.
-3. A search skips a template only when none of its lines could match. It finds every line that
-   matches, and no other.
+3. A search skips a template only when none of its lines could match. In an intact store it finds
+   every line that matches, and no other.
 4. Every line is counted once, under one kind.
 5. A message that I had before an upgrade is never listed as new after it. So a store keeps
    the rule for slots that it was made with.
 6. Whatever crashes, a command has happened completely or not at all, and what it reported as
    stored stays stored.
 7. A damaged file is reported, and never read as other lines.
+8. Damage costs me only the lines of the damaged segments, and an answer that lacks them never exits
+   with 0.
 
 ## Other rules
 - A line is any bytes up to a line feed. A last line with no line feed gets one when more lines are
@@ -51,4 +50,6 @@
 - A mark that exists moves only if `--line` is given.
 - `add`, `mark` and `merge` are refused while a listed segment is missing or has the wrong size.
   Other damage shows only when the segment is read, and `info` doesn't look at segments.
+- A segment that can't be read for any reason, such as its permissions, is left out as a damaged one
+  is. That makes the exit code 1 even if none of its lines would have matched.
 - A listed wording shows tabs and carriage returns as spaces.

@@ -105,6 +105,11 @@ bit-packed column of values for each slot, and each line's template number. Writ
 readers carry on meanwhile. Back up and restore a store as a whole: a change takes any segment that
 the manifest doesn't list for a leftover, and removes it.
 
+`cat`, `search` and `kinds` leave out each damaged or missing segment whole, answer from all of the
+others, and exit with 1. Standard error names each such file, and its first and last line numbers.
+The other lines keep their numbers, and kinds keep their first lines. A damaged manifest stops every
+command.
+
 On four cores, five million made-up radio lines (427 MB) took 1.7 s to add and 56 MB to store.
 Counting them by kind took under 0.01 s, and a search for a value about 0.1 s.
 

@@ -12,7 +12,7 @@ import ./pieces
 import ./reports
 import ./segment
 import ./slots { SlotRule }
-import ./store
+import ./store { Coverage }
 import ./wording { Share }
 
 // No command reads a saved segment or a manifest without testing its checksum.
@@ -86,7 +86,13 @@ fn merge_store(folder: Path) {
     """)
 }
 
-fn run(command: Command) {
+// Runs a report that reads the segments, and returns the exit code.
+fn answer<E>(folder: Path, report: fn(Manifest) -> Coverage fails E) -> u8 {
+  if store.view(folder, report) is :whole { 0 } else { 1 }
+}
+
+// Returns the exit code.
+fn run(command: Command) -> u8 {
   // A plain print that's lost ends the program with 101, whatever the command has done.
   claim never uses Console except [io.with_stdout, io.write_stdout]
 
@@ -98,20 +104,21 @@ fn run(command: Command) {
     :add(folder, file) => add(folder.path(), file?.path())
     :mark(folder, name, position) => mark(folder.path(), name, position.line)
     :merge(folder) => merge_store(folder.path())
-    :cat(folder) => store.view(folder.path(), held => reports.cat(folder.path(), held))
-    :search(folder, wanted, shown) => store.view(folder.path(), held => {
+    :cat(folder) => return answer(folder.path(), held => reports.cat(folder.path(), held))
+    :search(folder, wanted, shown) => return answer(folder.path(), held => {
       reports.print_matches(folder.path(), held, wanted, shown.numbered, shown.stats)
     })
     :kinds(folder, wanted) => {
-      store.view(folder.path(), held => reports.print_kinds(folder.path(), held, wanted))
+      return answer(folder.path(), held => reports.print_kinds(folder.path(), held, wanted))
     }
     :info(folder) => store.view(folder.path(), reports.print_info)
   }
+
+  0
 }
 
 fn main() -> u8 {
   // Otherwise a second --kind or --new-after would quietly take the first one's place.
   command = cli.read<Command>("radiolog", reject_repeats: true) catch e { return cli.report(e) }
-  run(command) catch e { return io.report(1, "radiolog: {e}") }
-  0
+  run(command) catch e { io.report(1, "radiolog: {e}") }
 }

@@ -479,6 +479,22 @@ test "a store can be read while an add waits for its input" with scenarios {
   })
 }
 
+// What a report gives if the first of `with_morning`'s segments can't be read.
+fn without_first_segment(report: Str, reason: Str) -> scenarios.CommandResult {
+  stdout = match report {
+    "cat s" => morning.lines()[2..].map(line => "{line}\n").join("")
+    "search s fan" => "{morning.lines()[3]}\n"
+    else => """
+      kind  lines  first line  wording
+         2      1           2  <1>:<2>:<3> <4> fan speed  <5> rpm
+         3      1           3  <1>:<2>:<3> <4> cell=<5> attach accepted for bob
+
+      """
+  }
+
+  scenarios.CommandResult { ..refusal("left out lines 1 to 2: {reason}"), stdout }
+}
+
 test "a changed or truncated file is reported" (position: u16, flipped: u8) with scenarios {
   with_morning(() => {
     path = each("s/manifest", "s/segments/1.segment")
@@ -486,22 +502,28 @@ test "a changed or truncated file is reported" (position: u16, flipped: u8) with
     at = Int(position) % saved.size
     if flipped == 0 { saved.truncate(at) } else { saved[at] ^= flipped }
     write_file(path, saved)
-    expect run_command(each("cat s", "search s fan", "kinds s")) == refusal("\"{path}\" is damaged")
+    report = each("cat s", "search s fan", "kinds s")
+    reason = "\"{path}\" is damaged"
+    expect run_command(report)
+      == if path == "s/manifest" { refusal(reason) } else { without_first_segment(report, reason) }
   })
 }
 
 test "a segment in another's place is reported" with scenarios {
   with_morning(() => {
     write_file("s/segments/1.segment", saved_file("s/segments/2.segment"))
-    expect run_command("cat s") == refusal("\"s/segments/1.segment\" is damaged")
+    expect run_command("cat s")
+      == without_first_segment("cat s", "\"s/segments/1.segment\" is damaged")
   })
 }
 
 test "a missing segment is reported" with scenarios {
   with_morning(() => {
     main_host().edit_disk(disk => { _ = disk.files.swap_remove("s/segments/1.segment") })
-    expect run_command(each("cat s", "search s fan", "kinds s", "merge s"))
-      == refusal("\"s/segments/1.segment\": no such file or folder")
+    reason = "\"s/segments/1.segment\": no such file or folder"
+    report = each("cat s", "search s fan", "kinds s")
+    expect run_command(report) == without_first_segment(report, reason)
+    expect run_command("merge s") == refusal(reason)
   })
 }
 
@@ -606,8 +628,11 @@ test "if the manifest and the segments disagree, commands fail and touch nothing
   with_morning(() => {
     each(Mishap.all).happen()
     before = store_files()
-    failed = run_command(each(Operation.all).arguments)
-    expect failed.exit_code == 1 and failed.stderr.starts_with("radiolog: \"s/segments/")
+    operation = each(Operation.all)
+    failed = run_command(operation.arguments)
+    start = if operation is :cat | :search { "left out lines " } else { "\"s/segments/" }
+    expect failed.exit_code == 1 and failed.stderr.starts_with("radiolog: {start}")
+    expect failed.stderr.contains(": \"s/segments/")
     expect store_files() == before
   })
 }

@@ -6,21 +6,25 @@ import ./filter { Filter }
 import ./manifest { Manifest }
 import ./search { Effort, Matches, Query }
 import ./segment { Segment }
-import ./store
+import ./store { Coverage }
 
-pub fn cat(folder: Path, held: Manifest) {
-  var left = held.segments.size
+pub fn cat(folder: Path, held: Manifest) -> Coverage {
+  last_segment_start = held.next_line() - (held.segments.last()?.line_count else 0)
+  var coverage = Coverage.partial
   io.with_stdout(print => {
-    store.scan(
+    coverage = store.scan(
       folder,
       held,
-      (opened, _) => opened.text(),
-      text => {
-        left -= 1
-        print(if left == 0 and held.ends_mid_line { text[..text.size - 1] } else { text })
+      (opened, first_line) => {
+        var text = opened.text()
+        if held.ends_mid_line and first_line == last_segment_start { text.pop() }
+        text
       },
+      text => print(text),
     )
   })
+
+  coverage
 }
 
 // A query only has kinds from the catalog, so the lines of any other would quietly be left out.
@@ -35,12 +39,18 @@ fn matches_in(opened: Segment, query: Query, known: Set<KindId>) -> Matches {
 // The matching lines of one segment.
 data Excerpt { text: List<u8>, line_count: Size, effort: Effort }
 
-pub fn print_matches(folder: Path, held: Manifest, wanted: Filter, numbered: Bool, stats: Bool) {
+pub fn print_matches(
+  folder: Path,
+  held: Manifest,
+  wanted: Filter,
+  numbered: Bool,
+  stats: Bool,
+) -> Coverage {
   query = wanted.query(held)
   known = held.catalog.ids()
-  var effort = Effort {}, rebuilt = 0
+  var effort = Effort {}, rebuilt = 0, coverage = Coverage.partial
   io.with_stdout(print => {
-    store.scan(
+    coverage = store.scan(
       folder,
       held,
       (opened, first_line) => {
@@ -68,14 +78,16 @@ pub fn print_matches(folder: Path, held: Manifest, wanted: Filter, numbered: Boo
       lines rebuilt: {rebuilt} of {held.line_count()}
       """)
   }
+
+  coverage
 }
 
 // Lists the kinds that have matching lines, commonest first. No line is rebuilt for this.
-pub fn print_kinds(folder: Path, held: Manifest, wanted: Filter) {
+pub fn print_kinds(folder: Path, held: Manifest, wanted: Filter) -> Coverage {
   query = wanted.query(held)
   known = held.catalog.ids()
   var counts = Map<KindId, Size>()
-  store.scan(
+  coverage = store.scan(
     folder,
     held,
     (opened, _) => matches_in(opened, query, known).count_by_kind,
@@ -91,6 +103,7 @@ pub fn print_kinds(folder: Path, held: Manifest, wanted: Filter) {
   }
 
   io.with_stdout(print => print(unicode.format_table(rows, [:right, :right, :right])))
+  coverage
 }
 
 pub fn print_info(held: Manifest) {

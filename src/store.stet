@@ -37,9 +37,16 @@ pub fn create(store: Path, empty: Manifest) {
 }
 
 // Calls `look` with the store as it is now, whatever other commands do meanwhile.
-pub fn view<E>(store: Path, look: fn(Manifest) fails E) {
+pub fn view<R: Owned, E>(store: Path, look: fn(Manifest) -> R fails E) -> R {
   require_store(store)
-  _lock = io.lock(segments_path(store), shared: true)
+
+  // If the folder has gone, there's nothing to keep, and `scan` reports each segment as missing.
+  _lock = some(
+    io.lock(segments_path(store), shared: true)
+  ) catch io.Error { reason: :missing, .. } {
+    none
+  }
+
   look(load_manifest(store))
 }
 
@@ -98,27 +105,47 @@ pub fn read_segment<R: Owned>(
   read(segment.open(saved)) catch _ { fail damaged(path) }
 }
 
+// Whether an answer came from all of a store's segments.
+pub type Coverage = whole | partial
+
+type Reading<R> = intact(R) | lost(LogLine)
+
 // Passes `handle` what `read` makes of each segment, in order. `read` is given the number of the
-// segment's first line, and runs for several segments at once.
+// segment's first line, and runs for several segments at once. A segment that can't be read is
+// reported on standard error, and left out.
 pub fn scan<R: Copy + Owned, E>(
   store: Path,
   held: Manifest,
   read: pure fn(Segment, LineNumber) -> R fails Damaged,
   handle: fn(R) fails E,
-) {
+) -> Coverage {
   var numbered = List<(Entry, LineNumber)>(), next_line: LineNumber = 1
   for entry in held.segments {
     numbered.push((entry, next_line))
     next_line += entry.line_count
   }
 
+  var coverage = Coverage.whole
   for batch in numbered.chunks(segments_at_once()) {
-    results = cores.map(batch, ((entry, first_line)) => {
-      read_segment(store, entry, opened => read(opened, first_line))
+    readings: List<Reading<R>> = cores.map(batch, ((entry, first_line)) => {
+      :intact(read_segment(store, entry, opened => read(opened, first_line))) catch e {
+        :lost("{e}")
+      }
     })
 
-    for result in results { handle(result) }
+    for index, (entry, first_line) in batch {
+      match readings[index] {
+        :intact(result) => handle(result)
+        :lost(reason) => {
+          last_line = first_line + entry.line_count - 1
+          Log.line("radiolog: left out lines {first_line} to {last_line}: {reason}")
+          coverage = :partial
+        }
+      }
+    }
   }
+
+  coverage
 }
 
 fn require_store(store: Path) {
