@@ -479,6 +479,25 @@ test "a store can be read while an add waits for its input" with scenarios {
   })
 }
 
+test "a mark is refused if an add stored lines while it waited" with scenarios {
+  with_morning(() => {
+    adding = start_command("add s")
+    expect tasks.sleep(1s) is :woke
+    marking = start_command("mark s v2")
+    expect tasks.sleep(1s) is :woke
+    adding.type_text("watchdog reset 2\n")
+    adding.close_input()
+    expect adding.wait_for_exit(1m) == 0
+    expect marking.wait_for_exit(1m) == 1
+    expect marking.stderr()
+      == "radiolog: lines were added while this mark waited, from line 5 on. To place it, give --line\n"
+
+    expect run_command("kinds s --new-after v2") == refusal("there's no mark v2")
+    _ = output("mark s v2 --line 5")
+    expect output("search s --new-after v2") == "watchdog reset 2\n"
+  })
+}
+
 // What a report gives if the first of `with_morning`'s segments can't be read.
 fn without_first_segment(report: Str, reason: Str) -> scenarios.CommandResult {
   stdout = match report {
