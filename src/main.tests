@@ -498,6 +498,27 @@ test "a mark is refused if an add stored lines while it waited" with scenarios {
   })
 }
 
+test "a mark that waits goes where it was given, or is refused" with scenarios {
+  with_morning(() => {
+    (before, after) = (each("", "fan 1\n"), each("", "watchdog reset 2\n"))
+    (position, is_killed) = (each("", "--line 5"), each(false, true))
+    adding = start_command("add s")
+    adding.type_text(before)
+    expect tasks.sleep(1s) is :woke
+    other = start_command(each("info s", "merge s", "mark s v1 --line 1"))
+    marking = start_command("mark s v2 {position}")
+    expect tasks.sleep(1s) is :woke
+    adding.type_text(after)
+    if is_killed { adding.signal(:kill) } else { adding.close_input() }
+
+    is_refused = position == "" and not is_killed and before + after != ""
+    expect marking.wait_for_exit(1m) == if is_refused { 1 } else { 0 }
+    expect other.wait_for_exit(1m) == 0
+    marks = output("info s").lines().filter(line => line.starts_with("mark v2"))
+    expect marks.join("") == if is_refused { "" } else { "mark v2: before line 5" }
+  })
+}
+
 // What a report gives if the first of `with_morning`'s segments can't be read.
 fn without_first_segment(report: Str, reason: Str) -> scenarios.CommandResult {
   stdout = match report {
