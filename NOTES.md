@@ -6,8 +6,6 @@
   kind, since `dead` is a slot from the start there. It's a reworded message, which a merge unifies
   if the two share enough. It could instead join the old kind, but then lines that differ only in
   their slots, such as that one with `beef`, would get different kinds, and one would look new.
-- **Should a mark be refused if it waited for an add, unless it has `--line`?** Here it goes after
-  all of that add's lines, so a message that came through that pipe after the upgrade counts as old.
 
 ## Rules that must always hold
 1. Every line comes back exactly as I gave it, spacing and leading zeros included, in my order.

@@ -1,6 +1,7 @@
 // radiolog: a log store that keeps lines as templates and values. README.md describes the commands.
 import bytes
 import cli
+import error
 import io
 import system { raw_name_bytes }
 import ./catalog { LineNumber }
@@ -74,7 +75,19 @@ fn add(folder: Path, file: Path?) {
 }
 
 fn mark(folder: Path, name: Str, before: LineNumber?) {
-  line = store.change(folder, (edit changed) => changed.mark(name, before))
+  // The mark may have to wait for an add, whose lines could be from either side of the upgrade.
+  // Viewing the store doesn't wait.
+  given_at = if before is none { some(store.view(folder, held => held.next_line())) } else { none }
+  line = store.change(folder, (edit changed) => {
+    if given_at is some(first) and first != changed.next_line() {
+      fail error.other(
+        "lines were added while this mark waited, from line {first} on. To place it, give --line"
+      )
+    }
+
+    changed.mark(name, before)
+  })
+
   confirm("marked {name} before line {line}")
 }
 

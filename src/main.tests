@@ -413,7 +413,9 @@ fn with_morning(scene: fn()) {
 
 test "two commands at once act as if one ran after the other" (first: Operation, second: Operation)
     with scenarios {
-  with_morning(() => check_concurrent(first.arguments, second.arguments, reads: state))
+  // A mark gives way to an add, and to nothing else.
+  busy: List<Text> = if first is :add or second is :add { ["while this mark waited"] } else { [] }
+  with_morning(() => check_concurrent(first.arguments, second.arguments, reads: state, busy: busy))
 }
 
 test "whatever fails, all of the lines are added or none" with scenarios {
