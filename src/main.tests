@@ -284,6 +284,14 @@ test "a mark can be put among earlier lines, and only moves on purpose" with sce
   })
 }
 
+test "a mark's name can't be empty or have a line feed" with scenarios {
+  with_store("", () => {
+    before = output("info s")
+    expect run_command("mark s '{each("", "v2\nv3")}'").exit_code == 2
+    expect output("info s") == before
+  })
+}
+
 test "info shows what a store holds" with scenarios {
   with_store("--share 80 --segment-bytes 500", () => {
     _ = output("add s", "fan 1\nfan 2")
