@@ -292,6 +292,32 @@ test "a mark's name can't be empty or have a line feed" with scenarios {
   })
 }
 
+test "a mark's name may have any character but a control character" with scenarios {
+  with_store("", () => {
+    before = output("info s")
+    code = each(1..0xa2)
+    character = Char.of(u32(code)) else panic("these are all characters")
+    name = "v{character}2"
+    quoted = if character == '\'' { "\"{name}\"" } else { "'{name}'" }
+    is_control = code < 0x20 or 0x7f <= code <= 0x9f
+    marked = run_command("mark s {quoted} {each("", "--line 1")}")
+    expect marked.exit_code == if is_control { 2 } else { 0 }
+    expect output("info s")
+      == if is_control { before } else { before + "mark {name}: before line 1\n" }
+  })
+}
+
+test "a saved mark can be used, whatever its name" with scenarios {
+  with_morning(() => {
+    name = each("", "v2\nv3")
+    var saved = manifest.decode(saved_file("s/manifest"))
+    saved.marks[name] = 3
+    write_file("s/manifest", saved.encode())
+    _ = output("mark s v4")
+    expect counts("kinds s --new-after '{name}'") == [(3, 1)]
+  })
+}
+
 test "info shows what a store holds" with scenarios {
   with_store("--share 80 --segment-bytes 500", () => {
     _ = output("add s", "fan 1\nfan 2")
