@@ -46,6 +46,8 @@
   from the left, so a merge that adds one renumbers those after it.
 - A text, `--value` and `--slot` may be repeated. A second value for any other option is refused.
 - A mark that exists moves only if `--line` is given.
+- A saved mark whose name is empty or has a control character still works with `--new-after`, and
+  `info` prints it as it is. `mark` refuses that name, so it can't be moved.
 - `add`, `mark` and `merge` are refused while a listed segment is missing or has the wrong size.
   Other damage shows only when the segment is read, and `info` doesn't look at segments.
 - A segment that can't be read for any reason, such as its permissions, is left out as a damaged one

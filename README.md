@@ -43,7 +43,7 @@ $ radiolog search logs -n --value RU-0107 'fan speed'
 |-|-|
 | `init STORE` | Makes an empty store. `--share` is the percentage of fixed words that templates must share to be unified (70), and `--segment-bytes` the most text in a segment (4 MiB). `--slot-word WORD`, which may be repeated, makes that word always a slot. |
 | `add STORE [FILE]` | Seals the lines of a file or of standard input. They all appear at once, when the input ends. |
-| `mark STORE NAME` | Records an upgrade after the lines so far, or before `--line N`. Without `--line`, it's refused if an add stores lines while it waits its turn, since they could be from either side of the upgrade. |
+| `mark STORE NAME` | Records an upgrade after the lines so far, or before `--line N`. Without `--line`, it's refused if an add stores lines while it waits its turn, since they could be from either side of the upgrade. NAME can't be empty or have a control character. |
 | `merge STORE` | Unifies similar kinds, and joins small segments. |
 | `cat STORE` | Prints every line, exactly as it was added. |
 | `search STORE [CONDITION...]` | Prints the matching lines. `-n` numbers them, and `--stats` says how much was skipped. |

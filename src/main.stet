@@ -22,16 +22,20 @@ claim never uses bytes.try_decode except [segment.open, manifest.decode]
 
 // Stores repetitive log lines as templates and values, and searches them.
 type Command =
-  | init(store: cli.File, Settings)              // make an empty store in a folder
+  | init(store: cli.File, Settings)  // make an empty store in a folder
   | add(store: cli.File, file: cli.FileOrDash?)  // seal a file's lines, or standard input's
-  | mark(store: cli.File, name: Text, Position)  // record an upgrade, after the lines so far
-  | merge(store: cli.File)                       // unify similar kinds, and join small segments
-  | cat(store: cli.File)                         // print every line, exactly as it was added
-  | search(store: cli.File, Filter, Display)     // print the lines that meet all of the conditions
-  | kinds(store: cli.File, Filter)               // count the matching lines by kind
-  | info(store: cli.File)                        // show the sizes, the settings and the marks
+  | mark(store: cli.File, name: MarkName, Position)  // record an upgrade, after the lines so far
+  | merge(store: cli.File)  // unify similar kinds, and join small segments
+  | cat(store: cli.File)  // print every line, exactly as it was added
+  | search(store: cli.File, Filter, Display)  // print the lines that meet all of the conditions
+  | kinds(store: cli.File, Filter)  // count the matching lines by kind
+  | info(store: cli.File)  // show the sizes, the settings and the marks
 
 Command is cli.Cli
+
+// This only limits new marks. A store may already have one with any name.
+type MarkName = Text
+  where not it.is_empty() and not it.has_controls(), "can't be empty or have a control character"
 
 fn is_one_word(text: Str) -> Bool { pieces.is_word(text) and not text.has('\n') }
 
