@@ -1,8 +1,8 @@
 // These tests run the real main on a simulated machine.
 import tasks
 import server/scenarios {
-  check_all_or_nothing, check_concurrent, main_host, read_file_bytes, run_command, start_command,
-  write_file,
+  CommandResult, check_all_or_nothing, check_concurrent, main_host, read_file_bytes, run_command,
+  start_command, write_file,
 }
 import ./commands { counts, output, refusal }
 import ./damaged_store
@@ -556,7 +556,7 @@ test "a mark that waits goes where it was given, or is refused" with scenarios {
 }
 
 // What a report gives if the first of `with_morning`'s segments can't be read.
-fn without_first_segment(report: Str, reason: Str) -> scenarios.CommandResult {
+fn without_first_segment(report: Str, reason: Str) -> CommandResult {
   stdout = match report {
     "cat s" => morning.lines()[2..].map(line => "{line}\n").join("")
     "search s fan" => "{morning.lines()[3]}\n"
@@ -568,7 +568,7 @@ fn without_first_segment(report: Str, reason: Str) -> scenarios.CommandResult {
       """
   }
 
-  scenarios.CommandResult { ..refusal("left out lines 1 to 2: {reason}"), stdout }
+  CommandResult { ..refusal("left out lines 1 to 2: {reason}"), stdout }
 }
 
 test "a changed or truncated file is reported" (position: u16, flipped: u8) with scenarios {
@@ -641,6 +641,42 @@ test "if the whole folder of segments is gone, each of them is named" with scena
       radiolog: left out lines 3 to 4: "s/segments/2.segment": no such file or folder
 
       """
+  })
+}
+
+test "a store of dumps and placeholders is listed and searched, even after damage" with scenarios {
+  with_store("--segment-bytes 1 --slot-word NA", () => {
+    text = """
+      rx pdu 0a ff be 17
+      rx pdu C3 AB 00 FF
+      counters 12 NA 7 NA
+      counters NA 3 NA 9
+      event A3 could not be sent at 12 dB
+      peer aa:bb:cc:dd:ee:ff added
+      peer 00:1b:44:11:3a:b7 added
+      iq beef ABC1
+      rx pdu de ad be ef
+
+      """
+    expect output("add s", text) == "added 9 lines from line 1, with 5 new kinds\n"
+    expect output("kinds s") == """
+      kind  lines  first line  wording
+         1      3           1  rx pdu <1> <2> <3> <4>
+         2      2           3  counters <1> <2> <3> <4>
+         4      2           6  peer <1>:<2>:<3>:<4>:<5>:<6> added
+         3      1           5  event A3 could not be sent at <1> dB
+         5      1           8  iq <1> <2>
+
+      """
+    expect output("search s -n --kind 1 --slot 3=be")
+      == "1:rx pdu 0a ff be 17\n9:rx pdu de ad be ef\n"
+
+    write_file("s/segments/3.segment", "damaged")
+    partial = refusal("left out lines 3 to 3: \"s/segments/3.segment\" is damaged")
+    expect run_command("search s -n --value NA")
+      == CommandResult { ..partial, stdout: "4:counters NA 3 NA 9\n" }
+    expect run_command("cat s")
+      == CommandResult { ..partial, stdout: text.replace("counters 12 NA 7 NA\n", "") }
   })
 }
 
