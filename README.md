@@ -124,6 +124,8 @@ These hold for the calls that succeed. That a valid command isn't refused is onl
 - When a message comes again, in the same batch of lines or a later one, it gets a kind that had
   appeared by the time that the message first did. A merge never makes a message's kind look newer,
   and `--new-after` leaves out every kind that appeared before the mark.
+- Under one store's rule, lines that differ only in numbers, slot words and spacing have the same
+  slots from the start.
 - A sealed segment holds each of its lines, in order and with the kind that it was given, and its
   packed columns give back their values.
 - In such a segment, a search picks every line that meets all of the conditions on the command line,
@@ -133,8 +135,9 @@ These hold for the calls that succeed. That a valid command isn't refused is onl
 
 The proofs stop at a catalog of kinds and at a single segment. The code that joins those up into a
 store is only tested: splitting the input into lines and numbering them, passing each batch to be
-classified and sealed, saving the kinds and marks, giving lines their new kinds in a merge, parsing
-the command line, adding up the segments' counts and printing the lines that were picked.
+classified and sealed, saving the kinds, the marks and the rule for slots, giving lines their new
+kinds in a merge, parsing the command line, leaving out damaged segments, adding up the segments' counts and
+printing the lines that were picked.
 
 **Checked on every call**
 - Before a segment is saved, its text is rebuilt and compared with its lines, byte for byte.
@@ -148,10 +151,12 @@ the command line, adding up the segments' counts and printing the lines that wer
   with a plain list of lines, and a script runs two million lines through the built program.
 - Similar kinds do get unified, and copies of a message get the same kind until a merge. NOTES.md
   has the limits of both.
-- Words are separated by the bytes that are listed above, and numbers are told from fixed words as
-  NOTES.md says. A store that an earlier build saved, in src/samples, is read and added to as it was
-  then.
+- Words are separated by the bytes that are listed above, and numbers, hex words and slot words are
+  told from fixed words as this page and NOTES.md say. A store that an earlier build saved, in
+  src/samples, is read and added to as it was then.
 - A command happens completely or not at all, under simulated kills, power cuts and disk failures,
   and beside other commands. A reader that's stuck doesn't hold up a merge, or lose lines to it.
 - A changed, truncated, missing or swapped segment is reported, and so is a changed or truncated
   manifest. An older manifest is noticed only if a segment that it lists has gone.
+- Damage costs only the lines of the damaged segments, and an answer that lacks them exits with 1.
+- A mark that waited goes where it was given or is refused. A mark with a bad name is refused.

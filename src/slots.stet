@@ -82,3 +82,18 @@ pub fn SlotRule.is_slot(self, row: [[u8]], at: Size) -> Bool {
     row.get(near) is some(word) and (is_hex(word) or @is_value(word))
   })
 }
+
+// Though a word's neighbors count, other numbers or slot words in a message never give it other
+// slots, which could make it look new.
+pub proof fn values_keep_the_slots(rule: SlotRule, row: [[u8]], other: [[u8]]) {
+  require row.size == other.size
+  require every at in 0..row.size {
+    at % 2 == 0
+      or row[at] == other[at]
+      or (rule.always_takes(row[at]) and rule.always_takes(other[at]))
+  }
+
+  claim every at in 0..row.size {
+    at % 2 == 0 or rule.starts_as_slot(row, at) == rule.starts_as_slot(other, at)
+  }
+}
