@@ -13,6 +13,7 @@ pub proof fn divides_one_way(a: [[u8]], b: [[u8]], end: u8) {
 
   claim a == b
 
+  // Both sides begin with a text and its end byte.
   if a.size > 0 { first_text(a, end) }
   if b.size > 0 { first_text(b, end) }
   if a.size > 0 and b.size > 0 { divides_one_way(a[1..], b[1..], end) }

@@ -173,6 +173,8 @@ proof fn lined_up_text_occurs(row: [[u8]], wanted: [[u8]], start: Int) {
   first = if wanted.size > 1 and wanted[0].size == 0 { 1 } else { 0 }
   last = wanted.size - if wanted.size > 1 and wanted[wanted.size - 1].size == 0 { 2 } else { 1 }
   prove joined(wanted[..first]) == [] and joined(wanted[last + 1..]) == []
+
+  // The wanted text and the row are split at the same pieces.
   if first == last {
     split_at_piece(wanted, first)
     split_at_piece(row, start + first)
