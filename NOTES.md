@@ -13,8 +13,8 @@
 3. A search skips a template only when none of its lines could match. In an intact store it finds
    every line that matches, and no other.
 4. Every line is counted once, under one kind.
-5. A message that I had before an upgrade is never listed as new after it. So a store keeps
-   the rule for slots that it was made with.
+5. A message that I had before an upgrade is never listed as new after it. So a store keeps the rule
+   for slots that it was made with.
 6. Whatever crashes, a command has happened completely or not at all, and what it reported as
    stored stays stored.
 7. A damaged file is reported, and never read as other lines.
@@ -35,7 +35,8 @@
 - The required proportion is 70% unless the store was made with another. It's measured against the
   wordiest line that has ever gone into either template, so a chain of merges can't wear one away.
 - A reworded message may share an old kind, and then isn't new. It does so at once if the old kind
-  has slots where they differ, or if both first came in one segment, and otherwise at a merge.
+  has slots where they differ, or if both first came in one segment, and otherwise at a merge. The
+  open question above is an exception.
 - A mark is for the whole store, and not for one radio unit. Timestamps aren't read.
 - A merge unifies whole kinds, and never gives a line its kind afresh. If that gives an older kind a
   slot, later copies of a message may go to it while earlier ones stay where they are.
@@ -44,7 +45,8 @@
 - A line or a kind that could join several kinds joins the oldest, and not the most similar.
 - Unified kinds take the oldest one's id, and the other ids are never used again. Slots are numbered
   from the left, so a merge that adds one renumbers those after it.
-- A text, `--value` and `--slot` may be repeated. A second value for any other option is refused.
+- A text, `--value`, `--slot` and `--slot-word` may be repeated. A second value for any other option
+  is refused.
 - A mark that exists moves only if `--line` is given.
 - A saved mark whose name is empty or has a control character still works with `--new-after`, and
   `info` prints it as it is. `mark` refuses that name, so it can't be moved.

@@ -80,7 +80,8 @@ A number is a slot from the start, and most other words are fixed until similar 
 vary. A hex word has an even number of characters, all from `0-9a-f` or all from `0-9A-F`. It's a
 slot from the start if the word before or after it is a hex word, or is a slot from the start by
 another rule. So dumps of one length make one kind, and so do MAC addresses, while `dB`, `added`,
-and `be` in `could not be sent` stay fixed. The limit is that `dead` in `link 3 dead` becomes a slot.
+and `be` in `could not be sent` stay fixed. The limit is that `dead` in `link 3 dead` becomes a
+slot.
 
 If a placeholder such as `NA` can stand in place of a number, give it to `init` as a `--slot-word`,
 and exactly that word is always a slot from the start. Otherwise rows of numbers and `NA` make a
@@ -96,6 +97,9 @@ radiolog cat old > lines && radiolog init new && radiolog add new lines
 
 Give `init` the settings that `info old` shows, and make each of its marks again with
 `radiolog mark new NAME --line N`. The lines keep their numbers, and the kinds get new ids.
+
+A build from before these rules can't read a store that this one has made or changed, and calls its
+manifest damaged.
 
 ## How it's stored
 
@@ -136,8 +140,8 @@ These hold for the calls that succeed. That a valid command isn't refused is onl
 The proofs stop at a catalog of kinds and at a single segment. The code that joins those up into a
 store is only tested: splitting the input into lines and numbering them, passing each batch to be
 classified and sealed, saving the kinds, the marks and the rule for slots, giving lines their new
-kinds in a merge, parsing the command line, leaving out damaged segments, adding up the segments' counts and
-printing the lines that were picked.
+kinds in a merge, parsing the command line, leaving out damaged segments, adding up the segments'
+counts and printing the lines that were picked.
 
 **Checked on every call**
 - Before a segment is saved, its text is rebuilt and compared with its lines, byte for byte.
