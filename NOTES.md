@@ -1,25 +1,25 @@
 # Notes
 
 ## Open questions about the spec
-- **Is a message new if a name in it becomes a number, beside a hex word?** Here it can be. A store
-  that has `unit port <1> dead now`, from `eth0` and `eth1`, gives `unit port eth10 dead now` a new
-  kind, since `dead` is a slot from the start there. It's a reworded message, which a merge unifies
-  if the two share enough. It could instead join the old kind, but then lines that differ only in
-  their slots, such as that one with `beef`, would get different kinds, and one would look new.
+None.
 
 ## Rules that must always hold
 1. Every line comes back exactly as I gave it, spacing and leading zeros included, in my order.
 2. Two templates are unified only if they share the required proportion of fixed words.
 3. A search skips a template only when none of its lines could match. In an intact store it finds
    every line that matches, and no other.
-4. Every line is counted once, under one kind.
+4. Every line is counted once, under one kind. In `compare` and `values`, every matching line is
+   counted once, in one row, and in `compare` on its own side of the mark.
 5. A message that I had before an upgrade is never listed as new after it. So a store keeps the rule
    for slots that it was made with.
 6. Whatever crashes, a command has happened completely or not at all, and what it reported as
    stored stays stored.
-7. A damaged file is reported, and never read as other lines.
+7. A damaged file is reported, and never read as other lines. But a segment wholly outside `--after`
+   and `--before` is ignored, unless it has a line before the mark of a `compare`.
 8. Damage costs me only the lines of the damaged segments, and an answer that lacks them never exits
    with 0.
+9. No merge, share or segment size changes a comparison of an intact store, unless I give `--kind`
+   or `--new-after`.
 
 ## Other rules
 - A line is any bytes up to a line feed. A last line with no line feed gets one when more lines are
@@ -35,8 +35,10 @@
 - The required proportion is 70% unless the store was made with another. It's measured against the
   wordiest line that has ever gone into either template, so a chain of merges can't wear one away.
 - A reworded message may share an old kind, and then isn't new. It does so at once if the old kind
-  has slots where they differ, or if both first came in one segment, and otherwise at a merge. The
-  open question above is an exception.
+  has slots where they differ, or if both first came in one segment, and otherwise at a merge.
+- A line never joins a known kind at once if it has a slot from the start where that kind has a fixed
+  word. So a name that becomes a number, beside a hex word, can make a new kind. README.md has an
+  example.
 - A mark is for the whole store, and not for one radio unit. Timestamps aren't read.
 - A merge unifies whole kinds, and never gives a line its kind afresh. If that gives an older kind a
   slot, later copies of a message may go to it while earlier ones stay where they are.
@@ -55,3 +57,12 @@
 - A segment that can't be read for any reason, such as its permissions, is left out as a damaged one
   is. That makes the exit code 1 even if none of its lines would have matched.
 - A listed wording shows tabs and carriage returns as spaces.
+- `--after` and `--before` keep no lines if their marks are at one line or in the wrong order. That
+  isn't an error, except in `compare`, and every segment is then outside the limits.
+- `search --stats` counts the templates of only the segments that it read.
+- In `compare`, a line outside `--after` and `--before` doesn't match. So a message that only came
+  before `--after`, and is back after the mark, is `again`.
+- Only `new` becomes `?`. With damage, `again`, `gone` and the ratios go by the lines that are left.
+- A ratio below 0.005 is shown as `x0.00`.
+- Two messages or values that differ only in bytes that a table can't show get a row each, and the
+  rows look alike.

@@ -81,7 +81,9 @@ vary. A hex word has an even number of characters, all from `0-9a-f` or all from
 slot from the start if the word before or after it is a hex word, or is a slot from the start by
 another rule. So dumps of one length make one kind, and so do MAC addresses, while `dB`, `added`,
 and `be` in `could not be sent` stay fixed. The limit is that `dead` in `link 3 dead` becomes a
-slot.
+slot. So if a store has the kind `unit port <1> dead now`, from `eth0` and `eth1`, then
+`unit port eth10 dead now` gets a new kind, and can be listed as new. A merge unifies the two only
+if they share enough.
 
 If a placeholder such as `NA` can stand in place of a number, give it to `init` as a `--slot-word`,
 and exactly that word is always a slot from the start. Otherwise rows of numbers and `NA` make a
