@@ -59,6 +59,8 @@ A line matches if it meets all of the conditions:
 | `--kind ID` | is of this kind |
 | `--slot N=VALUE` | has this in slot `<N>` of that kind |
 | `--new-after MARK` | is of a kind that first appeared after this upgrade |
+| `--before MARK` | is before this mark |
+| `--after MARK` | is after this mark. With `--before`, that keeps the lines between two marks |
 
 A merge unifies whole kinds, and compares each with at most 128 others, so copies of one message can
 end up under two kinds. `--kind` can therefore miss some of them, and so can `--new-after`. A search
@@ -113,7 +115,8 @@ the manifest doesn't list for a leftover, and removes it.
 
 `cat`, `search` and `kinds` leave out each damaged or missing segment whole, answer from all of the
 others, and exit with 1. Standard error names each such file, and its first and last line numbers.
-The other lines keep their numbers, and kinds keep their first lines. A damaged manifest stops every
+The other lines keep their numbers, and kinds keep their first lines. A segment that's wholly outside
+`--after` and `--before` isn't read, so damage there is ignored. A damaged manifest stops every
 command.
 
 On four cores, five million made-up radio lines (427 MB) took 1.7 s to add and 56 MB to store.

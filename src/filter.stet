@@ -2,7 +2,8 @@
 import cli
 import error
 import system { raw_name_bytes }
-import ./catalog { Kind, KindId }
+import ./catalog { Kind, KindId, LineNumber }
+import ./interval { Interval }
 import ./manifest { Manifest }
 import ./pieces
 import ./probe { Condition }
@@ -19,6 +20,8 @@ pub data Filter {
   kind: KindId?,               // only lines of this kind
   slots: List<(Size, Value)>,  // only lines that have VALUE in that kind's slot N
   new_after: Text?,            // only the kinds that first appeared after this upgrade
+  before: Text?,               // only lines before this upgrade
+  after: Text?,                // only lines after this upgrade
 } where slots.is_empty() or kind is not none, "--slot needs --kind"
 
 pub Filter is cli.Cli {
@@ -26,7 +29,9 @@ pub Filter is cli.Cli {
   values as "--value VALUE",
   kind as "--kind ID",
   slots as "--slot N=VALUE",
-  new_after as "--new-after MARK"
+  new_after as "--new-after MARK",
+  before as "--before MARK",
+  after as "--after MARK"
 }
 
 // Whether --kind and --new-after allow this kind.
@@ -35,6 +40,12 @@ spec fn Filter.allows_kind(self, kind: Kind, held: Manifest) -> Bool {
     some(name) => held.marks.get(name) is some(line) and kind.first_line >= line
     none => true
   }
+}
+
+// Whether --before and --after allow the line with this number.
+spec fn Filter.allows_number(self, number: Int, held: Manifest) -> Bool {
+  (if @before is some(name) { held.marks.get(name) is some(line) and number < line })
+    and if @after is some(name) { held.marks.get(name) is some(line) and number >= line }
 }
 
 // Whether the line with these pieces has every text, value and slot that was asked for.
@@ -64,6 +75,10 @@ pub fn Filter.query(self, held: Manifest) -> Query {
     }
   }
 
+  claim if succeeds {
+    every number in 1..held.next_line() { result.lines.has(number) == @allows_number(number, held) }
+  }
+
   // A kind that had a message before the mark isn't new after it.
   claim if succeeds and @new_after is some(name) and held.marks.get(name) is some(mark) {
     every id in result.kinds {
@@ -73,7 +88,14 @@ pub fn Filter.query(self, held: Manifest) -> Query {
 
   proof catalog.ids_are_unique(held.catalog)
   probes = probe.probes_for(@conditions(held))
-  Query { kinds: @wanted_kinds(held), probes }
+  Query { kinds: @wanted_kinds(held), probes, lines: @wanted_lines(held) }
+}
+
+fn Filter.wanted_lines(self, held: Manifest) -> Interval {
+  Interval {
+    start: if @after is some(name) { held.line_of_mark(name) } else { 1 },
+    end: if @before is some(name) { held.line_of_mark(name) } else { held.next_line() },
+  }
 }
 
 fn Filter.conditions(self, held: Manifest) -> List<Condition> {
@@ -108,11 +130,7 @@ fn Filter.wanted_kinds(self, held: Manifest) -> Set<KindId> {
     }
   }
 
-  new_from = match @new_after {
-    some(name) => held.marks.get(name) else fail error.other("there's no mark {name}")
-    none => 1
-  }
-
+  new_from = if @new_after is some(name) { held.line_of_mark(name) } else { 1 }
   var wanted = Set<KindId>()
   for kind in held.catalog.kinds {
     if kind.first_line >= new_from and (@kind is none or @kind == kind.id) { wanted.add(kind.id) }

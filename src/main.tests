@@ -132,12 +132,18 @@ test "a line has to meet each of many conditions" with scenarios {
   })
 }
 
-test "a second --kind or --new-after is refused" with scenarios {
+test "a second --kind, --new-after, --before or --after is refused" with scenarios {
   with_store("", () => {
     _ = output("mark s v1")
     _ = output("add s morning")
     _ = output("mark s v2")
-    repeated = each("--kind 1 --kind 2", "--new-after v2 --new-after v1")
+    repeated = each(
+      "--kind 1 --kind 2",
+      "--new-after v2 --new-after v1",
+      "--before v2 --before v1",
+      "--after v2 --after v2",
+    )
+
     refused = run_command("{each("search", "kinds")} s {repeated}")
     expect refused.exit_code == 2 and refused.stdout == ""
     expect refused.stderr.contains("was given twice")
@@ -267,6 +273,30 @@ test "only the kinds that first appeared after an upgrade are new" with scenario
     expect counts("kinds s --new-after v1 --kind 1") == [(1, 4)]
     expect output("search s --new-after v2 --value 4") == "beam 4 lost\n"
     expect run_command("kinds s --new-after v3") == refusal("there's no mark v3")
+  })
+}
+
+test "--before and --after keep the lines on their sides of a mark" with scenarios {
+  with_store("--segment-bytes {each(1, 100, 1000)}", () => {
+    _ = output("add s morning")
+    for line in 1..=5 { _ = output("mark s at{line} --line {line}") }
+    expect numbers_found("--before at3") == "1 2"
+    expect numbers_found("--after at3") == "3 4"
+    expect numbers_found("--after at2 --before at4") == "2 3"
+    expect numbers_found("--after at2 --before at4 fan") == "2"
+    for nothing in ["--before at1", "--after at5", "--after at2 --before at2"] {
+      expect numbers_found(nothing) == "" and counts("kinds s {nothing}") == []
+    }
+
+    expect numbers_found("--after at4 --before at2") == ""
+    expect output("kinds s --after at3 fan") == """
+      kind  lines  first line  wording
+         2      1           2  <1>:<2>:<3> <4> fan speed  <5> rpm
+
+      """
+    for unknown in ["search s --before v9", "kinds s --after v9"] {
+      expect run_command(unknown) == refusal("there's no mark v9")
+    }
   })
 }
 
@@ -625,6 +655,32 @@ test "damage costs only the lines of the damaged segments" (
   ends_mid_line: Bool,
 ) with scenarios {
   with_store("", () => damaged_store.check_reading(parts, ends_mid_line))
+}
+
+test "damage is ignored just if its segment has no line within the limits" with scenarios {
+  with_store("", () => {
+    for _ in 0..3 { _ = output("add s", "fan 1\nfan 2\n") }
+    (start, end) = (each(1..=7), each(1..=7))
+    _ = output("mark s start --line {start}")
+    _ = output("mark s end --line {end}")
+    damage("s/segments/2.segment")
+
+    within = [1, 2, 3, 4, 5, 6].filter(number => start <= number < end)
+    kept = within.filter(number => number is not 3 | 4)
+    ending = if kept == within {
+      CommandResult {}
+    } else {
+      refusal("left out lines 3 to 4: \"s/segments/2.segment\" is damaged")
+    }
+
+    stdout = kept.map(number => "{number}:fan {2 - number % 2}\n").join("")
+    expect run_command("search s -n --after start --before end")
+      == CommandResult { ..ending, stdout }
+
+    row = if kept.is_empty() { "" } else { "   1      {kept.size}           1  fan <1>\n" }
+    expect run_command("kinds s --after start --before end")
+      == CommandResult { ..ending, stdout: "kind  lines  first line  wording\n{row}" }
+  })
 }
 
 test "if the whole folder of segments is gone, each of them is named" with scenarios {

@@ -46,6 +46,11 @@ pub fn Manifest.line_count(self) -> Size { @segments.sum(entry => entry.line_cou
 
 pub fn Manifest.next_line(self) -> LineNumber { @line_count() + 1 }
 
+// Returns the first line after the upgrade.
+pub fn Manifest.line_of_mark(self, name: Str) -> LineNumber {
+  @marks.get(name) else fail error.other("there's no mark {name}")
+}
+
 // Marks an upgrade that came just before this line, or else after the last. Returns the line.
 pub fn Manifest.mark(edit self, name: Str, before: LineNumber?) -> LineNumber {
   // Otherwise a script that's run again would move its mark, and hide the kinds that were new.

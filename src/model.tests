@@ -81,6 +81,7 @@ pub fn check_steps(steps: Steps, share: Int, rule: Rule, choice: u8) {
   expect output("cat s") == text_of(lines)
   check_kinds(lines, share, rule, mark)
   check_nothing_old_is_new(lines, rule, mark)
+  check_sides(lines, mark)
   if not lines.is_empty() { check_searches(lines, choice) }
 }
 
@@ -145,6 +146,14 @@ fn check_nothing_old_is_new(lines: [Line], rule: Rule, mark: Int) {
   old_messages = lines[..mark - 1].map(line => line.message(rule))
   for number in found(lines, "--new-after upgrade") {
     expect not old_messages.has(lines[number - 1].message(rule))
+  }
+}
+
+fn check_sides(lines: [Line], mark: Int) {
+  numbers = numbers_where(lines, _ => true)
+  for (side, own) in [("--before", numbers[..mark - 1]), ("--after", numbers[mark - 1..])] {
+    expect found(lines, "{side} upgrade") == own
+    expect counts("kinds s {side} upgrade").sum(((_, count)) => count) == own.size
   }
 }
 

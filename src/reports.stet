@@ -1,7 +1,7 @@
 // The commands that only read a store.
 import io
 import unicode
-import ./catalog { KindId }
+import ./catalog { KindId, LineNumber }
 import ./filter { Filter }
 import ./manifest { Manifest }
 import ./search { Effort, Matches, Query }
@@ -15,6 +15,7 @@ pub fn cat(folder: Path, held: Manifest) -> Coverage {
     coverage = store.scan(
       folder,
       held,
+      _ => true,
       (opened, first_line) => {
         var text = opened.text()
         if held.ends_mid_line and first_line == last_segment_start { text.pop() }
@@ -28,12 +29,17 @@ pub fn cat(folder: Path, held: Manifest) -> Coverage {
 }
 
 // A query only has kinds from the catalog, so the lines of any other would quietly be left out.
-fn matches_in(opened: Segment, query: Query, known: Set<KindId>) -> Matches {
+fn matches_in(
+  opened: Segment,
+  first_line: LineNumber,
+  query: Query,
+  known: Set<KindId>,
+) -> Matches {
   if not opened.groups.all(group => known.has(group.kind)) {
     panic("a segment has a kind that isn't in the catalog")
   }
 
-  search.find(opened, query)
+  search.find(opened, first_line, query)
 }
 
 // The matching lines of one segment.
@@ -53,8 +59,9 @@ pub fn print_matches(
     coverage = store.scan(
       folder,
       held,
+      lines => lines.overlaps(query.lines),
       (opened, first_line) => {
-        found = matches_in(opened, query, known)
+        found = matches_in(opened, first_line, query, known)
         places = found.places(opened)
         var text = List<u8>()
         opened.rebuild(places, edit text, (place, edit out) => {
@@ -90,7 +97,8 @@ pub fn print_kinds(folder: Path, held: Manifest, wanted: Filter) -> Coverage {
   coverage = store.scan(
     folder,
     held,
-    (opened, _) => matches_in(opened, query, known).count_by_kind,
+    lines => lines.overlaps(query.lines),
+    (opened, first_line) => matches_in(opened, first_line, query, known).count_by_kind,
     more => {
       for kind, count in more { counts.get_or_insert(kind, 0) += count }
     },

@@ -1,13 +1,14 @@
 // Finds a segment's matching lines from its templates and columns, without rebuilding any.
-import ./catalog { KindId }
+import ./catalog { KindId, LineNumber }
 import ./column { Column }
+import ./interval { Interval }
 import ./pieces
 import ./probe { Probe, Test }
 import ./segment { Group, Place, Segment }
 
-pub data Query { kinds: Set<KindId>, probes: List<Probe> }
+pub data Query { kinds: Set<KindId>, probes: List<Probe>, lines: Interval }
 
-// Whether a line of this kind, with these pieces, matches.
+// Whether a line of this kind, with these pieces, matches if it's among `lines`.
 pub spec fn Query.accepts(self, kind: KindId, line: [[u8]]) -> Bool {
   @kinds.has(kind) and every wanted in @probes { probe.holds(wanted, line) }
 }
@@ -41,13 +42,16 @@ pub spec fn Matches.count_in(self, group: Int) -> Int {
   if @rows_by_group.get(group) is some(some(rows)) { rows.count(is_match => is_match) } else { 0 }
 }
 
-pub fn find(within: Segment, query: Query) -> Matches {
+// `first_line` is the number of the segment's first line.
+pub fn find(within: Segment, first_line: LineNumber, query: Query) -> Matches {
   // It finds every line that matches, and no other.
-  claim if succeeds {
+  claim if succeeds and within.rows_among(query.lines, first_line) returns rows {
     every index, group in within.groups {
       every row in 0..group.line_count {
         every line: [[u8]] {
-          if group.has_line(row, line) { result.has(index, row) == query.accepts(group.kind, line) }
+          if group.has_line(row, line) {
+            result.has(index, row) == (rows[index].has(row) and query.accepts(group.kind, line))
+          }
         }
       }
     }
@@ -70,6 +74,7 @@ pub fn find(within: Segment, query: Query) -> Matches {
     }
   }
 
+  candidates = within.rows_among(query.lines, first_line)
   var found = Matches { rows_by_group: List.filled(within.groups.size, none) }
   for index, group in within.groups {
     invariant found.rows_by_group.size == within.groups.size
@@ -86,7 +91,7 @@ pub fn find(within: Segment, query: Query) -> Matches {
     }
 
     var scan = Scan { group }
-    rows = scan.rows_where_all_hold(query.probes)
+    rows = scan.rows_where_all_hold(candidates[index], query.probes)
     found.effort.columns_read += scan.unpacked.size
 
     count = rows.count(is_match => is_match)
@@ -110,17 +115,24 @@ pub fn Matches.places(self, within: Segment) -> List<Place> {
 }
 
 // In a sealed segment, a search finds every line that matches, and no other.
-pub proof fn finds_the_matches(within: Segment, query: Query, lines: [[u8]], kinds: [KindId]) {
+pub proof fn finds_the_matches(
+  within: Segment,
+  first_line: LineNumber,
+  query: Query,
+  lines: [[u8]],
+  kinds: [KindId],
+) {
   require within.holds(lines, kinds)
 
   claim if within.places() returns _
-      and find(within, query) returns found
+      and find(within, first_line, query) returns found
       and found.places(within) returns places {
     every index, text in lines {
       any line: [[u8]] {
         pieces.is_cut(line)
           and pieces.joined(line) == text
-          and places.any(place => place.line == index) == query.accepts(kinds[index], line)
+          and places.any(place => place.line == index)
+            == (query.lines.has(first_line + index) and query.accepts(kinds[index], line))
       }
     }
   }
@@ -130,18 +142,19 @@ pub proof fn finds_the_matches(within: Segment, query: Query, lines: [[u8]], kin
 type Scan { group: read Group, unpacked: Map<Size, Column> = Map() }
   claim every at, values in @unpacked { @group.has_column(at, values) }
 
-fn Scan.rows_where_all_hold(edit self, probes: [Probe]) -> List<Bool> {
+fn Scan.rows_where_all_hold(edit self, candidates: Interval, probes: [Probe]) -> List<Bool> {
   claim if succeeds {
     result.size == @group.line_count and every row in 0..result.size {
       every line: [[u8]] {
         if @group.has_line(row, line) {
-          result[row] == every wanted in probes { probe.holds(wanted, line) }
+          result[row]
+            == (candidates.has(row) and every wanted in probes { probe.holds(wanted, line) })
         }
       }
     }
   }
 
-  var rows = List.filled(@group.line_count, true)
+  var rows = List.filled_by(@group.line_count, row => candidates.has(row))
   for wanted in probes { rows = @narrow(rows, wanted) }
   rows
 }

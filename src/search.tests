@@ -10,11 +10,12 @@ fn text(wanted: Str) -> Condition { :text(copy wanted.bytes) }
 fn value(wanted: Str) -> Condition { :value(copy wanted.bytes) }
 
 fn query(conditions: [Condition], kinds: [KindId]) -> Query {
-  Query { kinds: Set.of(kinds), probes: probe.probes_for(conditions) }
+  every_line = Interval { start: 1, end: 1 << 48 }
+  Query { kinds: Set.of(kinds), probes: probe.probes_for(conditions), lines: every_line }
 }
 
 fn lines_found(within: Segment, wanted: Query) -> List<Size> {
-  find(within, wanted).places(within).map(place => place.line)
+  find(within, 1, wanted).places(within).map(place => place.line)
 }
 
 test "a value is matched whole, with its leading zeros" {
@@ -29,11 +30,20 @@ test "a line has to meet every condition, and be of a wanted kind" {
   expect lines_found(sealed_sample(), query([], [])) == []
 }
 
+test "only the lines within the limits are found and counted, wherever the segment begins" {
+  (start, end) = (each(9..=16), each(9..=16))
+  wanted = Query { ..query([value("007")], [1, 2]), lines: Interval { start, end } }
+  found = find(sealed_sample(), 10, wanted)
+  expected = [10, 13, 14].filter(number => start <= number < end)
+  expect found.places(sealed_sample()).map(place => 10 + place.line) == expected
+  expect found.count_by_kind.values().sum() == expected.size
+}
+
 test "only the columns that could hold a match are read" {
-  expect find(sealed_sample(), query([value("bob")], [1, 2])).effort
+  expect find(sealed_sample(), 1, query([value("bob")], [1, 2])).effort
     == Effort { templates: 2, templates_skipped: 1, columns_read: 1 }
 
-  by_wording = find(sealed_sample(), query([text("cell=")], [1, 2]))
+  by_wording = find(sealed_sample(), 1, query([text("cell=")], [1, 2]))
   expect by_wording.count_by_kind == Map.of_pairs([(1, 3)])
   expect by_wording.effort == Effort { templates: 2, templates_skipped: 1, columns_read: 0 }
 }

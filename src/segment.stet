@@ -1,9 +1,10 @@
 // A sealed run of lines. It has a template for each kind in it, a column of values for each of a
 // template's slots, and each line's template number, in the order of the lines.
 import bytes { Bytes }
-import ./catalog { KindId }
+import ./catalog { KindId, LineNumber }
 import ./column { Block, Column }
 import ./delimited { none_has }
+import ./interval { Interval }
 import ./numbers { Damaged, Numbers }
 import ./pieces
 import ./template { Template }
@@ -208,6 +209,26 @@ pub fn Segment.places(self) -> List<Place> {
 
   if rows != @groups.map(group => Int(group.line_count)) { fail Damaged {} }
   places
+}
+
+// Returns each group's rows that are among these lines, given the number of the segment's first.
+pub fn Segment.rows_among(self, lines: Interval, first_line: LineNumber) -> List<Interval> {
+  starts = @rows_before(lines.start - first_line)
+  ends = @rows_before(lines.end - first_line)
+  List.filled_by(@groups.size, group => Interval { start: starts[group], end: ends[group] })
+}
+
+// Returns how many of each group's rows come before the line at this index, which may be outside
+// the segment. If it is, the order isn't unpacked.
+fn Segment.rows_before(self, line: Int) -> List<Size> {
+  if line >= @groups.sum(group => group.line_count) {
+    return @groups.map(group => group.line_count)
+  }
+
+  var counts: List<Size> = List.filled(@groups.size, 0)
+  if line <= 0 { return counts }
+  for place in @places()[..line] { counts[place.group] += 1 }
+  counts
 }
 
 // Appends the lines at these places, each with its line feed, and with whatever `prefix` adds

@@ -9,6 +9,7 @@ import error
 import file_trees
 import io
 import ./catalog { LineNumber }
+import ./interval { Interval }
 import ./numbers { Damaged }
 import ./manifest { Entry, Manifest }
 import ./segment { Segment }
@@ -105,24 +106,26 @@ pub fn read_segment<R: Owned>(
   read(segment.open(saved)) catch _ { fail damaged(path) }
 }
 
-// Whether an answer came from all of a store's segments.
+// Whether an answer came from all of the segments that it needed.
 pub type Coverage = whole | partial
 
 type Reading<R> = intact(R) | lost(LogLine)
 
-// Passes `handle` what `read` makes of each segment, in order. `read` is given the number of the
-// segment's first line, and runs for several segments at once. A segment that can't be read is
-// reported on standard error, and left out.
+// Passes `handle` what `read` makes of each segment whose lines are needed, in order. `read` is
+// given the number of the segment's first line, and runs for several segments at once. A needed
+// segment that can't be read is reported on standard error, and left out.
 pub fn scan<R: Copy + Owned, E>(
   store: Path,
   held: Manifest,
+  is_needed: fn(Interval) -> Bool,
   read: pure fn(Segment, LineNumber) -> R fails Damaged,
   handle: fn(R) fails E,
 ) -> Coverage {
   var numbered = List<(Entry, LineNumber)>(), next_line: LineNumber = 1
   for entry in held.segments {
-    numbered.push((entry, next_line))
-    next_line += entry.line_count
+    end = next_line + entry.line_count
+    if is_needed(Interval { start: next_line, end }) { numbered.push((entry, next_line)) }
+    next_line = end
   }
 
   var coverage = Coverage.whole
