@@ -48,6 +48,7 @@ $ radiolog search logs -n --value RU-0107 'fan speed'
 | `cat STORE` | Prints every line, exactly as it was added. |
 | `search STORE [CONDITION...]` | Prints the matching lines. `-n` numbers them, and `--stats` says how much was skipped. |
 | `kinds STORE [CONDITION...]` | Counts the matching lines by kind, commonest first. |
+| `values STORE N --kind ID [CONDITION...]` | Counts the matching lines by what's in slot `<N>` of that kind: commonest first, and then earliest. Each value comes with its first matching line. `02` isn't `2`. |
 | `info STORE` | Shows the sizes, the settings and the marks. |
 
 A line matches if it meets all of the conditions:
@@ -113,11 +114,11 @@ bit-packed column of values for each slot, and each line's template number. Writ
 readers carry on meanwhile. Back up and restore a store as a whole: a change takes any segment that
 the manifest doesn't list for a leftover, and removes it.
 
-`cat`, `search` and `kinds` leave out each damaged or missing segment whole, answer from all of the
-others, and exit with 1. Standard error names each such file, and its first and last line numbers.
-The other lines keep their numbers, and kinds keep their first lines. A segment that's wholly outside
-`--after` and `--before` isn't read, so damage there is ignored. A damaged manifest stops every
-command.
+`cat`, `search`, `kinds` and `values` leave out each damaged or missing segment whole, answer from
+all of the others, and exit with 1. Standard error names each such file, and its first and last line
+numbers. The other lines keep their numbers, and kinds keep their first lines. A segment that's
+wholly outside `--after` and `--before` isn't read, so damage there is ignored. A damaged manifest
+stops every command.
 
 On four cores, five million made-up radio lines (427 MB) took 1.7 s to add and 56 MB to store.
 Counting them by kind took under 0.01 s, and a search for a value about 0.1 s.

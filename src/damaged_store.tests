@@ -67,6 +67,15 @@ pub fn check_reading(parts: Parts, ends_mid_line: Bool) {
   })
 
   expect rows.sorted() == expected.sorted()
+
+  // Each line's value is its own number.
+  if lines.first() is some(first) {
+    listed = answer("values s 1 --kind 1", complaints).lines()[1..]
+    expect listed.map(row => row.words().list().join(" "))
+      == kept
+        .filter(line => line.message == first.message)
+        .map(line => "1 {line.number} {line.number}")
+  }
 }
 
 // Returns what a command printed, having checked that it owned up to just these losses.

@@ -34,6 +34,8 @@ pub Filter is cli.Cli {
   after as "--after MARK"
 }
 
+pub type FilterWithKind = Filter where it.kind is not none, "--kind is needed"
+
 // Whether --kind and --new-after allow this kind.
 spec fn Filter.allows_kind(self, kind: Kind, held: Manifest) -> Bool {
   (@kind is none or @kind == kind.id) and match @new_after {
@@ -112,8 +114,7 @@ fn Filter.conditions(self, held: Manifest) -> List<Condition> {
   proof catalog.ids_are_unique(held.catalog)
   var in_slots = List<Condition>()
   if @kind is some(id) {
-    kind = held.catalog.kinds.first_where(kind => kind.id == id)
-      else fail error.other("there's no kind {id}, or a merge has unified it with another")
+    kind = find_kind(held, id)
     for (slot, value) in @slots { in_slots.push(slot_condition(kind, slot, value)) }
   }
 
@@ -150,6 +151,16 @@ fn slot_condition(kind: Kind, slot: Size, value: Value) -> Condition {
     }
   }
 
+  :value_at(position_of_slot(kind, slot), raw_name_bytes(value))
+}
+
+pub fn find_kind(held: Manifest, id: KindId) -> read Kind {
+  held.catalog.kinds.first_where(kind => kind.id == id)
+    else fail error.other("there's no kind {id}, or a merge has unified it with another")
+}
+
+// Returns where the slot is among the pieces of the kind's lines.
+pub fn position_of_slot(kind: Kind, slot: Size) -> Size {
   word = kind.wording.word_of_slot(slot) else fail error.other("kind {kind.id} has no slot {slot}")
-  :value_at(pieces.position_of_word(word), raw_name_bytes(value))
+  pieces.position_of_word(word)
 }

@@ -5,7 +5,7 @@ import error
 import io
 import system { raw_name_bytes }
 import ./catalog { LineNumber }
-import ./filter { Filter }
+import ./filter { Filter, FilterWithKind }
 import ./ingest
 import ./manifest { Manifest, SegmentBytes }
 import ./merge
@@ -29,6 +29,7 @@ type Command =
   | cat(store: cli.File)  // print every line, exactly as it was added
   | search(store: cli.File, Filter, Display)  // print the lines that meet all of the conditions
   | kinds(store: cli.File, Filter)  // count the matching lines by kind
+  | values(store: cli.File, n: Size, FilterWithKind)  // count them by what's in slot N of --kind
   | info(store: cli.File)  // show the sizes, the settings and the marks
 
 Command is cli.Cli
@@ -128,6 +129,9 @@ fn run(command: Command) -> u8 {
     :kinds(folder, wanted) => {
       return answer(folder.path(), held => reports.print_kinds(folder.path(), held, wanted))
     }
+    :values(folder, slot, wanted) => return answer(folder.path(), held => {
+      reports.print_values(folder.path(), held, slot, wanted)
+    })
     :info(folder) => store.view(folder.path(), reports.print_info)
   }
 

@@ -136,10 +136,22 @@ fn check_wording(lines: [Line], kind: Int, own: [Int], wording: [Str], share: In
     if word.starts_with("<") {
       slot = word.trim_prefix("<").trim_suffix(">")
       expect found(lines, "--kind {kind} --slot {slot}={value.spelling}") == with_value
+      check_values(lines, "{slot} --kind {kind}", own, at)
     } else {
       expect word == value.spelling and with_value == own
     }
   }
+}
+
+// `own` has the numbers of the matching lines, and `at` says which of their words is the slot.
+fn check_values(lines: [Line], arguments: Str, own: [Int], at: Int) {
+  expected = Token.all.filter_map(value => {
+    with_value = own.filter(number => lines[number - 1].words()[at] == value)
+    (-with_value.size, try with_value.first(), "{value.spelling}")
+  })
+
+  expect output("values s {arguments}").lines()[1..].map(row => row.words().list().join(" "))
+    == expected.sorted().map(((count, first, value)) => "{-count} {first} {value}")
 }
 
 fn check_nothing_old_is_new(lines: [Line], rule: Rule, mark: Int) {

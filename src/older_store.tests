@@ -21,6 +21,9 @@ pub fn check_reading() {
   expect output("search s --kind 5 --slot 1=bob") == "user bob logged in at 9\n"
   expect counts("kinds s --kind 4 --slot 1=09 --slot 2=0900") == [(4, 5)]
 
+  expect output("values s 2 --kind 4")
+    == "lines  first line  value\n    6           8  900\n    6           9  0900\n"
+
   // Kind 1 has every byte that separates words, and kind 2 has the other punctuation.
   expect counts("kinds s --kind 1 --slot 18=i10") == [(1, 1)]
   expect counts("kinds s --kind 1 ',41;51:61(71)81[91]a10\{b10}c10<d10>e10'") == [(1, 1)]

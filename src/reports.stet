@@ -2,10 +2,11 @@
 import io
 import unicode
 import ./catalog { KindId, LineNumber }
-import ./filter { Filter }
+import ./filter { Filter, FilterWithKind }
 import ./manifest { Manifest }
 import ./search { Effort, Matches, Query }
 import ./segment { Segment }
+import ./slot_values
 import ./store { Coverage }
 
 pub fn cat(folder: Path, held: Manifest) -> Coverage {
@@ -111,6 +112,32 @@ pub fn print_kinds(folder: Path, held: Manifest, wanted: Filter) -> Coverage {
   }
 
   io.with_stdout(print => print(unicode.format_table(rows, [:right, :right, :right])))
+  coverage
+}
+
+// Lists the values that the matching lines have in a slot of their kind, commonest first.
+pub fn print_values(folder: Path, held: Manifest, slot: Size, wanted: FilterWithKind) -> Coverage {
+  query = wanted.query(held)
+  known = held.catalog.ids()
+  at = filter.position_of_slot(filter.find_kind(held, wanted.kind else never), slot)
+  var tally = slot_values.Tally()
+  coverage = store.scan(
+    folder,
+    held,
+    lines => lines.overlaps(query.lines),
+    (opened, first_line) => {
+      places = matches_in(opened, first_line, query, known).places(opened)
+      slot_values.Tally.of(opened, first_line, places, at)
+    },
+    more => tally.add(more),
+  )
+
+  var rows: List<List<Text>> = [["lines", "first line", "value"]]
+  for (value, count) in tally.into_rows() {
+    rows.push(["{count.lines}", "{count.first_line}", value.utf8_lossy()])
+  }
+
+  io.with_stdout(print => print(unicode.format_table(rows, [:right, :right])))
   coverage
 }
 

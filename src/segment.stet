@@ -248,6 +248,22 @@ pub fn Segment.rebuild(
   }
 }
 
+// Passes `handle` the piece at one position in each of the lines at these places. No other column
+// is unpacked.
+pub fn Segment.read_piece(self, places: [Place], at: Size, handle: fn(Place, [u8])) {
+  var unpacked = Map<Size, Column>()
+  for place in places {
+    group = @groups[place.group]
+    match group.template.pieces[at] {
+      :fixed(text) => handle(place, text)
+      :slot(_) => {
+        values = unpacked.get_or_insert_by(place.group, () => group.values_at(at))
+        handle(place, values.value(place.row))
+      }
+    }
+  }
+}
+
 pub fn Segment.text(self) -> List<u8> {
   var text = List<u8>()
   @rebuild(@places(), edit text, (_, edit _out) => {})
