@@ -78,7 +78,7 @@ pub fn Survey.of(lines: [[u8]], rule: SlotRule) -> Survey {
 }
 
 // Two lines have the same key exactly when they have the same wording.
-fn write_key(line: [u8], rule: SlotRule, edit key: List<u8>) {
+pub fn write_key(line: [u8], rule: SlotRule, edit key: List<u8>) {
   claim key == key_of(pieces.cut(line), rule)
 
   key.clear()

@@ -150,14 +150,15 @@ pub fn Wording.word_of_slot(self, slot: Size) -> Size? {
   none
 }
 
-// Shows the wording with the gaps of one of its lines, and with its slots numbered from 1. Tabs and
-// carriage returns become spaces, since a table can't hold them.
-pub fn Wording.text(self, example: [u8]) -> Text {
+// Shows the wording with the gaps of one of its lines, and with its slots numbered from 1 or else
+// as
+// <*>. Tabs and carriage returns become spaces, since a table can't hold them.
+pub fn Wording.text(self, example: [u8], numbered: Bool = true) -> Text {
   var shown = List<u8>(), slots = 0
   for at, piece in pieces.cut(example) {
     if at % 2 == 1 and @words[at / 2] is :slot {
       slots += 1
-      shown.extend("<{slots}>")
+      if numbered { shown.extend("<{slots}>") } else { shown.extend("<*>") }
     } else {
       shown.extend(piece)
     }
