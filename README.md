@@ -49,6 +49,7 @@ $ radiolog search logs -n --value RU-0107 'fan speed'
 | `search STORE [CONDITION...]` | Prints the matching lines. `-n` numbers them, and `--stats` says how much was skipped. |
 | `kinds STORE [CONDITION...]` | Counts the matching lines by kind, commonest first. |
 | `values STORE N --kind ID [CONDITION...]` | Counts the matching lines by what's in slot `<N>` of that kind: commonest first, and then earliest. Each value comes with its first matching line. `02` isn't `2`. |
+| `compare STORE MARK [CONDITION...]` | Counts the matching lines on each side of the mark by message, whatever their kinds. See "What an upgrade changed". |
 | `info STORE` | Shows the sizes, the settings and the marks. |
 
 A line matches if it meets all of the conditions:
@@ -76,6 +77,40 @@ If short messages that differ in a name, such as `login ann`, each get a kind of
 lower `--share`. Every command loads all of the kinds, at a kilobyte or more of memory each, and
 lines that have no wording in common take more room than their text. Millions of blank lines, or one
 line of tens of megabytes, take gigabytes of memory to add.
+
+## What an upgrade changed
+
+`kinds` can hide a change, since `completed` and `failed` may share a kind. `compare` goes by
+message instead. Two lines are one message if they have slots from the start in the same places, and
+the same other words, whatever separates them. The limit is that each name, such as `ann`, makes its
+own message.
+
+```console
+$ radiolog compare radio v2
+lines: 6 -> 8
+before  after  change  wording
+     0      1     new  <*> calibration of branch <*> failed in <*> ms
+     1      3   x2.25  <*> handover of ue=<*> to cell=<*> failed
+     5      4   x0.60  <*> handover of ue=<*> to cell=<*> completed
+$ radiolog values radio 3 --kind 1 --after v2 failed
+lines  first line  value
+    2           9  2
+    1           7  02
+```
+
+The first line gives each side's size: all of its lines within `--after` and `--before`, whatever
+the other conditions. If either is 0, nothing is printed and the exit code is 1. Each message with a
+matching line gets a row, worded as the first such line is. The rows come in this order:
+
+| Change | The message |
+|-|-|
+| `new` | has no line before the mark, anywhere in the store, whatever the conditions |
+| `?` | would be `new`, but damage hides some lines before the mark |
+| `again` | has lines before the mark, but none of them matches |
+| `x2.25` | has this share of the side after, divided by its share of the side before. The largest comes first |
+| `gone` | has no matching line after the mark |
+
+Ties go to the row with more lines, and then to the earlier first matching line.
 
 ## Slots
 
@@ -114,11 +149,12 @@ bit-packed column of values for each slot, and each line's template number. Writ
 readers carry on meanwhile. Back up and restore a store as a whole: a change takes any segment that
 the manifest doesn't list for a leftover, and removes it.
 
-`cat`, `search`, `kinds` and `values` leave out each damaged or missing segment whole, answer from
-all of the others, and exit with 1. Standard error names each such file, and its first and last line
-numbers. The other lines keep their numbers, and kinds keep their first lines. A segment that's
-wholly outside `--after` and `--before` isn't read, so damage there is ignored. A damaged manifest
-stops every command.
+`cat`, `search`, `kinds`, `values` and `compare` leave out each damaged or missing segment whole,
+answer from all of the others, and exit with 1. Standard error names each such file, and its first
+and last line numbers. The other lines keep their numbers, and kinds keep their first lines. A
+segment that's wholly outside `--after` and `--before` isn't read, so damage there is ignored,
+except that `compare` needs every line before its mark. A side's size doesn't include lost lines. A
+damaged manifest stops every command.
 
 On four cores, five million made-up radio lines (427 MB) took 1.7 s to add and 56 MB to store.
 Counting them by kind took under 0.01 s, and a search for a value about 0.1 s.

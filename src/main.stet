@@ -30,6 +30,7 @@ type Command =
   | search(store: cli.File, Filter, Display)  // print the lines that meet all of the conditions
   | kinds(store: cli.File, Filter)  // count the matching lines by kind
   | values(store: cli.File, n: Size, FilterWithKind)  // count them by what's in slot N of --kind
+  | compare(store: cli.File, mark: Text, Filter)  // count them by message, on each side of a mark
   | info(store: cli.File)  // show the sizes, the settings and the marks
 
 Command is cli.Cli
@@ -131,6 +132,9 @@ fn run(command: Command) -> u8 {
     }
     :values(folder, slot, wanted) => return answer(folder.path(), held => {
       reports.print_values(folder.path(), held, slot, wanted)
+    })
+    :compare(folder, name, wanted) => return answer(folder.path(), held => {
+      reports.print_comparison(folder.path(), held, name, wanted)
     })
     :info(folder) => store.view(folder.path(), reports.print_info)
   }

@@ -396,6 +396,8 @@ test "a saved mark can be used, whatever its name" with scenarios {
     write_file("s/manifest", saved.encode())
     _ = output("mark s v4")
     expect counts("kinds s --new-after '{name}'") == [(3, 1)]
+    expect numbers_found("--after '{name}'") == "3 4"
+    expect output("compare s '{name}'").starts_with("lines: 2 -> 2\n")
   })
 }
 
@@ -501,6 +503,7 @@ test "an older store goes on taking hex words as fixed, and a copy of it doesn't
     _ = output("add s", "rx ff 01\n")
     expect counts("kinds s --new-after v3") == []
     expect output("kinds s 'rx '").ends_with("  rx ff <1>\n")
+    expect output("compare s v3 'rx '").ends_with("  rx ff <*>\n")
 
     _ = output("init t")
     _ = output("add t", output("cat s"))
@@ -515,6 +518,7 @@ table Operation | arguments: Str {
   merge         | "merge s"
   cat           | "cat s"
   search        | "search s -n fan"
+  values        | "values s 1 --kind 1"
 }
 
 const state: List<Text> = ["cat s", "kinds s", "info s"]
@@ -790,6 +794,123 @@ test "a store of dumps and placeholders is listed and searched, even after damag
   })
 }
 
+const upgrade = """
+  RU-01 handover of ue=7 to cell=1 completed
+  RU-01 handover of ue=8 to cell=2 failed
+  RU-02 sleep mode entered for 30 s
+  RU-02 handover of ue=9 to cell=1 completed
+  RU-01 calibration of branch 2 passed in 40 ms
+  RU-02 handover of ue=10 to cell=2 completed
+  RU-02 handover of ue=11 to cell=02 failed
+  RU-01 calibration of branch 3 failed in 95 ms
+  RU-02 handover of ue=12 to cell=2 failed
+  RU-01 handover of ue=13 to cell=1 completed
+  RU-01 watchdog  reset 2
+  RU-01 calibration of branch 2 passed in 41 ms
+  RU-02 watchdog reset 3
+  RU-01 handover of ue=14 to cell=2 failed
+
+  """
+
+// The first two segments have three lines each, and the mark comes after them.
+fn with_upgrade(scene: fn()) {
+  with_store("--segment-bytes 140", () => {
+    expect output("add s", upgrade) == "added 14 lines from line 1, with 5 new kinds\n"
+    expect output("mark s v2 --line 7") == "marked v2 before line 7\n"
+    scene()
+  })
+}
+
+test "a comparison shows what an upgrade changed, even after a merge" with scenarios {
+  with_upgrade(() => {
+    expect output("values s 3 --kind 1 --after v2") == """
+      lines  first line  value
+          2           9  2
+          1           7  02
+          1          10  1
+
+      """
+    _ = output(each("info s", "merge s"))
+    expect output("compare s v2") == """
+      lines: 6 -> 8
+      before  after  change  wording
+           0      2     new  <*> watchdog  reset <*>
+           0      1     new  <*> calibration of branch <*> failed in <*> ms
+           1      3   x2.25  <*> handover of ue=<*> to cell=<*> failed
+           1      1   x0.75  <*> calibration of branch <*> passed in <*> ms
+           3      1   x0.25  <*> handover of ue=<*> to cell=<*> completed
+           1      0    gone  <*> sleep mode entered for <*> s
+
+      """
+    expect output("compare s v2 --value RU-02") == """
+      lines: 6 -> 8
+      before  after  change  wording
+           0      1     new  <*> watchdog reset <*>
+           0      2   again  <*> handover of ue=<*> to cell=<*> failed
+           2      0    gone  <*> handover of ue=<*> to cell=<*> completed
+           1      0    gone  <*> sleep mode entered for <*> s
+
+      """
+    expect output("compare s v2 nothing") == "lines: 6 -> 8\nbefore  after  change  wording\n"
+  })
+}
+
+test "with damage before the mark, a comparison calls nothing new" with scenarios {
+  with_upgrade(() => {
+    write_file("s/segments/2.segment", "damaged")
+    expect output("search s -n --after v2 calibration") == """
+      8:RU-01 calibration of branch 3 failed in 95 ms
+      12:RU-01 calibration of branch 2 passed in 41 ms
+
+      """
+    stdout = """
+      lines: 3 -> 8
+      before  after  change  wording
+           0      2       ?  <*> watchdog  reset <*>
+           0      1       ?  <*> calibration of branch <*> failed in <*> ms
+           0      1       ?  <*> calibration of branch <*> passed in <*> ms
+           1      3   x1.13  <*> handover of ue=<*> to cell=<*> failed
+           1      1   x0.38  <*> handover of ue=<*> to cell=<*> completed
+           1      0    gone  <*> sleep mode entered for <*> s
+
+      """
+    partial = refusal("left out lines 4 to 6: \"s/segments/2.segment\" is damaged")
+    expect run_command("compare s v2") == CommandResult { ..partial, stdout }
+  })
+}
+
+test "a message from before --after isn't new, and damage there is reported" with scenarios {
+  with_upgrade(() => {
+    _ = output("mark s v1 --line 4")
+    top = "lines: 3 -> 8\nbefore  after  change  wording\n"
+    wording = "<*> handover of ue=<*> to cell=<*> failed\n"
+    arguments = "compare s v2 --after v1 handover failed"
+    expect output(arguments) == "{top}     0      3   again  {wording}"
+
+    damage("s/segments/1.segment")
+    partial = refusal("left out lines 1 to 3: \"s/segments/1.segment\" is damaged")
+    expect run_command(arguments)
+      == CommandResult { ..partial, stdout: "{top}     0      3       ?  {wording}" }
+  })
+}
+
+test "a comparison needs its mark, and lines on both sides of it" with scenarios {
+  with_upgrade(() => {
+    _ = output("mark s first --line 1")
+    _ = output("mark s last")
+    expect run_command("compare s v9") == refusal("there's no mark v9")
+    expect run_command("compare s").exit_code == 2
+    for (arguments, side) in [
+      ("first", "before mark first"),
+      ("last", "after mark last"),
+      ("v2 --after v2", "before mark v2"),
+      ("v2 --before v2", "after mark v2"),
+    ] {
+      expect run_command("compare s {arguments}") == refusal("there are no lines to compare {side}")
+    }
+  })
+}
+
 test "a damaged manifest stops every command, and nothing is written over" with scenarios {
   with_morning(() => {
     saved = saved_file("s/manifest")
@@ -836,7 +957,7 @@ fn Mishap.happen(self) {
     }
     :foreign_manifest => {
       _ = output("init t")
-      _ = output("add t", "another store's line\n")
+      _ = output("add t", "another store's line 1\n")
       write_file("s/manifest", saved_file("t/manifest"))
     }
   }
@@ -852,7 +973,7 @@ test "if the manifest and the segments disagree, commands fail and touch nothing
     before = store_files()
     operation = each(Operation.all)
     failed = run_command(operation.arguments)
-    start = if operation is :cat | :search { "left out lines " } else { "\"s/segments/" }
+    start = if operation is :cat | :search | :values { "left out lines " } else { "\"s/segments/" }
     expect failed.exit_code == 1 and failed.stderr.starts_with("radiolog: {start}")
     expect failed.stderr.contains(": \"s/segments/")
     expect store_files() == before

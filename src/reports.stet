@@ -1,12 +1,16 @@
 // The commands that only read a store.
+import error
 import io
 import unicode
 import ./catalog { KindId, LineNumber }
+import ./comparison { Counts, Line }
 import ./filter { Filter, FilterWithKind }
+import ./interval { Interval }
 import ./manifest { Manifest }
 import ./search { Effort, Matches, Query }
 import ./segment { Segment }
 import ./slot_values
+import ./slots { SlotRule }
 import ./store { Coverage }
 
 pub fn cat(folder: Path, held: Manifest) -> Coverage {
@@ -139,6 +143,70 @@ pub fn print_values(folder: Path, held: Manifest, slot: Size, wanted: FilterWith
 
   io.with_stdout(print => print(unicode.format_table(rows, [:right, :right])))
   coverage
+}
+
+// Lists the messages that have matching lines, by how they changed at the mark.
+pub fn print_comparison(folder: Path, held: Manifest, name: Str, wanted: Filter) -> Coverage {
+  mark = held.line_of_mark(name)
+  query = wanted.query(held)
+  known = held.catalog.ids()
+  earlier = Interval { start: 1, end: mark }
+  later = Interval { start: mark, end: held.next_line() }
+  var tally = comparison.Tally(), sizes = Counts {}, earlier_read = 0
+  coverage = store.scan(
+    folder,
+    held,
+    lines => lines.overlaps(earlier) or lines.overlaps(query.lines),
+    (opened, first_line) => {
+      found = matches_in(opened, first_line, query, known)
+      lines = Interval { start: first_line, end: first_line + opened.line_count() }
+      (lines, messages_in(opened, found, mark - first_line, held.slot_rule))
+    },
+    ((lines, more)) => {
+      tally.add(more)
+      earlier_read += lines.overlap(earlier).size()
+      sizes.before += lines.overlap(query.lines).overlap(earlier).size()
+      sizes.after += lines.overlap(query.lines).overlap(later).size()
+    },
+  )
+
+  if sizes.before == 0 {
+    fail error.other("there are no lines to compare before mark {name}")
+  }
+
+  if sizes.after == 0 {
+    fail error.other("there are no lines to compare after mark {name}")
+  }
+
+  var rows: List<List<Text>> = [["before", "after", "change", "wording"]]
+  for row in tally.rows(hides_earlier: earlier_read < earlier.size()) {
+    rows.push(["{row.counts.before}", "{row.counts.after}", row.change_text(sizes), row.wording])
+  }
+
+  io.with_stdout(print => {
+    print("lines: {sizes.before} -> {sizes.after}\n")
+    print(unicode.format_table(rows, [:right, :right, :right]))
+  })
+
+  coverage
+}
+
+// The mark is before the line at index `mark`, which may be outside the segment. Every line before
+// it is looked at, since even one that doesn't match shows that its message isn't new.
+fn messages_in(opened: Segment, found: Matches, mark: Int, rule: SlotRule) -> comparison.Tally {
+  places = opened.places().filter(place => place.line < mark or found.includes(place))
+  var text = List<u8>()
+  opened.rebuild(places, edit text, (_, edit _out) => {})
+  texts = segment.lines_of(text)
+  lines = List.filled_by(places.size, index => {
+    Line {
+      text: texts[index],
+      side: if places[index].line < mark { :before } else { :after },
+      is_match: found.includes(places[index]),
+    }
+  })
+
+  comparison.Tally.of(lines, rule)
 }
 
 pub fn print_info(held: Manifest) {

@@ -111,7 +111,14 @@ pub fn Matches.places(self, within: Segment) -> List<Place> {
   }
 
   if @count_by_kind.is_empty() { return [] }
-  within.places().filter(place => @rows_by_group[place.group] is some(rows) and rows[place.row])
+  within.places().filter(place => @includes(place))
+}
+
+// Whether the line at this place, in the segment that was searched, matches.
+pub fn Matches.includes(self, place: Place) -> Bool {
+  claim result == @has(place.group, place.row)
+
+  @rows_by_group[place.group] is some(rows) and rows[place.row]
 }
 
 // In a sealed segment, a search finds every line that matches, and no other.

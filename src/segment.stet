@@ -181,6 +181,8 @@ pub fn Group.values_at(self, at: Size) -> Column {
   column.unpack(@columns.get(at) else fail Damaged {}, @line_count)
 }
 
+pub fn Segment.line_count(self) -> Size { @groups.sum(group => group.line_count) }
+
 // Returns the place of every line, in order.
 pub fn Segment.places(self) -> List<Place> {
   claim every lines: [[u8]] {
@@ -221,9 +223,7 @@ pub fn Segment.rows_among(self, lines: Interval, first_line: LineNumber) -> List
 // Returns how many of each group's rows come before the line at this index, which may be outside
 // the segment. If it is, the order isn't unpacked.
 fn Segment.rows_before(self, line: Int) -> List<Size> {
-  if line >= @groups.sum(group => group.line_count) {
-    return @groups.map(group => group.line_count)
-  }
+  if line >= @line_count() { return @groups.map(group => group.line_count) }
 
   var counts: List<Size> = List.filled(@groups.size, 0)
   if line <= 0 { return counts }
