@@ -5,6 +5,7 @@ import server/scenarios {
   start_command, write_file,
 }
 import ./commands { counts, output, refusal }
+import ./compared_store
 import ./damaged_store
 import ./model
 import ./older_store
@@ -471,6 +472,17 @@ test "a merge that meets a damaged segment changes nothing" with scenarios {
   })
 }
 
+fn with_modeled_store(share: Share, segment_bytes: u8, rule: model.Rule, scene: fn()) {
+  with_store("--share {share} --segment-bytes {Int(segment_bytes) + 1} {rule.settings}", () => {
+    if rule is :older {
+      older = Manifest { catalog: catalog.Catalog(share), segment_bytes: Int(segment_bytes) + 1 }
+      write_file("s/manifest", older.encode())
+    }
+
+    scene()
+  })
+}
+
 test "any adds and merges keep the spec's rules" (
   steps: model.Steps,
   share: Share,
@@ -478,14 +490,29 @@ test "any adds and merges keep the spec's rules" (
   choice: u8,
 ) with scenarios {
   rule = each(model.Rule.all)
-  with_store("--share {share} --segment-bytes {Int(segment_bytes) + 1} {rule.settings}", () => {
-    if rule is :older {
-      older = Manifest { catalog: catalog.Catalog(share), segment_bytes: Int(segment_bytes) + 1 }
-      write_file("s/manifest", older.encode())
-    }
-
+  with_modeled_store(share, segment_bytes, rule, () => {
     model.check_steps(steps, share, rule, choice)
   })
+}
+
+test "a comparison goes by the lines alone, whatever the merges, share and segment size" (
+  parts: compared_store.Parts,
+  question: compared_store.Question,
+  merges: Bool,
+  share: Share,
+  segment_bytes: u8,
+) with scenarios {
+  rule = each(model.Rule.all)
+  with_modeled_store(share, segment_bytes, rule, () => {
+    compared_store.check_intact(parts, rule, question, merges)
+  })
+}
+
+test "a comparison leaves out and reports just the damage that it meets" (
+  parts: compared_store.Parts,
+  question: compared_store.Question,
+) with scenarios {
+  with_store("", () => compared_store.check_damaged(parts, question))
 }
 
 test "a store that an earlier build saved can be read and added to" with scenarios {

@@ -4,25 +4,25 @@ import server/scenarios
 import ./commands { counts, output }
 
 // With so few words, generated lines are often alike.
-table Token | spelling: Str | is_number: Bool {
-  cell      | "cell"        | false
-  up        | "up"          | false
-  upper     | "upper"       | false
-  seven     | "7"           | true
-  padded    | "007"         | true
-  hex       | "be"          | false
-  missing   | "n/a"         | false
+pub table Token | spelling: Str | is_number: Bool {
+  cell          | "cell"        | false
+  up            | "up"          | false
+  upper         | "upper"       | false
+  seven         | "7"           | true
+  padded        | "007"         | true
+  hex           | "be"          | false
+  missing       | "n/a"         | false
 }
 
-table Gap | spelling: Str {
-  space   | " "
-  spaces  | "  "
-  equals  | "="
+pub table Gap | spelling: Str {
+  space       | " "
+  spaces      | "  "
+  equals      | "="
 }
 
 pub data Line { tokens: [Token; 4], is_short: Bool, gap: Gap }
 
-fn Line.words(self) -> [Token] {
+pub fn Line.words(self) -> [Token] {
   if @is_short { @tokens[..3] } else { @tokens[..] }
 }
 
@@ -41,7 +41,7 @@ fn Rule.is_value(self, word: Token) -> Bool {
 
 // The line's words, with # for each that's a slot from the start. Two lines are the same message if
 // these are the same.
-fn Line.message(self, rule: Rule) -> List<Text> {
+pub fn Line.message(self, rule: Rule) -> List<Text> {
   words = @words()
   List.filled_by(words.size, at => {
     has_company = [at - 1, at + 1].any(near => {
@@ -85,7 +85,7 @@ pub fn check_steps(steps: Steps, share: Int, rule: Rule, choice: u8) {
   if not lines.is_empty() { check_searches(lines, choice) }
 }
 
-fn text_of(lines: [Line]) -> Text { lines.map(line => "{line.spelled()}\n").join("") }
+pub fn text_of(lines: [Line]) -> Text { lines.map(line => "{line.spelled()}\n").join("") }
 
 // Returns the numbers of the lines that a search prints, having checked their text.
 fn found(lines: [Line], conditions: Str) -> List<Int> {
@@ -110,6 +110,7 @@ fn check_kinds(lines: [Line], share: Int, rule: Rule, mark: Int) {
     expect own.size == count and cells[2] == "{own[0]}"
     check_wording(lines, kind, own, cells[3..], share, rule)
     expect found(lines, "--kind {kind} --new-after upgrade") == own.filter(_ => own[0] >= mark)
+    check_comparison(lines, kind, own, rule, mark)
     counted.extend(own)
     if own[0] >= mark { new_kinds.push((kind, count)) }
   }
@@ -152,6 +153,21 @@ fn check_values(lines: [Line], arguments: Str, own: [Int], at: Int) {
 
   expect output("values s {arguments}").lines()[1..].map(row => row.words().list().join(" "))
     == expected.sorted().map(((count, first, value)) => "{-count} {first} {value}")
+}
+
+// A message may have had another kind before the mark, and still isn't new.
+fn check_comparison(lines: [Line], kind: Int, own: [Int], rule: Rule, mark: Int) {
+  if mark == 1 { return }
+  old_messages = lines[..mark - 1].map(line => line.message(rule))
+  var before = 0, after = 0
+  for row in output("compare s upgrade --kind {kind}").lines()[2..] {
+    cells = row.replace("=", " ").replace("<*>", "#").words().map(cell => "{cell}")
+    expect (cells[2] == "new") == not old_messages.has(cells[3..])
+    before += cells[0].to_int() else panic("this is a count")
+    after += cells[1].to_int() else panic("this is a count")
+  }
+
+  expect before == own.count(number => number < mark) and before + after == own.size
 }
 
 fn check_nothing_old_is_new(lines: [Line], rule: Rule, mark: Int) {
