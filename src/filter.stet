@@ -78,7 +78,9 @@ pub fn Filter.query(self, held: Manifest) -> Query {
   }
 
   claim if succeeds {
-    every number in 1..held.next_line() { result.lines.has(number) == @allows_number(number, held) }
+    every number in 1..held.next_line() {
+      result.lines.covers(number) == @allows_number(number, held)
+    }
   }
 
   // A kind that had a message before the mark isn't new after it.

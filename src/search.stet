@@ -50,8 +50,21 @@ pub fn find(within: Segment, first_line: LineNumber, query: Query) -> Matches {
       every row in 0..group.line_count {
         every line: [[u8]] {
           if group.has_line(row, line) {
-            result.has(index, row) == (rows[index].has(row) and query.accepts(group.kind, line))
+            result.has(index, row) == (rows[index].covers(row) and query.accepts(group.kind, line))
           }
+        }
+      }
+    }
+  }
+
+  // The same, by the lines' numbers.
+  claim if succeeds and within.places() returns all {
+    every place in all {
+      group = within.groups[place.group]
+      every line: [[u8]] {
+        if group.has_line(place.row, line) {
+          result.has(place.group, place.row)
+            == (query.lines.covers(first_line + place.line) and query.accepts(group.kind, line))
         }
       }
     }
@@ -139,7 +152,7 @@ pub proof fn finds_the_matches(
         pieces.is_cut(line)
           and pieces.joined(line) == text
           and places.any(place => place.line == index)
-            == (query.lines.has(first_line + index) and query.accepts(kinds[index], line))
+            == (query.lines.covers(first_line + index) and query.accepts(kinds[index], line))
       }
     }
   }
@@ -155,7 +168,7 @@ fn Scan.rows_where_all_hold(edit self, candidates: Interval, probes: [Probe]) ->
       every line: [[u8]] {
         if @group.has_line(row, line) {
           result[row]
-            == (candidates.has(row) and every wanted in probes { probe.holds(wanted, line) })
+            == (candidates.covers(row) and every wanted in probes { probe.holds(wanted, line) })
         }
       }
     }

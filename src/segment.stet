@@ -195,10 +195,28 @@ pub fn Segment.places(self) -> List<Place> {
     }
   }
 
+  claim every order: [u32] {
+    if succeeds and @order.holds(order) {
+      result.size == order.size and every line, place in result {
+        place.group == order[line] and place.row == row_of(order, line)
+      }
+    }
+  }
+
+  // Each group's rows are in the order of their lines, and none is left out.
+  claim if succeeds {
+    result.size == @groups.sum(group => group.line_count) and every line, place in result {
+      place.line == line
+        and place.group < @groups.size
+        and place.row < @groups[place.group].line_count
+        and place.row == result[..line].count(earlier => earlier.group == place.group)
+    }
+  }
+
   var rows = List.filled(@groups.size, 0), places = List<Place>()
   unpacked = @order.unpack()
   for line, group in unpacked {
-    invariant places.size == line
+    invariant places.size == line and rows.sum() == line
     invariant every index, count in rows { count == unpacked[..line].count(each => each == index) }
     invariant every done, place in places {
       place.line == done and place.group == unpacked[done] and place.row == row_of(unpacked, done)
@@ -215,6 +233,12 @@ pub fn Segment.places(self) -> List<Place> {
 
 // Returns each group's rows that are among these lines, given the number of the segment's first.
 pub fn Segment.rows_among(self, lines: Interval, first_line: LineNumber) -> List<Interval> {
+  claim if succeeds and @places() returns all {
+    result.size == @groups.size and every place in all {
+      result[place.group].covers(place.row) == lines.covers(first_line + place.line)
+    }
+  }
+
   starts = @rows_before(lines.start - first_line)
   ends = @rows_before(lines.end - first_line)
   List.filled_by(@groups.size, group => Interval { start: starts[group], end: ends[group] })
@@ -223,11 +247,24 @@ pub fn Segment.rows_among(self, lines: Interval, first_line: LineNumber) -> List
 // Returns how many of each group's rows come before the line at this index, which may be outside
 // the segment. If it is, the order isn't unpacked.
 fn Segment.rows_before(self, line: Int) -> List<Size> {
+  claim if succeeds { result.size == @groups.size }
+  claim if succeeds and @places() returns all {
+    every place in all { (place.row < result[place.group]) == (place.line < line) }
+  }
+
   if line >= @line_count() { return @groups.map(group => group.line_count) }
 
   var counts: List<Size> = List.filled(@groups.size, 0)
   if line <= 0 { return counts }
-  for place in @places()[..line] { counts[place.group] += 1 }
+  places = @places()
+  for done, place in places[..line] {
+    invariant every group, count in counts {
+      count == places[..done].count(earlier => earlier.group == group)
+    }
+
+    counts[place.group] += 1
+  }
+
   counts
 }
 
