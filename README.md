@@ -157,7 +157,9 @@ except that `compare` needs every line before its mark. A side's size doesn't in
 damaged manifest stops every command.
 
 On four cores, five million made-up radio lines (427 MB) took 1.7 s to add and 56 MB to store.
-Counting them by kind took under 0.01 s, and a search for a value about 0.1 s.
+Counting them by kind took under 0.01 s, and a search for a value about 0.1 s. `compare` rebuilds
+every line before its mark, and took 0.7 s for four million. If each of those is a message of its
+own, it takes 7 s and 1.5 GB of memory.
 
 ## What's proved, and what's tested
 
@@ -176,14 +178,20 @@ These hold for the calls that succeed. That a valid command isn't refused is onl
   packed columns give back their values.
 - In such a segment, a search picks every line that meets all of the conditions on the command line,
   and no other, whichever templates it skips. Each of those lines is counted once, under its kind.
+- Of the lines that `compare` is given, each matching one is counted once, under its message and on
+  its side of the mark, however they're divided into segments. Each message with a matching line
+  gets one row. It's `new` just if none of those lines before the mark is that message, whether or
+  not it matches, and no damage was found there. A ratio is rounded to the nearest hundredth, with
+  halves going up.
 - When a merge chooses segments to join, it takes each once, in order.
 - No command opens a saved segment or accepts a manifest unless its checksum is right.
 
-The proofs stop at a catalog of kinds and at a single segment. The code that joins those up into a
-store is only tested: splitting the input into lines and numbering them, passing each batch to be
-classified and sealed, saving the kinds, the marks and the rule for slots, giving lines their new
-kinds in a merge, parsing the command line, leaving out damaged segments, adding up the segments'
-counts and printing the lines that were picked.
+The proofs stop at a catalog of kinds, at a single segment and at a list of lines to compare. The
+code that joins those up into a store is only tested: splitting the input into lines and numbering
+them, passing each batch to be classified and sealed, saving the kinds, the marks and the rule for
+slots, giving lines their new kinds in a merge, parsing the command line, choosing the segments to
+read, leaving out damaged ones, giving `compare` its lines, their sides and the sides' sizes, adding
+up the segments' counts by kind and printing the lines that were picked.
 
 **Checked on every call**
 - Before a segment is saved, its text is rebuilt and compared with its lines, byte for byte.
@@ -195,6 +203,9 @@ counts and printing the lines that were picked.
 - A whole store gives back every line exactly, a search finds just the lines that match, each line
   is counted once, and an old message is never listed as new. Generated adds and merges are compared
   with a plain list of lines, and a script runs two million lines through the built program.
+- A whole store's comparison, with its changes, order and wordings, is the same whatever the merges,
+  share and segment size, and `values` counts each matching line once. Both are checked against a
+  plain list of lines, with and without damage, and a script runs four million lines through them.
 - Similar kinds do get unified, and copies of a message get the same kind until a merge. NOTES.md
   has the limits of both.
 - Words are separated by the bytes that are listed above, and numbers, hex words and slot words are

@@ -1,5 +1,6 @@
 // Counts the lines on each side of a mark by message, and says how each message changed. Nothing
 // here looks at kinds, which depend on merges, the share and the size of a segment.
+import ./pieces
 import ./slots { SlotRule }
 import ./survey
 import ./wording { Wording }
@@ -23,11 +24,45 @@ pub type Tally {
   passed_over: Set<List<u8>> = Set(),
 }
 
-pub fn Tally.new() -> Tally { Tally {} }
+spec fn Line.is_message(self, key: [u8], rule: SlotRule) -> Bool {
+  survey.key_of(pieces.cut(@text), rule) == key
+}
+
+// How many matching lines the message has on this side.
+spec fn count_in(lines: [Line], rule: SlotRule, key: [u8], side: Side) -> Int {
+  lines.count(line => line.is_match and line.side == side and line.is_message(key, rule))
+}
+
+spec fn Tally.count(self, key: [u8], side: Side) -> Int {
+  message = @matched.get(key) else return 0
+  if side is :before { message.counts.before } else { message.counts.after }
+}
+
+// Whether each matching line is counted once, under its message and on its side, and no other is.
+spec fn Tally.is_of(self, lines: [Line], rule: SlotRule) -> Bool {
+  every key: [u8] {
+    @count(key, :before) == count_in(lines, rule, key, :before)
+      and @count(key, :after) == count_in(lines, rule, key, :after)
+      and @matched.has(key) == (@count(key, :before) + @count(key, :after) > 0)
+      and @passed_over.has(key) == any line in lines {
+        not line.is_match and line.side is :before and line.is_message(key, rule)
+      }
+  }
+}
+
+pub fn Tally.new() -> Tally {
+  claim every rule: SlotRule { result.is_of([], rule) }
+
+  Tally {}
+}
 
 pub fn Tally.of(lines: [Line], rule: SlotRule) -> Tally {
+  claim result.is_of(lines, rule)
+
   var tally = Tally(), key = List<u8>()
-  for line in lines {
+  for done, line in lines {
+    invariant tally.is_of(lines[..done], rule)
+
     survey.write_key(line.text, rule, edit key)
     if line.is_match {
       edit message = tally.matched.get_or_insert_by(key, () => {
@@ -48,7 +83,28 @@ pub fn Tally.of(lines: [Line], rule: SlotRule) -> Tally {
 
 // Adds a tally of lines that come after this one's.
 pub fn Tally.add(edit self, later: Tally) {
+  // It doesn't matter where the lines were divided.
+  claim every rule: SlotRule {
+    every first: [Line] {
+      every second: [Line] {
+        if (old self).is_of(first, rule) and later.is_of(second, rule) {
+          @is_of(first + second, rule)
+        }
+      }
+    }
+  }
+
+  spec earlier = self
   for key, more in later.matched {
+    invariant identical(@passed_over, earlier.passed_over)
+    invariant every other: [u8] {
+      is_done = later.matched.has(other) and not _rest.has(other)
+      @matched.has(other) == (earlier.matched.has(other) or is_done) and every side: Side {
+        @count(other, side)
+          == earlier.count(other, side) + if is_done { later.count(other, side) } else { 0 }
+      }
+    }
+
     edit message = @matched.get_or_insert_by(key, () => Message { wording: more.wording })
     message.counts.before += more.counts.before
     message.counts.after += more.counts.after
@@ -71,14 +127,39 @@ fn change_of(counts: Counts, was_passed_over: Bool, hides_earlier: Bool) -> Chan
 pub data Row { counts: Counts, change: Change, wording: Text }
 
 pub fn Tally.rows(self, hides_earlier: Bool) -> List<Row> {
-  var rows = @matched.map((key, message) => {
-    change = change_of(message.counts, @passed_over.has(key), hides_earlier)
-    Row { counts: message.counts, change, wording: message.wording }
-  })
+  // Each message gets one row.
+  claim is_permutation(result, @unsorted_rows(hides_earlier))
+
+  var rows = @unsorted_rows(hides_earlier)
 
   // The sort is stable, so the last ties go to the earlier first matching line.
   rows.sort_with(is_listed_before)
   rows
+}
+
+fn Tally.unsorted_rows(self, hides_earlier: Bool) -> List<Row> {
+  @matched.map((key, _) => @row(key, hides_earlier))
+}
+
+fn Tally.row(self, key: [u8], hides_earlier: Bool) -> Row {
+  require @matched.has(key)
+
+  claim result.counts.before == @count(key, :before) and result.counts.after == @count(key, :after)
+
+  // A message that came before the mark, or may have, is never new. Any other is.
+  claim every rule: SlotRule {
+    every lines: [Line] {
+      if @is_of(lines, rule) {
+        (result.change is :new)
+          == (not hides_earlier
+            and lines.count(line => line.side is :before and line.is_message(key, rule)) == 0)
+      }
+    }
+  }
+
+  message = @matched[key]
+  change = change_of(message.counts, @passed_over.has(key), hides_earlier)
+  Row { counts: message.counts, change, wording: message.wording }
 }
 
 fn is_listed_before(a: Row, b: Row) -> Bool {
@@ -109,6 +190,10 @@ pub fn Row.change_text(self, sizes: Counts) -> Text {
 // The share of the side after divided by the share of the side before, with a half rounded up.
 fn hundredths(counts: Counts, sizes: Counts) -> i128 {
   require counts.before > 0, sizes.after > 0
+
+  claim 2 * result * counts.before * sizes.after - counts.before * sizes.after
+    <= 200 * counts.after * sizes.before
+    < 2 * result * counts.before * sizes.after + counts.before * sizes.after
 
   above = i128(counts.after) * sizes.before
   below = i128(counts.before) * sizes.after

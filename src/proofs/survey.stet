@@ -8,7 +8,7 @@ spec fn fixed_texts(row: [[u8]], rule: SlotRule) -> [[u8]] {
   })
 }
 
-spec fn key_of(row: [[u8]], rule: SlotRule) -> [u8] {
+pub spec fn key_of(row: [[u8]], rule: SlotRule) -> [u8] {
   opaque
   ended(fixed_texts(row, rule), ' ')
 }
