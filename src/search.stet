@@ -91,6 +91,21 @@ pub fn find(within: Segment, first_line: LineNumber, query: Query) -> Matches {
   var found = Matches { rows_by_group: List.filled(within.groups.size, none) }
   for index, group in within.groups {
     invariant found.rows_by_group.size == within.groups.size
+
+    // The prover can find this by itself, but only by a long search.
+    invariant every done, searched in within.groups {
+      every row in 0..searched.line_count {
+        every line: [[u8]] {
+          if searched.has_line(row, line) {
+            found.has(done, row)
+              == (done < index
+                and candidates[done].covers(row)
+                and query.accepts(searched.kind, line))
+          }
+        }
+      }
+    }
+
     invariant every kind: KindId {
       (found.count_by_kind.get(kind) else 0) == range_list(0, index).sum(done => {
         if within.groups[done].kind == kind { found.count_in(done) } else { 0 }
