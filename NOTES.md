@@ -36,9 +36,9 @@ None.
   wordiest line that has ever gone into either template, so a chain of merges can't wear one away.
 - A reworded message may share an old kind, and then isn't new. It does so at once if the old kind
   has slots where they differ, or if both first came in one segment, and otherwise at a merge.
-- A line never joins a known kind at once if it has a slot from the start where that kind has a fixed
-  word. So a name that becomes a number, beside a hex word, can make a new kind. README.md has an
-  example.
+- A line never joins a known kind at once if it has a slot from the start where that kind has a
+  fixed word. So a name that becomes a number, beside a hex word, can make a new kind. README.md has
+  an example.
 - A mark is for the whole store, and not for one radio unit. Timestamps aren't read.
 - A merge unifies whole kinds, and never gives a line its kind afresh. If that gives an older kind a
   slot, later copies of a message may go to it while earlier ones stay where they are.
