@@ -1,11 +1,16 @@
 # Notes
 
 ## Open questions about the spec
-None.
+- Should `unify` take a pair that shares less than the store's `--share`? Its ticket doesn't list
+  that among the refusals, but SPEC.md and rule 2 forbid it, and the ticket doesn't lift them. So
+  it's refused, with exit 1: at 70%, `link is up` and `link is down` can't be unified. Allowing it
+  would take an exception in SPEC.md and a new form of manifest, since one with such a kind is now
+  read as damaged.
 
 ## Rules that must always hold
 1. Every line comes back exactly as I gave it, spacing and leading zeros included, in my order.
-2. Two templates are unified only if they share the required proportion of fixed words.
+2. Two templates are unified only if they share the required proportion of fixed words, whether by
+   an add, a merge or `unify`.
 3. A search skips a template only when none of its lines could match. In an intact store it finds
    every line that matches, and no other.
 4. Every line is counted once, under one kind. In `compare` and `values`, every matching line is
@@ -18,8 +23,9 @@ None.
    and `--before` is ignored, unless it has a line before the mark of a `compare`.
 8. Damage costs me only the lines of the damaged segments, and an answer that lacks them never exits
    with 0.
-9. No merge, share or segment size changes a comparison of an intact store, unless I give `--kind`
-   or `--new-after`.
+9. No merge, `unify`, share or segment size changes a comparison of an intact store, unless I give
+   `--kind` or `--new-after`.
+10. A kind that I didn't name to `unify` keeps its id, its wording and its lines.
 
 ## Other rules
 - A line is any bytes up to a line feed. A last line with no line feed gets one when more lines are
@@ -40,20 +46,23 @@ None.
   fixed word. So a name that becomes a number, beside a hex word, can make a new kind. README.md has
   an example.
 - A mark is for the whole store, and not for one radio unit. Timestamps aren't read.
-- A merge unifies whole kinds, and never gives a line its kind afresh. If that gives an older kind a
-  slot, later copies of a message may go to it while earlier ones stay where they are.
+- A merge or `unify` unifies whole kinds, and never gives a line its kind afresh. If that gives an
+  older kind a slot, later copies of a message may go to it while earlier ones stay where they are,
+  even in a kind that `unify` wasn't given.
 - A wording is compared with at most 128 others. If more kinds than that have its words, two similar
-  ones may stay apart for good.
+  ones may stay apart until `unify` is given them.
+- An id that isn't a whole number from 1 up is a wrong command line in `unify`, as in `--kind`.
 - A line or a kind that could join several kinds joins the oldest, and not the most similar.
 - Unified kinds take the oldest one's id, and the other ids are never used again. Slots are numbered
-  from the left, so a merge that adds one renumbers those after it.
+  from the left, so a merge or `unify` that adds one renumbers those after it.
 - A text, `--value`, `--slot` and `--slot-word` may be repeated. A second value for any other option
   is refused.
 - A mark that exists moves only if `--line` is given.
 - A saved mark whose name is empty or has a control character still works with `--new-after`, and
   `info` prints it as it is. `mark` refuses that name, so it can't be moved.
-- `add`, `mark` and `merge` are refused while a listed segment is missing or has the wrong size.
-  Other damage shows only when the segment is read, and `info` doesn't look at segments.
+- `add`, `mark`, `merge` and `unify` are refused while a listed segment is missing or has the wrong
+  size. Other damage shows only when the segment is read, and `info` doesn't look at segments.
+  Unifying kinds reads every segment, even one that has neither of them.
 - A segment that can't be read for any reason, such as its permissions, is left out as a damaged one
   is. That makes the exit code 1 even if none of its lines would have matched.
 - A listed wording shows tabs and carriage returns as spaces.
