@@ -2,6 +2,7 @@
 part proofs/catalog
 
 import bytes { Bytes }
+import error
 import ./grouping { Groups }
 import ./survey { Sample, Survey }
 import ./trie { Trie }
@@ -133,6 +134,30 @@ fn unified_kinds(kinds: [Kind], share: Share) -> (List<Kind>, List<Size>) {
   }
 
   (kept, positions)
+}
+
+// Unifies just these two kinds, into the older one. Naming them doesn't waive the required share.
+pub fn Catalog.unify_pair(edit self, older: KindId, newer: KindId) {
+  require older < newer
+
+  (kept, gone) = (@position_of(older), @position_of(newer))
+  (first, second) = (@kinds[kept].wording, @kinds[gone].wording)
+  if first.words.size != second.words.size {
+    fail error.other("kinds {older} and {newer} have different numbers of words")
+  }
+
+  unified = wording.unify(first, second, @share) else fail error.other(
+    "kinds {older} and {newer} share less than the {@share}% of fixed words that this store requires"
+  )
+
+  @kinds[kept].wording = unified
+  _ = @kinds.remove(gone)
+}
+
+fn Catalog.position_of(self, id: KindId) -> Size {
+  if id >= @next_id { fail error.other("there's no kind {id}") }
+  @kinds.find_where(kind => kind.id == id)
+    else fail error.other("kind {id} has already been unified into another")
 }
 
 // A catalog, with the index that adding lines needs.

@@ -103,3 +103,33 @@ test "long kinds are unified, even if another begins as one of them does" {
 
   expect known.unify_kinds() == Map.of_pairs([(3, 2)])
 }
+
+// Returns why the pair was refused, having checked that nothing changed.
+fn Catalog.refusal(edit self, older: KindId, newer: KindId) -> Text? {
+  before = self
+  @unify_pair(older, newer) catch e {
+    expect self == before
+    return "{e}"
+  }
+
+  none
+}
+
+test "a named pair is unified, and a kind that's just as similar is left alone" {
+  var known = catalog_of(["a b c d 1", "a b c x 2", "a b c y 3", "fan on"], 70)
+  known.unify_pair(2, 3)
+  expect known.shown() == ["1 from 1: a b c d <1>", "2 from 2: a b c <1> <2>", "4 from 4: fan on"]
+  known.unify_pair(1, 2)
+  expect known.shown() == ["1 from 1: a b c <1> <2>", "4 from 4: fan on"]
+}
+
+test "a named pair has to exist, and to have the required share of each line's words" {
+  var known = catalog_of(["a b c d", "a b c x", "a b y x", "a b c d e"], 75)
+  known.unify_pair(1, 2)
+  expect known.refusal(1, 5) == "there's no kind 5"
+  expect known.refusal(1, 2) == "kind 2 has already been unified into another"
+  expect known.refusal(2, 3) == "kind 2 has already been unified into another"
+  expect known.refusal(1, 4) == "kinds 1 and 4 have different numbers of words"
+  expect known.refusal(1, 3)
+    == "kinds 1 and 3 share less than the 75% of fixed words that this store requires"
+}
