@@ -45,6 +45,7 @@ $ radiolog search logs -n --value RU-0107 'fan speed'
 | `add STORE [FILE]` | Seals the lines of a file or of standard input. They all appear at once, when the input ends. |
 | `mark STORE NAME` | Records an upgrade after the lines so far, or before `--line N`. Without `--line`, it's refused if an add stores lines while it waits its turn, since they could be from either side of the upgrade. NAME can't be empty or have a control character. |
 | `merge STORE` | Unifies similar kinds, and joins small segments. |
+| `unify STORE ID ID` | Makes just those two kinds one. See "Unifying two kinds". |
 | `cat STORE` | Prints every line, exactly as it was added. |
 | `search STORE [CONDITION...]` | Prints the matching lines. `-n` numbers them, and `--stats` says how much was skipped. |
 | `kinds STORE [CONDITION...]` | Counts the matching lines by kind, commonest first. |
@@ -111,6 +112,31 @@ matching line gets a row, worded as the first such line is. The rows come in thi
 | `gone` | has no matching line after the mark |
 
 Ties go to the row with more lines, and then to the earlier first matching line.
+
+## Unifying two kinds
+
+If an upgrade rewords `buffer status` as `buffer state`, a merge makes them one kind again, but it
+may also fold `failed` into `passed`. `unify` changes only the two kinds that you name, in either
+order, and joins no segments.
+
+```console
+$ radiolog unify pdcp 3 1
+unified kind 3 into kind 1
+$ radiolog kinds pdcp
+kind  lines  first line  wording
+   1      4           1  <1> pdcp buffer <2> bearer=<3> bytes=<4>
+   2      1           2  <1> calibration of branch <2> passed in <3> ms
+   4      1           5  <1> calibration of branch <2> failed in <3> ms
+```
+
+The older kind keeps its id and its first line, takes the other's lines, and gets a slot wherever
+the two wordings differ. The other id is never used again. A later merge still unifies all the kinds
+that are similar, such as 2 and 4 here.
+
+The two kinds need the same number of words and, as in a merge, the store's `--share` of their fixed
+words in common. So at 70%, `link is up` and `link is down` are refused. That exits with 1, as does
+an id that's unknown or already unified, or any damaged or missing segment. The same id twice exits
+with 2. A refusal changes nothing.
 
 ## Slots
 

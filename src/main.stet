@@ -4,7 +4,7 @@ import cli
 import error
 import io
 import system { raw_name_bytes }
-import ./catalog { LineNumber }
+import ./catalog { KindId, LineNumber }
 import ./filter { Filter, FilterWithKind }
 import ./ingest
 import ./manifest { Manifest, SegmentBytes }
@@ -26,6 +26,7 @@ type Command =
   | add(store: cli.File, file: cli.FileOrDash?)  // seal a file's lines, or standard input's
   | mark(store: cli.File, name: MarkName, Position)  // record an upgrade, after the lines so far
   | merge(store: cli.File)  // unify similar kinds, and join small segments
+  | unify(store: cli.File, id: KindId, id_: KindId)  // make just these two kinds one
   | cat(store: cli.File)  // print every line, exactly as it was added
   | search(store: cli.File, Filter, Display)  // print the lines that meet all of the conditions
   | kinds(store: cli.File, Filter)  // count the matching lines by kind
@@ -105,6 +106,18 @@ fn merge_store(folder: Path) {
     """)
 }
 
+// Returns the exit code.
+fn unify(folder: Path, first: KindId, second: KindId) -> u8 {
+  if first == second {
+    return io.report(2, "radiolog: unify needs two different ids")
+  }
+
+  (older, newer) = (min(first, second), max(first, second))
+  store.change(folder, (edit changed) => merge.unify_pair(folder, edit changed, older, newer))
+  confirm("unified kind {newer} into kind {older}")
+  0
+}
+
 // Runs a report that reads the segments, and returns the exit code.
 fn answer<E>(folder: Path, report: fn(Manifest) -> Coverage fails E) -> u8 {
   if store.view(folder, report) is :whole { 0 } else { 1 }
@@ -123,6 +136,7 @@ fn run(command: Command) -> u8 {
     :add(folder, file) => add(folder.path(), file?.path())
     :mark(folder, name, position) => mark(folder.path(), name, position.line)
     :merge(folder) => merge_store(folder.path())
+    :unify(folder, first, second) => return unify(folder.path(), first, second)
     :cat(folder) => return answer(folder.path(), held => reports.cat(folder.path(), held))
     :search(folder, wanted, shown) => return answer(folder.path(), held => {
       reports.print_matches(folder.path(), held, wanted, shown.numbered, shown.stats)

@@ -472,6 +472,111 @@ test "a merge that meets a damaged segment changes nothing" with scenarios {
   })
 }
 
+const before_rewording = """
+  RU-01 pdcp buffer status bearer=1 bytes=0040
+  RU-01 calibration of branch 2 passed in 40 ms
+  RU-02 pdcp buffer status bearer=2 bytes=512
+
+  """
+
+const after_rewording = """
+  RU-02 pdcp buffer  state bearer=2 bytes=007
+  RU-01 calibration of branch 3 failed in 95 ms
+  RU-01 pdcp buffer state bearer=1 bytes=64
+
+  """
+
+// A merge would unify kind 3 with kind 1, and kind 4 with kind 2.
+fn with_rewording(scene: fn()) {
+  with_store("", () => {
+    expect output("add s", before_rewording) == "added 3 lines from line 1, with 2 new kinds\n"
+    expect output("add s", after_rewording) == "added 3 lines from line 4, with 2 new kinds\n"
+    scene()
+  })
+}
+
+test "unify makes just the named kinds one, in either order" with scenarios {
+  with_rewording(() => {
+    expect output("unify s {each("3 1", "1 3")}") == "unified kind 3 into kind 1\n"
+    expect run_command("unify s 1 3") == refusal("kind 3 has already been unified into another")
+    expect output("kinds s") == """
+      kind  lines  first line  wording
+         1      4           1  <1> pdcp buffer <2> bearer=<3> bytes=<4>
+         2      1           2  <1> calibration of branch <2> passed in <3> ms
+         4      1           5  <1> calibration of branch <2> failed in <3> ms
+
+      """
+    expect output("search s -n --kind 1 --slot 2=state") == """
+      4:RU-02 pdcp buffer  state bearer=2 bytes=007
+      6:RU-01 pdcp buffer state bearer=1 bytes=64
+
+      """
+    expect output("cat s") == before_rewording + after_rewording
+    expect output("merge s") == "kinds: 3 -> 2\nsegments: 2 -> 1\n"
+  })
+}
+
+test "unify replaces only the newer kind's segments, and joins none and moves no mark"
+    with scenarios {
+  with_rewording(() => {
+    _ = output("mark s v2 --line 4")
+    _ = output("add s", "fan on")
+    _ = output("unify s 1 3")
+    expect segment_files() == [1, 3, 4]
+    expect output("cat s") == before_rewording + after_rewording + "fan on"
+    expect output("info s").ends_with("mark v2: before line 4\n")
+    expect counts("kinds s --new-after v2") == [(4, 1), (5, 1)]
+  })
+}
+
+test "a unified kind takes later lines and a third kind, and no id is used again" with scenarios {
+  with_store("--share 50", () => {
+    for line in ["a b c d", "a b c x"] { _ = output("add s", line) }
+    _ = output("unify s 1 2")
+    expect output("add s", "a b c y\na b z d\n") == "added 2 lines from line 3, with 1 new kind\n"
+    expect output("unify s 3 1") == "unified kind 3 into kind 1\n"
+    expect output("kinds s").lines()[1..] == ["   1      4           1  a b <1> <2>"]
+  })
+}
+
+test "a pair that can't be unified is refused, and nothing changes" with scenarios {
+  with_rewording(() => {
+    _ = output("unify s 1 3")
+    _ = output("add s", "link is up\nlink is down\n")
+    before = store_files()
+    (ids, reason) = each(
+      ("1 7", "there's no kind 7"),
+      ("4 3", "kind 3 has already been unified into another"),
+      ("5 1", "kinds 1 and 5 have different numbers of words"),
+      ("5 6", "kinds 5 and 6 share less than the 70% of fixed words that this store requires"),
+    )
+
+    expect run_command("unify s {ids}") == refusal(reason)
+    expect store_files() == before
+  })
+}
+
+test "unify needs two different ids, as the help says" with scenarios {
+  with_rewording(() => {
+    before = store_files()
+    refused = run_command("unify s {each("", "1", "1 3 4", "1 1", "1 01", "9 9", "1 x", "0 1")}")
+    expect refused.exit_code == 2 and refused.stdout == "" and refused.stderr != ""
+    expect store_files() == before
+    expect output("--help").contains("  unify STORE ID ID ")
+  })
+}
+
+test "any damaged segment stops unify, even one that has neither kind" with scenarios {
+  with_rewording(() => {
+    _ = output("add s", "fan on\n")
+    path = "s/segments/{each(1..=3)}.segment"
+    damage(path)
+    before = store_files()
+    expect run_command("unify s 1 3") == refusal("\"{path}\" is damaged")
+    expect store_files() == before
+  })
+}
+
 fn with_modeled_store(share: Share, segment_bytes: u8, rule: model.Rule, scene: fn()) {
   with_store("--share {share} --segment-bytes {Int(segment_bytes) + 1} {rule.settings}", () => {
     if rule is :older {
@@ -543,6 +648,7 @@ table Operation | arguments: Str {
   add           | "add s morning"
   mark          | "mark s v2"
   merge         | "merge s"
+  unify         | "unify s 1 3"
   cat           | "cat s"
   search        | "search s -n fan"
   values        | "values s 1 --kind 1"
@@ -576,6 +682,28 @@ test "whatever fails, a merge happens completely or not at all" with scenarios {
   with_morning(() => {
     for _ in 0..2 { _ = output("add s", "10:00:05 RU-0042 fan speed 0 rpm\n") }
     check_all_or_nothing("merge s", reads: state)
+  })
+}
+
+test "whatever fails, two kinds are unified completely or not at all" with scenarios {
+  with_rewording(() => {
+    _ = output("add s", after_rewording)
+
+    // A crash can leave the replaced files. Running it again is refused, so doesn't remove them.
+    replaced: List<Text> = ["s/segments/2.segment", "s/segments/3.segment"]
+    check_all_or_nothing("unify s 1 3", reads: state, ignored_files: replaced)
+  })
+}
+
+test "a segment that unify replaced and a crash left isn't read, and goes at the next change"
+    with scenarios {
+  with_rewording(() => {
+    replaced = saved_file("s/segments/2.segment")
+    _ = output("unify s 1 3")
+    write_file("s/segments/2.segment", replaced)
+    expect counts("kinds s") == [(1, 4), (2, 1), (4, 1)]
+    _ = output("mark s v2")
+    expect segment_files() == [1, 3]
   })
 }
 

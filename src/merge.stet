@@ -11,11 +11,32 @@ pub data Change { before: Size, after: Size }
 pub data Merged { kinds: Change, segments: Change }
 
 pub fn run(folder: Path, edit changed: Manifest) -> Merged {
-  kinds_before = changed.catalog.kinds.size
+  (kinds_before, segments_before) = (changed.catalog.kinds.size, changed.segments.size)
   successors = changed.catalog.unify_kinds()
+  reseal_runs(folder, edit changed, runs_of(changed.segments, changed.segment_bytes), successors)
 
-  originals = replace(edit changed.segments, [])
-  for batch in runs_of(originals, changed.segment_bytes).chunks(store.segments_at_once()) {
+  Merged {
+    kinds: Change { before: kinds_before, after: changed.catalog.kinds.size },
+    segments: Change { before: segments_before, after: changed.segments.size },
+  }
+}
+
+// Unifies just these two kinds, and joins no segments.
+pub fn unify_pair(folder: Path, edit changed: Manifest, older: KindId, newer: KindId) {
+  changed.catalog.unify_pair(older, newer)
+  runs: List<List<Entry>> = changed.segments.map(entry => [entry])
+  reseal_runs(folder, edit changed, runs, Map.of_pairs([(newer, older)]))
+}
+
+// Replaces the store's segments with one for each run.
+fn reseal_runs(
+  folder: Path,
+  edit changed: Manifest,
+  runs: [List<Entry>],
+  successors: Map<KindId, KindId>,
+) {
+  changed.segments.clear()
+  for batch in runs.chunks(store.segments_at_once()) {
     for index, resealed in cores.map(batch, entries => reseal(folder, entries, successors)) {
       entry = match resealed {
         some(sealed) => store.save_segment(folder, edit changed, sealed)
@@ -24,11 +45,6 @@ pub fn run(folder: Path, edit changed: Manifest) -> Merged {
 
       changed.segments.push(entry)
     }
-  }
-
-  Merged {
-    kinds: Change { before: kinds_before, after: changed.catalog.kinds.size },
-    segments: Change { before: originals.size, after: changed.segments.size },
   }
 }
 
