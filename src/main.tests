@@ -600,6 +600,20 @@ test "any adds and merges keep the spec's rules" (
   })
 }
 
+test "a chain of unifies changes just the named kinds, and keeps the spec's rules" (
+  lines: [model.Line; 6],
+  picks: [(u8, u8); 3],
+  share: Share,
+  segment_bytes: u8,
+) with scenarios {
+  // Similar lines get kinds of their own if they're added one at a time.
+  adds: List<model.Step> = lines.map(line => :add([line]))
+  unifies: List<model.Step> = picks.map(((first, second)) => :unify(first, second))
+  with_modeled_store(share, segment_bytes, :plain, () => {
+    model.check_steps(adds + unifies, share, :plain, 3)
+  })
+}
+
 test "a comparison goes by the lines alone, whatever the merges, share and segment size" (
   parts: compared_store.Parts,
   question: compared_store.Question,
@@ -625,6 +639,18 @@ test "a store that an earlier build saved can be read and added to" with scenari
     older_store.install()
     older_store.check_reading()
     older_store.check_adding_again()
+  })
+}
+
+test "a kind that an earlier build saved can be unified" with scenarios {
+  scenarios.run(main, autostart: false, () => {
+    older_store.install()
+    _ = output("add s", "terms X2AP eth0 A3 face e7 -9 +2 5ms RU-0042\n")
+    before = output("cat s")
+    expect run_command("unify s 5 6") == refusal("kind 6 has already been unified into another")
+    expect output("unify s 8 3") == "unified kind 8 into kind 3\n"
+    expect counts("kinds s") == [(4, 12), (1, 3), (3, 3), (2, 2), (5, 2), (7, 1)]
+    expect output("cat s") == before
   })
 }
 
@@ -985,7 +1011,7 @@ test "a comparison shows what an upgrade changed, even after a merge" with scena
           1          10  1
 
       """
-    _ = output(each("info s", "merge s"))
+    _ = output(each("info s", "merge s", "unify s 3 4"))
     expect output("compare s v2") == """
       lines: 6 -> 8
       before  after  change  wording

@@ -1,6 +1,6 @@
 // Runs generated commands through the real main, and checks the spec's rules against a plain list
 // of the lines. It only looks at what the commands print.
-import server/scenarios
+import server/scenarios { run_command }
 import ./commands { counts, output }
 
 // With so few words, generated lines are often alike.
@@ -55,12 +55,13 @@ pub fn Line.message(self, rule: Rule) -> List<Text> {
 
 type Batch = List<Line> where it.size <= 5
 
-pub type Step = add(Batch) | merge
+// The numbers in `unify` choose among the kinds that there are by then.
+pub type Step = add(Batch) | merge | unify(u8, u8)
 
 pub type Steps = List<Step> where it.size <= 8
 
 // The store in s has to be empty, and to have this share and rule.
-pub fn check_steps(steps: Steps, share: Int, rule: Rule, choice: u8) {
+pub fn check_steps(steps: [Step], share: Int, rule: Rule, choice: u8) {
   var lines = List<Line>()
   for step in steps {
     match step {
@@ -69,6 +70,7 @@ pub fn check_steps(steps: Steps, share: Int, rule: Rule, choice: u8) {
         lines.extend(batch)
       }
       :merge => _ = output("merge s")
+      :unify(first, second) => check_unify(lines, first, second, share, rule)
     }
   }
 
@@ -99,6 +101,53 @@ fn found(lines: [Line], conditions: Str) -> List<Int> {
 
 fn numbers_where(lines: [Line], is_wanted: fn(Line) -> Bool) -> List<Int> {
   List.filled_by(lines.size, index => index + 1).filter(number => is_wanted(lines[number - 1]))
+}
+
+// A kind's wording, and the numbers of its lines.
+data Listed { wording: List<Text>, own: List<Int> }
+
+fn listed_kinds(lines: [Line]) -> Map<Int, Listed> {
+  Map.of(output("kinds s").lines()[1..], row => {
+    cells = row.replace("=", " ").words().map(cell => "{cell}")
+    kind = cells[0].to_int() else panic("this is an id")
+    (kind, Listed { wording: cells[3..], own: found(lines, "--kind {kind}") })
+  })
+}
+
+// Whether one wording could have the required share of each message's fixed words.
+fn share_enough(messages: [List<Text>], share: Int) -> Bool {
+  if messages.any(message => message.size != messages[0].size) { return false }
+  var shared = 0
+  for at, word in messages[0] {
+    if word != "#" and messages.all(message => message[at] == word) { shared += 1 }
+  }
+
+  messages.all(message => 100 * shared >= share * message.count(word => word != "#"))
+}
+
+// Most pairs are refused, so this tries one kind with each of the others until one is taken.
+fn check_unify(lines: [Line], first: u8, second: u8, share: Int, rule: Rule) {
+  before = listed_kinds(lines)
+  ids = before.keys()
+  for offset in 0..ids.size {
+    (one, other) = (ids[Int(first) % ids.size], ids[(Int(second) + offset) % ids.size])
+    own = (before[one].own + before[other].own).sorted()
+    answer = run_command("unify s {one} {other}")
+    if one == other or not share_enough(own.map(number => lines[number - 1].message(rule)), share) {
+      expect answer.stdout == "" and answer.exit_code == if one == other { 2 } else { 1 }
+      continue
+    }
+
+    (older, newer) = if before[one].own[0] == own[0] { (one, other) } else { (other, one) }
+    expect answer.stdout == "unified kind {newer} into kind {older}\n" and answer.exit_code == 0
+    after = listed_kinds(lines)
+    expect after.size == before.size - 1 and after[older].own == own
+    expect before.all((id, kind) => id == older or id == newer or after[id] == kind)
+    check_wording(lines, older, own, after[older].wording.map(word => word[..]), share, rule)
+    return
+  }
+
+  expect listed_kinds(lines) == before
 }
 
 fn check_kinds(lines: [Line], share: Int, rule: Rule, mark: Int) {
