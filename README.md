@@ -193,11 +193,14 @@ own, it takes 7 s and 1.5 GB of memory.
 
 These hold for the calls that succeed. That a valid command isn't refused is only tested.
 - Two wordings are unified only if they share the required proportion of each one's fixed words.
-  Through any adds and merges, a kind still fits each line that it was given, and still has that
-  proportion of the line's fixed words.
+  Through any adds, merges and unifies, a kind still fits each line that it was given, and still has
+  that proportion of the line's fixed words.
 - When a message comes again, in the same batch of lines or a later one, it gets a kind that had
   appeared by the time that the message first did. A merge never makes a message's kind look newer,
   and `--new-after` leaves out every kind that appeared before the mark.
+- In the catalog, `unify` removes the newer kind, and gives the older a slot just where either had
+  one or they differ. The older keeps its id and its first line, every other kind stays as it was,
+  and no message's kind looks newer. That the other kinds keep their lines is only tested.
 - Under one store's rule, lines that differ only in numbers, slot words and spacing have the same
   slots from the start.
 - A sealed segment holds each of its lines, in order and with the kind that it was given, and its
@@ -215,9 +218,9 @@ These hold for the calls that succeed. That a valid command isn't refused is onl
 The proofs stop at a catalog of kinds, at a single segment and at a list of lines to compare. The
 code that joins those up into a store is only tested: splitting the input into lines and numbering
 them, passing each batch to be classified and sealed, saving the kinds, the marks and the rule for
-slots, giving lines their new kinds in a merge, parsing the command line, choosing the segments to
-read, leaving out damaged ones, giving `compare` its lines, their sides and the sides' sizes, adding
-up the segments' counts by kind and printing the lines that were picked.
+slots, giving lines their new kinds in a merge or `unify`, parsing the command line, choosing the
+segments to read, leaving out damaged ones, giving `compare` its lines, their sides and the sides'
+sizes, adding up the segments' counts by kind and printing the lines that were picked.
 
 **Checked on every call**
 - Before a segment is saved, its text is rebuilt and compared with its lines, byte for byte.
@@ -227,8 +230,8 @@ up the segments' counts by kind and printing the lines that were picked.
 
 **Only tested**
 - A whole store gives back every line exactly, a search finds just the lines that match, each line
-  is counted once, and an old message is never listed as new. Generated adds and merges are compared
-  with a plain list of lines, and a script runs two million lines through the built program.
+  is counted once, and an old message is never listed as new. Generated adds, merges and unifies are
+  compared with a plain list of lines, and a script runs two million through the built program.
 - A whole store's comparison, with its changes, order and wordings, is the same whatever the merges,
   share and segment size, and `values` counts each matching line once. Both are checked against a
   plain list of lines, with and without damage, and a script runs four million lines through them.

@@ -140,6 +140,51 @@ fn unified_kinds(kinds: [Kind], share: Share) -> (List<Kind>, List<Size>) {
 pub fn Catalog.unify_pair(edit self, older: KindId, newer: KindId) {
   require older < newer
 
+  spec known = old @kinds
+  claim @share == old @share and @next_id == old @next_id
+  claim if fails { @kinds == known }
+
+  // The pair is taken just if both are there and a merge could have unified them.
+  claim succeeds == any a in known {
+    any b in known {
+      a.id == older and b.id == newer and wording.are_similar(a.wording, b.wording, @share)
+    }
+  }
+
+  // The older keeps its first line, and gets a slot wherever they differ. The newer is gone.
+  claim every a in known {
+    every b in known {
+      if succeeds and a.id == older and b.id == newer {
+        any kind in @kinds {
+          kind.id == older
+            and kind.first_line == a.first_line
+            and wording.is_common_part(kind.wording.words, a.wording.words, b.wording.words)
+        }
+      }
+    }
+  }
+
+  claim if succeeds {
+    @kinds.size == known.size - 1 and every kind in @kinds { kind.id != newer }
+  }
+
+  // A kind that wasn't named stays just as it was.
+  claim every kind in known {
+    if kind.id != older and kind.id != newer { @kinds.has(kind) }
+  }
+
+  // No message is lost, and none comes out looking newer than it was.
+  claim every id: KindId {
+    every message: Wording {
+      every line: LineNumber {
+        if succeeds and (old self).has_message(id, message, line) {
+          @has_message(if id == newer { older } else { id }, message, line)
+        }
+      }
+    }
+  }
+
+  proof all_in_order(@kinds)
   (kept, gone) = (@position_of(older), @position_of(newer))
   (first, second) = (@kinds[kept].wording, @kinds[gone].wording)
   if first.words.size != second.words.size {

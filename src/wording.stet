@@ -64,6 +64,13 @@ pub spec fn generalizes(general: [Word], special: [Word]) -> Bool {
     and every at in 0..general.size { general[at] is :slot or general[at] == special[at] }
 }
 
+// Whether `common` has a slot wherever the two differ, and their word wherever they don't.
+pub spec fn is_common_part(common: [Word], a: [Word], b: [Word]) -> Bool {
+  common.size == a.size == b.size and every at, word in common {
+    if a[at] == b[at] { word == a[at] } else { word is :slot }
+  }
+}
+
 // Whether `original` could be one of the wordings that went into `unified`.
 pub spec fn stands_for(unified: Wording, original: Wording) -> Bool {
   generalizes(unified.words, original.words) and original.most_fixed <= unified.most_fixed
@@ -92,6 +99,7 @@ pub fn are_similar(a: Wording, b: Wording, share: Share) -> Bool {
 // Returns the wording that has a slot wherever the two differ, or none if they share too little.
 pub fn unify(a: Wording, b: Wording, share: Share) -> Wording? {
   claim (result is not none) == are_similar(a, b, share)
+  claim if result is some(unified) { is_common_part(unified.words, a.words, b.words) }
 
   // They share the required proportion of each one's fixed words.
   claim if result is not none {
