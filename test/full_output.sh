@@ -5,6 +5,7 @@ set -eu
 echo 'fan 1 on' > lines
 "$PROGRAM" init store
 "$PROGRAM" add store lines
+for user in ann bob; do echo "user $user logged in" | "$PROGRAM" add store; done
 
 # A report fails. A change doesn't, since it's saved before its summary is printed.
 for report in cat search kinds info; do
@@ -14,7 +15,7 @@ for report in cat search kinds info; do
   grep -q 'the disk is full' errors
 done
 
-for change in 'add store lines' 'mark store v2' 'merge store'; do
+for change in 'add store lines' 'mark store v2' 'unify store 2 3' 'merge store'; do
   "$PROGRAM" $change > /dev/full 2> errors
   grep -q 'the change was saved' errors
 done
