@@ -191,42 +191,48 @@ own, it takes 7 s and 1.5 GB of memory.
 
 **Proved**
 
-These hold for the calls that succeed. That a valid command isn't refused is only tested.
+Each proof is about one part of a store: its list of kinds, a single segment, or the lines that
+`compare` is given. They hold for the calls that succeed. That a valid command isn't refused is only
+tested. A message here is what it is in `compare`, so each name makes its own.
 - Two wordings are unified only if they share the required proportion of each one's fixed words.
   Through any adds, merges and unifies, a kind still fits each line that it was given, and still has
   that proportion of the line's fixed words.
-- When a message comes again, in the same batch of lines or a later one, it gets a kind that had
-  appeared by the time that the message first did. A merge never makes a message's kind look newer,
-  and `--new-after` leaves out every kind that appeared before the mark.
-- In the catalog, `unify` removes the newer kind, and gives the older a slot just where either had
-  one or they differ. The older keeps its id and its first line, every other kind stays as it was,
-  and no message's kind looks newer. That the other kinds keep their lines is only tested.
-- Under one store's rule, lines that differ only in numbers, slot words and spacing have the same
-  slots from the start.
+- When a message comes again, it never gets a kind that's newer than the message itself, though it
+  may get a different kind. No merge or `unify` makes a message's kind look newer, and `--new-after`
+  leaves out every kind that appeared before the mark.
+- `unify` removes the newer kind, and gives the older a slot just where either had one or they
+  differ. The older keeps its id and its first line, and every other kind keeps its id, its first
+  line and its wording. That the other kinds keep the lines that they have is only tested, and later
+  copies of those lines may go to the unified kind.
+- In one store, changing a line's spacing, or swapping a number or slot word for another, never
+  changes which of its words are slots from the start. That doesn't cover a digit in a name: `eth9`
+  is fixed, and `eth10` is a slot.
 - A sealed segment holds each of its lines, in order and with the kind that it was given, and its
   packed columns give back their values.
-- In such a segment, a search picks every line that meets all of the conditions on the command line,
-  and no other, whichever templates it skips. Each of those lines is counted once, under its kind.
-- Of the lines that `compare` is given, each matching one is counted once, under its message and on
-  its side of the mark, however they're divided into segments. Each message with a matching line
-  gets one row. It's `new` just if none of those lines before the mark is that message, whether or
-  not it matches, and no damage was found there. A ratio is rounded to the nearest hundredth, with
-  halves going up.
+- In such a segment, a search picks every line that meets all of the conditions, and no other,
+  whichever templates it skips. Each of those lines is counted once, under its kind.
+- `compare` counts each matching line once, under its message and on its side of the mark, however
+  the lines are divided into segments. It calls a message `new` just if no line before the mark,
+  matching or not, is that message, and no damage was found there. A ratio is rounded to the nearest
+  hundredth, with halves going up. Putting those answers in the table, with one row for each message
+  that has a matching line, is only tested.
 - When a merge chooses segments to join, it takes each once, in order.
 - No command opens a saved segment or accepts a manifest unless its checksum is right.
 
-The proofs stop at a catalog of kinds, at a single segment and at a list of lines to compare. The
-code that joins those up into a store is only tested: splitting the input into lines and numbering
-them, passing each batch to be classified and sealed, saving the kinds, the marks and the rule for
-slots, giving lines their new kinds in a merge or `unify`, parsing the command line, choosing the
-segments to read, leaving out damaged ones, giving `compare` its lines, their sides and the sides'
-sizes, adding up the segments' counts by kind and printing the lines that were picked.
+The code that joins those parts into a store is only tested:
+- In a change: splitting the input into lines, numbering them, passing them on to be given kinds and
+  sealed, joining segments, giving lines their new kinds in a merge or `unify`, and saving and
+  removing files.
+- In an answer: choosing the segments to read, leaving out damaged ones, adding up the segments'
+  counts by kind, and printing. So is what `compare` is given: its lines, their sides, the sides'
+  sizes and whether damage hides a line before the mark.
+- In both: parsing the command line.
 
 **Checked on every call**
 - Before a segment is saved, its text is rebuilt and compared with its lines, byte for byte.
 - When a manifest is read, its kinds have to be in order of age, and each has to have the required
   proportion of fixed words. A batch's line numbers have to come after every kind's first line.
-- Each kind in a segment that's searched or counted has to be in the catalog.
+- Each kind in a segment that's searched or counted has to be in the store's list of kinds.
 
 **Only tested**
 - A whole store gives back every line exactly, a search finds just the lines that match, each line
