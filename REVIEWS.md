@@ -78,3 +78,91 @@ README.md or NOTES.md names each of these, and I saw each happen.
    with a line feed between them, as could happen when a growing file is added in pieces.
 8. **Some input is costly.** 44 MB of numbers and `NA` took 26 s and 1 GB without `--slot-word`, and
    16 MB of blank lines took 2 GB.
+
+## 2027-01-08, a second review, at 7736bae
+
+I looked where the review above didn't, and found two more bugs, both in commands that have to wait
+their turn. Below, `sleep 3 | radiolog add s` stands for any slow writer. I saw both bugs behind an
+ordinary slow `merge` too. These all gave the right answers:
+- 300 random stores, a third of them begun by the earlier build, with damaged segments, `--after`
+  and `--before` together. I checked `cat`, `search`, the total of `kinds` and 1,565 comparisons
+  against a model of my own.
+- 105 merges and unifies that were killed while they ran.
+- Input from a terminal, a named pipe, a non-blocking pipe, a socket that's reset, a half-read file
+  and a growing one. Closed standard streams, and low limits on file size and on open files.
+- Odd paths for a store, and marks and texts that begin with a dash or aren't UTF-8.
+- 12,000 segments, 20,000 different messages, JSON, base64, `hexdump -C` and rows of 4,096 words.
+
+### Bug 3: an add that waits stores another file than the one it was given
+
+Rotate a log after its add has started, while the add waits:
+
+```sh
+radiolog init s; seq -f 'fan stopped %g' 1000 > radio.log
+sleep 3 | radiolog add s &
+sleep 1; radiolog add s radio.log &
+sleep 1; mv radio.log radio.log.1; echo 'log opened' > radio.log
+wait; radiolog cat s
+```
+
+**Right:** the 1,000 lines that `radio.log` had when the add was given it (NOTES.md, rule 1), or
+else a failure. With `add s < radio.log`, the same script stores all 1,000.
+
+**Seen,** in 10 runs of 10: `added 1 line`, with exit 0, and `cat` prints only `log opened`. If the
+new file is empty, it's `added no lines`. A script that trusts the exit code never stores the
+rotated lines, and they go when `radio.log.1` does.
+
+### Bug 4: a mark or an add overtakes an add that's waiting
+
+```sh
+radiolog init s; echo 'boot 1' | radiolog add s
+sleep 3 | radiolog add s &
+sleep 1; echo 'fan alarm 1' | radiolog add s &
+sleep 1; radiolog mark s v2
+wait; radiolog compare s v2; radiolog kinds s --new-after v2
+```
+
+**Right:** `fan alarm` isn't new (rule 5), since its add had all of its input a second before the
+mark was given. The mark may go after that line, or be refused.
+
+**Seen,** in 5 runs of 10: `marked v2 before line 2`, with no warning, and both reports list
+`fan alarm` as new. In the other 5 the mark was refused, as README.md describes.
+
+Adds overtake each other too:
+
+```sh
+radiolog init s
+sleep 5 | radiolog add s &
+for i in 1 2 3 4; do sleep 1; echo "part $i" | radiolog add s & done
+wait; radiolog cat s
+```
+
+**Right:** parts 1, 2, 3, 4, "in my order" (rule 1). **Seen:** another order in 10 runs of 10, such
+as 4, 3, 2, 1. So one unit's regular adds are shuffled for good if they queue behind a merge.
+
+README.md says only that "writers take turns". The owner may accept any order for adds that overlap,
+but no page warns of it.
+
+### More known gaps that could hurt, for the owner to decide
+
+Each follows from a rule in README.md or NOTES.md, and I saw each happen.
+
+9. **`compare` can show a new failure as no change.** Each of these pairs, split by a mark, is one
+   row at `x1.00`, and `--new-after` lists none of them:
+   - `event 5G_CELL_UP` and `event 5G_CELL_DOWN`, since the whole name is a slot.
+   - `selftest \e[32mpassed\e[0m` and `selftest \e[31mfailed\e[0m`, in a colored log. There,
+     `--value failed` finds nothing either.
+   - `pa temp < 85` and `pa temp > 85`. The row is worded with `<`.
+10. **In syslog's format, an old message is new when the month changes.** With `Jan 31 23:59:01
+    RU-01 fan ok` before the mark and the same on `Feb  1` after it, `compare` has one `gone` and
+    one `new`, and `--new-after` lists it. `rnti=AB3F` after `rnti=4A21` is also `new` in `compare`.
+11. **An empty field moves the later values to other slots.** `cnt 5,,7` and `cnt 5,9,` share the
+    kind `cnt <1>,,<2>`, and `values` counts the 9 with the 7, though it's from another column.
+12. **Hex samples of an odd width make a kind for most lines,** as the flags of bug 2 do. 232 MB of
+    12-bit samples (`%03x`, 48 to a line) took 72 s to add and 1 GB of disk. 53 MB of single hex
+    digits, 64 to a line, took 108 s. Merging 57 MB of `%03X` took 52 s and unified nothing.
+13. **Stopping an add of a live feed keeps none of it.** After Ctrl-C, SIGTERM or SIGHUP, the store
+    has none of the lines that the add had read.
+
+Also seen: if a store with no lines loses its empty `segments` folder, as it would in git, `add`
+fails with "no such file or folder", and `init` says that there's already a store.
