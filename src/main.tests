@@ -9,6 +9,7 @@ import ./compared_store
 import ./damaged_store
 import ./model
 import ./older_store
+import ./rotation { Rotation }
 
 const morning = """
   10:00:01 RU-0042 cell=007 attach accepted for ann
@@ -818,6 +819,27 @@ test "a mark that waits goes where it was given, or is refused" with scenarios {
     expect other.wait_for_exit(1m) == 0
     marks = output("info s").lines().filter(line => line.starts_with("mark v2"))
     expect marks.join("") == if is_refused { "" } else { "mark v2: before line 5" }
+  })
+}
+
+test "an add finishes on its own store, and leaves alone the one that replaced it" with scenarios {
+  with_store("", () => {
+    (way, earlier) = (each(Rotation.all), each("", "boot 1\n"))
+    way.prepare()
+    _ = output("add s", earlier)
+    adding = start_command("add s")
+    expect tasks.sleep(1s) is :woke
+    way.happen()
+    _ = output("add s", "fan stopped 1\n")
+    _ = output("mark s v2")
+    _ = output("add s", "fan stopped 2\n")
+    adding.type_text("slow feed 1\n")
+    adding.close_input()
+
+    expect adding.wait_for_exit(1m) == 0
+    expect output("cat s") == "fan stopped 1\nfan stopped 2\n"
+    expect output("info s").ends_with("mark v2: before line 2\n")
+    expect output("cat old") == "{earlier}slow feed 1\n"
   })
 }
 
