@@ -843,6 +843,28 @@ test "an add finishes on its own store, and leaves alone the one that replaced i
   })
 }
 
+test "whenever a store is rotated, each command finishes on the one that it started with"
+    with scenarios {
+  with_store("", () => {
+    (command, operands) = each(
+      ("add", "morning"),
+      ("mark", "v2"),
+      ("merge", ""),
+      ("unify", "1 2"),
+      ("cat", ""),
+      ("search", "fan"),
+      ("kinds", ""),
+      ("values", "1 --kind 1"),
+      ("compare", "v1"),
+      ("info", ""),
+    )
+
+    operation = each(1..=80)
+    was_rotated = rotation.check_during(command, operands, each(Rotation.all), operation)
+    if operation == 80 { expect not was_rotated }  // So no operation was left out.
+  })
+}
+
 // What a report gives if the first of `with_morning`'s segments can't be read.
 fn without_first_segment(report: Str, reason: Str) -> CommandResult {
   stdout = match report {
