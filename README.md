@@ -175,6 +175,10 @@ bit-packed column of values for each slot, and each line's template number. Writ
 readers carry on meanwhile. Back up and restore a store as a whole: a change takes any segment that
 the manifest doesn't list for a leftover, and removes it.
 
+You can rotate a store at any time, by renaming its folder or pointing a link at another. A command
+that's running or waiting finishes on the store that it started with, or else exits with 1 and
+changes neither. A move to another disk is really a copy, so let the writers finish first.
+
 `cat`, `search`, `kinds`, `values` and `compare` leave out each damaged or missing segment whole,
 answer from all of the others, and exit with 1. Standard error names each such file, and its first
 and last line numbers. The other lines keep their numbers, and kinds keep their first lines. A
@@ -248,6 +252,7 @@ The code that joins those parts into a store is only tested:
   src/samples, is read and added to as it was then.
 - A command happens completely or not at all, under simulated kills, power cuts and disk failures,
   and beside other commands. A reader that's stuck doesn't hold up a merge, or lose lines to it.
+- A command finishes on the store that it started with, whenever that store is rotated.
 - A changed, truncated, missing or swapped segment is reported, and so is a changed or truncated
   manifest. An older manifest is noticed only if a segment that it lists has gone.
 - Damage costs only the lines of the damaged segments, and an answer that lacks them exits with 1.

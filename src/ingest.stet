@@ -4,12 +4,12 @@ import parallel
 import ./catalog { Classifier, KindId, LineNumber }
 import ./manifest { Manifest, SegmentBytes }
 import ./segment
-import ./store
+import ./store { Store, segments_at_once }
 import ./survey { Survey }
 
 pub data Added { first_line: LineNumber, line_count: Size, new_kinds: Size }
 
-pub fn add(folder: Path, edit changed: Manifest, take input: io.Reader) -> Added {
+pub fn add(store: Store, edit changed: Manifest, take input: io.Reader) -> Added {
   first_line = changed.next_line()
   known_kinds = changed.catalog.kinds.size
   var classifier = Classifier(changed.catalog), next_line = first_line
@@ -27,7 +27,7 @@ pub fn add(folder: Path, edit changed: Manifest, take input: io.Reader) -> Added
     }
 
     for sealed in parallel.map(batches, ((text, kinds)) => segment.seal(text, kinds)) {
-      entry = store.save_segment(folder, edit changed, sealed)
+      entry = store.save_segment(edit changed, sealed)
       changed.segments.push(entry)
     }
   }
@@ -43,7 +43,7 @@ pub fn add(folder: Path, edit changed: Manifest, take input: io.Reader) -> Added
 // Returns the texts of the next few segments, each of which ends with a line feed.
 fn read_texts(edit input: io.Reader, edit changed: Manifest) -> List<List<u8>> {
   var texts = List<List<u8>>()
-  while texts.size < store.segments_at_once() {
+  while texts.size < segments_at_once() {
     var text = read_whole_lines(edit input, changed.segment_bytes)
     if text.is_empty() { break }
     changed.ends_mid_line = not text.ends_with("\n")

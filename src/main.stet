@@ -13,11 +13,11 @@ import ./pieces
 import ./reports
 import ./segment
 import ./slots { SlotRule }
-import ./store { Coverage }
+import ./store { Coverage, Store }
 import ./wording { Share }
 
 // No command reads a saved segment or a manifest without testing its checksum.
-claim never uses segment.open except [store.read_segment, segment.seal]
+claim never uses segment.open except [Store.read_segment, segment.seal]
 claim never uses bytes.try_decode except [segment.open, manifest.decode]
 
 // Stores repetitive log lines as templates and values, and searches them.
@@ -71,9 +71,9 @@ fn confirm(summary: Str) {
 }
 
 fn add(folder: Path, file: Path?) {
-  added = store.change(folder, (edit changed) => {
-    ingest.add(folder, edit changed, io.reader_or_stdin(file))
-  })
+  opened = store.open(folder)
+  added =
+    opened.change((edit changed) => { ingest.add(opened, edit changed, io.reader_or_stdin(file)) })
 
   if added.line_count == 0 { return confirm("added no lines") }
   lines = added.line_count.with_noun("line", "lines")
@@ -82,10 +82,12 @@ fn add(folder: Path, file: Path?) {
 }
 
 fn mark(folder: Path, name: Str, before: LineNumber?) {
+  opened = store.open(folder)
+
   // The mark may have to wait for an add, whose lines could be from either side of the upgrade.
   // Viewing the store doesn't wait.
-  given_at = if before is none { some(store.view(folder, held => held.next_line())) } else { none }
-  line = store.change(folder, (edit changed) => {
+  given_at = if before is none { some(opened.view(held => held.next_line())) } else { none }
+  line = opened.change((edit changed) => {
     if given_at is some(first) and first != changed.next_line() {
       fail error.other(
         "lines were added while this mark waited, from line {first} on. To place it, give --line"
@@ -99,7 +101,8 @@ fn mark(folder: Path, name: Str, before: LineNumber?) {
 }
 
 fn merge_store(folder: Path) {
-  merged = store.change(folder, (edit changed) => merge.run(folder, edit changed))
+  opened = store.open(folder)
+  merged = opened.change((edit changed) => merge.run(opened, edit changed))
   confirm("""
     kinds: {merged.kinds.before} -> {merged.kinds.after}
     segments: {merged.segments.before} -> {merged.segments.after}
@@ -113,14 +116,16 @@ fn unify(folder: Path, first: KindId, second: KindId) -> u8 {
   }
 
   (older, newer) = (min(first, second), max(first, second))
-  store.change(folder, (edit changed) => merge.unify_pair(folder, edit changed, older, newer))
+  opened = store.open(folder)
+  opened.change((edit changed) => merge.unify_pair(opened, edit changed, older, newer))
   confirm("unified kind {newer} into kind {older}")
   0
 }
 
 // Runs a report that reads the segments, and returns the exit code.
-fn answer<E>(folder: Path, report: fn(Manifest) -> Coverage fails E) -> u8 {
-  if store.view(folder, report) is :whole { 0 } else { 1 }
+fn answer<E>(folder: Path, report: fn(Store, Manifest) -> Coverage fails E) -> u8 {
+  opened = store.open(folder)
+  if opened.view(held => report(opened, held)) is :whole { 0 } else { 1 }
 }
 
 // Returns the exit code.
@@ -137,20 +142,20 @@ fn run(command: Command) -> u8 {
     :mark(folder, name, position) => mark(folder.path(), name, position.line)
     :merge(folder) => merge_store(folder.path())
     :unify(folder, first, second) => return unify(folder.path(), first, second)
-    :cat(folder) => return answer(folder.path(), held => reports.cat(folder.path(), held))
-    :search(folder, wanted, shown) => return answer(folder.path(), held => {
-      reports.print_matches(folder.path(), held, wanted, shown.numbered, shown.stats)
+    :cat(folder) => return answer(folder.path(), reports.cat)
+    :search(folder, wanted, shown) => return answer(folder.path(), (opened, held) => {
+      reports.print_matches(opened, held, wanted, shown.numbered, shown.stats)
     })
     :kinds(folder, wanted) => {
-      return answer(folder.path(), held => reports.print_kinds(folder.path(), held, wanted))
+      return answer(folder.path(), (opened, held) => reports.print_kinds(opened, held, wanted))
     }
-    :values(folder, slot, wanted) => return answer(folder.path(), held => {
-      reports.print_values(folder.path(), held, slot, wanted)
+    :values(folder, slot, wanted) => return answer(folder.path(), (opened, held) => {
+      reports.print_values(opened, held, slot, wanted)
     })
-    :compare(folder, name, wanted) => return answer(folder.path(), held => {
-      reports.print_comparison(folder.path(), held, name, wanted)
+    :compare(folder, name, wanted) => return answer(folder.path(), (opened, held) => {
+      reports.print_comparison(opened, held, name, wanted)
     })
-    :info(folder) => store.view(folder.path(), reports.print_info)
+    :info(folder) => store.open(folder.path()).view(reports.print_info)
   }
 
   0

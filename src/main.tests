@@ -1,4 +1,5 @@
 // These tests run the real main on a simulated machine.
+import file_details
 import tasks
 import server/scenarios {
   CommandResult, check_all_or_nothing, check_concurrent, main_host, read_file_bytes, run_command,
@@ -770,6 +771,20 @@ test "a merge that fails leaves no segments behind, and other people's files are
   })
 }
 
+test "a store can be read by someone who can't change it" with scenarios {
+  with_morning(() => {
+    main_host().run_function(() => {
+      paths: List<Path> = ["s/manifest", "s/segments", "s"]
+      for path in paths {
+        file_details.chmod(path, 0o555) catch e { panic("{e}") }
+      }
+    })
+
+    expect output("cat s") == morning
+    expect run_command("mark s v2").exit_code == 1
+  })
+}
+
 test "a store can be read while an add waits for its input" with scenarios {
   with_morning(() => {
     adding = start_command("add s")
@@ -845,23 +860,49 @@ test "an add finishes on its own store, and leaves alone the one that replaced i
 
 test "whenever a store is rotated, each command finishes on the one that it started with"
     with scenarios {
-  with_store("", () => {
-    (command, operands) = each(
-      ("add", "morning"),
-      ("mark", "v2"),
-      ("merge", ""),
-      ("unify", "1 2"),
-      ("cat", ""),
-      ("search", "fan"),
-      ("kinds", ""),
-      ("values", "1 --kind 1"),
-      ("compare", "v1"),
-      ("info", ""),
-    )
+  (command, operands) = each(
+    ("add", "morning"),
+    ("mark", "v2"),
+    ("merge", ""),
+    ("unify", "1 2"),
+    ("cat", ""),
+    ("search", "fan"),
+    ("kinds", ""),
+    ("values", "1 --kind 1"),
+    ("compare", "v1"),
+    ("info", ""),
+  )
 
-    operation = each(1..=80)
-    was_rotated = rotation.check_during(command, operands, each(Rotation.all), operation)
-    if operation == 80 { expect not was_rotated }  // So no operation was left out.
+  way = each(Rotation.all)
+  var operation = 1, was_rotated = true
+  while was_rotated {
+    with_store("", () => {
+      was_rotated = rotation.check_during(command, operands, way, operation)
+    })
+
+    operation += 1
+  }
+}
+
+test "if a store's files are moved out of its folder, its writers fail and change nothing"
+    with scenarios {
+  with_morning(() => {
+    adding = start_command("add s")
+    expect tasks.sleep(1s) is :woke
+    waiting = start_command(each("add s morning", "mark s v2", "merge s"))
+    expect tasks.sleep(1s) is :woke
+    for other in ["old", "new"] { _ = output("init {other}") }
+    rotation.move_files("s", "old")
+    _ = output("add old", "fan 1\n")
+    _ = output("add new", "fan 2\n")
+    rotation.move_files("new", "s")
+    before = store_files()
+    adding.type_text(each("", "slow feed 1\n"))
+    adding.close_input()
+
+    expect adding.wait_for_exit(1m) == 1 and waiting.wait_for_exit(1m) == 1
+    expect waiting.stderr() == "radiolog: the store's files were moved out of s, or removed\n"
+    expect store_files() == before and output("cat old") == morning + "fan 1\n"
   })
 }
 

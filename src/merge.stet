@@ -3,17 +3,17 @@ import cores
 import ./catalog { KindId }
 import ./manifest { Entry, Manifest, SegmentBytes }
 import ./segment { Sealed }
-import ./store
+import ./store { Store, segments_at_once }
 
 // How many there were before a merge, and after it.
 pub data Change { before: Size, after: Size }
 
 pub data Merged { kinds: Change, segments: Change }
 
-pub fn run(folder: Path, edit changed: Manifest) -> Merged {
+pub fn run(store: Store, edit changed: Manifest) -> Merged {
   (kinds_before, segments_before) = (changed.catalog.kinds.size, changed.segments.size)
   successors = changed.catalog.unify_kinds()
-  reseal_runs(folder, edit changed, runs_of(changed.segments, changed.segment_bytes), successors)
+  reseal_runs(store, edit changed, runs_of(changed.segments, changed.segment_bytes), successors)
 
   Merged {
     kinds: Change { before: kinds_before, after: changed.catalog.kinds.size },
@@ -22,24 +22,24 @@ pub fn run(folder: Path, edit changed: Manifest) -> Merged {
 }
 
 // Unifies just these two kinds, and joins no segments.
-pub fn unify_pair(folder: Path, edit changed: Manifest, older: KindId, newer: KindId) {
+pub fn unify_pair(store: Store, edit changed: Manifest, older: KindId, newer: KindId) {
   changed.catalog.unify_pair(older, newer)
   runs: List<List<Entry>> = changed.segments.map(entry => [entry])
-  reseal_runs(folder, edit changed, runs, Map.of_pairs([(newer, older)]))
+  reseal_runs(store, edit changed, runs, Map.of_pairs([(newer, older)]))
 }
 
 // Replaces the store's segments with one for each run.
 fn reseal_runs(
-  folder: Path,
+  store: Store,
   edit changed: Manifest,
   runs: [List<Entry>],
   successors: Map<KindId, KindId>,
 ) {
   changed.segments.clear()
-  for batch in runs.chunks(store.segments_at_once()) {
-    for index, resealed in cores.map(batch, entries => reseal(folder, entries, successors)) {
+  for batch in runs.chunks(segments_at_once()) {
+    for index, resealed in cores.map(batch, entries => reseal(store, entries, successors)) {
       entry = match resealed {
-        some(sealed) => store.save_segment(folder, edit changed, sealed)
+        some(sealed) => store.save_segment(edit changed, sealed)
         none => batch[index][0]
       }
 
@@ -71,12 +71,12 @@ fn runs_of(entries: [Entry], limit: SegmentBytes) -> List<List<Entry>> {
 }
 
 // Returns the run's lines as one segment, or none if it's a single segment that can stay as it is.
-fn reseal(folder: Path, entries: [Entry], successors: Map<KindId, KindId>) -> Sealed? {
-  if entries is [only] and not has_unified_kind(folder, only, successors) { return none }
+fn reseal(store: Store, entries: [Entry], successors: Map<KindId, KindId>) -> Sealed? {
+  if entries is [only] and not has_unified_kind(store, only, successors) { return none }
 
   var text = List<u8>(), kinds = List<KindId>()
   for entry in entries {
-    store.read_segment(folder, entry, opened => {
+    store.read_segment(entry, opened => {
       text.append(opened.text())
       for place in opened.places() {
         kind = opened.groups[place.group].kind
@@ -88,11 +88,7 @@ fn reseal(folder: Path, entries: [Entry], successors: Map<KindId, KindId>) -> Se
   segment.seal(text, kinds)
 }
 
-fn has_unified_kind(folder: Path, entry: Entry, successors: Map<KindId, KindId>) -> Bool {
+fn has_unified_kind(store: Store, entry: Entry, successors: Map<KindId, KindId>) -> Bool {
   if successors.is_empty() { return false }
-  store.read_segment(
-    folder,
-    entry,
-    opened => opened.groups.any(group => successors.has(group.kind)),
-  )
+  store.read_segment(entry, opened => opened.groups.any(group => successors.has(group.kind)))
 }

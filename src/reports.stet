@@ -11,14 +11,13 @@ import ./search { Effort, Matches, Query }
 import ./segment { Segment }
 import ./slot_values
 import ./slots { SlotRule }
-import ./store { Coverage }
+import ./store { Coverage, Store }
 
-pub fn cat(folder: Path, held: Manifest) -> Coverage {
+pub fn cat(store: Store, held: Manifest) -> Coverage {
   last_segment_start = held.next_line() - (held.segments.last()?.line_count else 0)
   var coverage = Coverage.partial
   io.with_stdout(print => {
     coverage = store.scan(
-      folder,
       held,
       _ => true,
       (opened, first_line) => {
@@ -51,7 +50,7 @@ fn matches_in(
 data Excerpt { text: List<u8>, line_count: Size, effort: Effort }
 
 pub fn print_matches(
-  folder: Path,
+  store: Store,
   held: Manifest,
   wanted: Filter,
   numbered: Bool,
@@ -62,7 +61,6 @@ pub fn print_matches(
   var effort = Effort {}, rebuilt = 0, coverage = Coverage.partial
   io.with_stdout(print => {
     coverage = store.scan(
-      folder,
       held,
       lines => lines.overlaps(query.lines),
       (opened, first_line) => {
@@ -95,12 +93,11 @@ pub fn print_matches(
 }
 
 // Lists the kinds that have matching lines, commonest first. No line is rebuilt for this.
-pub fn print_kinds(folder: Path, held: Manifest, wanted: Filter) -> Coverage {
+pub fn print_kinds(store: Store, held: Manifest, wanted: Filter) -> Coverage {
   query = wanted.query(held)
   known = held.catalog.ids()
   var counts = Map<KindId, Size>()
   coverage = store.scan(
-    folder,
     held,
     lines => lines.overlaps(query.lines),
     (opened, first_line) => matches_in(opened, first_line, query, known).count_by_kind,
@@ -120,13 +117,12 @@ pub fn print_kinds(folder: Path, held: Manifest, wanted: Filter) -> Coverage {
 }
 
 // Lists the values that the matching lines have in a slot of their kind, commonest first.
-pub fn print_values(folder: Path, held: Manifest, slot: Size, wanted: FilterWithKind) -> Coverage {
+pub fn print_values(store: Store, held: Manifest, slot: Size, wanted: FilterWithKind) -> Coverage {
   query = wanted.query(held)
   known = held.catalog.ids()
   at = filter.position_of_slot(filter.find_kind(held, wanted.kind else never), slot)
   var tally = slot_values.Tally()
   coverage = store.scan(
-    folder,
     held,
     lines => lines.overlaps(query.lines),
     (opened, first_line) => {
@@ -146,7 +142,7 @@ pub fn print_values(folder: Path, held: Manifest, slot: Size, wanted: FilterWith
 }
 
 // Lists the messages that have matching lines, by how they changed at the mark.
-pub fn print_comparison(folder: Path, held: Manifest, name: Str, wanted: Filter) -> Coverage {
+pub fn print_comparison(store: Store, held: Manifest, name: Str, wanted: Filter) -> Coverage {
   mark = held.line_of_mark(name)
   query = wanted.query(held)
   known = held.catalog.ids()
@@ -154,7 +150,6 @@ pub fn print_comparison(folder: Path, held: Manifest, name: Str, wanted: Filter)
   later = Interval { start: mark, end: held.next_line() }
   var tally = comparison.Tally(), sizes = Counts {}, earlier_read = 0
   coverage = store.scan(
-    folder,
     held,
     lines => lines.overlaps(earlier) or lines.overlaps(query.lines),
     (opened, first_line) => {

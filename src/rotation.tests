@@ -5,13 +5,17 @@ import sim
 import server/scenarios { main_host, run_command }
 import ./commands { output }
 
-pub fn rename(from: Path, to: Path) {
+fn rename(from: Path, to: Path) {
   main_host().run_function(() => io.rename(from, to) catch e { panic("{e}") })
 }
 
 fn point_link(at: Path, target: Path) {
   main_host().run_function(() => file_details.make_symlink(target, "link") catch e { panic("{e}") })
   rename("link", at)
+}
+
+pub fn move_files(from: Path, to: Path) {
+  for name in ["manifest", "segments"] { rename("{from}/{name}", "{to}/{name}") }
 }
 
 pub type Rotation = move_folder | point_link

@@ -19,66 +19,81 @@ const max_segments_at_once = 8
 
 pub fn segments_at_once() -> Size { min(cores.count(), max_segments_at_once) }
 
-fn manifest_path(store: Path) -> Path { "{store}/manifest" }
+const manifest_name = "manifest"
+const segments_name = "segments"
 
-fn segments_path(store: Path) -> Path { "{store}/segments/" }
+fn segment_name(number: Size) -> Text { "{number}.segment" }
 
-fn segment_path(store: Path, number: Size) -> Path { "{store}/segments/{number}.segment" }
+fn segment_path(number: Size) -> Text { "{segments_name}/{segment_name(number)}" }
 
-pub fn create(store: Path, empty: Manifest) {
-  io.make_folders(segments_path(store))
-  _lock = io.lock("{store}/")
+// An open store. It holds no path, since that could come to lead to another store.
+pub type Store {
+  folder: io.Folder,
+
+  // If this has gone, each segment is reported as missing.
+  segments: io.Folder?,
+}
+
+pub fn create(path: Path, empty: Manifest) {
+  folder = io.Folder.open_or_create(path)
+  folder.make_folders(segments_name)
+  _lock = folder.lock()
 
   // Segments with no manifest may be all that's left of someone's logs.
-  if io.exists(manifest_path(store)) or not io.list_names(segments_path(store)).is_empty() {
-    fail error.other("there's already a store in {store}")
+  if folder.exists(manifest_name) or not folder.list_names(segments_name).is_empty() {
+    fail error.other("there's already a store in {path}")
   }
 
-  io.save(manifest_path(store), empty.encode())
+  folder.save(manifest_name, empty.encode())
+}
+
+pub fn open(path: Path) -> Store {
+  no_store = error.other("there's no store in {path}. `radiolog init` makes one")
+  folder = io.Folder.open_to_edit(path) catch io.Error { reason: :missing | :not_folder, .. } {
+    fail no_store
+  }
+
+  if not folder.exists(manifest_name) { fail no_store }
+  segments = some(folder.subfolder(segments_name)) catch io.Error { reason: :missing, .. } { none }
+  Store { folder, segments }
 }
 
 // Calls `look` with the store as it is now, whatever other commands do meanwhile.
-pub fn view<R: Owned, E>(store: Path, look: fn(Manifest) -> R fails E) -> R {
-  require_store(store)
-
-  // If the folder has gone, there's nothing to keep, and `scan` reports each segment as missing.
-  _lock = some(
-    io.lock(segments_path(store), shared: true)
-  ) catch io.Error { reason: :missing, .. } {
-    none
-  }
-
-  look(load_manifest(store))
+pub fn Store.view<R: Owned, E>(self, look: fn(Manifest) -> R fails E) -> R {
+  _lock = if @segments is some(segments) { some(segments.lock(shared: true)) } else { none }
+  look(@load_manifest())
 }
 
 // Lets `edit_store` save segments and change the manifest, and then makes all of that take effect
 // at once.
-pub fn change<R: Owned, E>(store: Path, edit_store: fn(edit Manifest) -> R fails E) -> R {
-  require_store(store)
-  _lock = io.lock("{store}/")
-  var changed = load_manifest(store)
-  require_segments(store, changed)
+pub fn Store.change<R: Owned, E>(self, edit_store: fn(edit Manifest) -> R fails E) -> R {
+  _lock = @folder.lock()
+  var changed = @load_manifest()
+  @require_segments(changed)
   first_new = changed.next_segment
   outcome = edit_store(edit changed) catch failure {
-    remove_segments(store, number => number >= first_new)
+    @remove_segments(number => number >= first_new)
     fail failure
   }
 
-  io.save(manifest_path(store), changed.encode()) catch e {
+  encoded = changed.encode()
+  @require_in_place()
+  @folder.save(manifest_name, encoded) catch e {
     fail error.other("{e}. The change may or may not have been saved")
   }
 
   // This has to follow a successful save, or a power cut could bring back a manifest that lists
   // them.
   listed = Set.of(changed.segments.map(entry => entry.number))
-  remove_segments(store, number => not listed.has(number))
+  @remove_segments(number => not listed.has(number))
   outcome
 }
 
 // Saves a sealed segment under the next number. The caller still has to list the entry.
-pub fn save_segment(store: Path, edit changed: Manifest, sealed: segment.Sealed) -> Entry {
+pub fn Store.save_segment(self, edit changed: Manifest, sealed: segment.Sealed) -> Entry {
   number = changed.next_segment
-  io.save(segment_path(store, number), sealed.contents)
+  @require_in_place()
+  @folder_of(number).save(segment_name(number), sealed.contents)
   changed.next_segment += 1
 
   Entry {
@@ -91,19 +106,15 @@ pub fn save_segment(store: Path, edit changed: Manifest, sealed: segment.Sealed)
 }
 
 // Returns what `read` makes of a segment.
-pub fn read_segment<R: Owned>(
-  store: Path,
-  entry: Entry,
-  read: fn(Segment) -> R fails Damaged,
-) -> R {
+pub fn Store.read_segment<R: Owned>(self, entry: Entry, read: fn(Segment) -> R fails Damaged) -> R {
   claim before segment.open(opened) {
     opened.size == entry.saved_bytes and crc.crc32c(0, opened) == entry.crc
   }
 
-  path = segment_path(store, entry.number)
-  saved = io.read(path)
-  if saved.size != entry.saved_bytes or crc.crc32c(0, saved) != entry.crc { fail damaged(path) }
-  read(segment.open(saved)) catch _ { fail damaged(path) }
+  path = segment_path(entry.number)
+  saved = @folder_of(entry.number).read(segment_name(entry.number))
+  if saved.size != entry.saved_bytes or crc.crc32c(0, saved) != entry.crc { fail @damaged(path) }
+  read(segment.open(saved)) catch _ { fail @damaged(path) }
 }
 
 // Whether an answer came from all of the segments that it needed.
@@ -114,8 +125,8 @@ type Reading<R> = intact(R) | lost(LogLine)
 // Passes `handle` what `read` makes of each segment whose lines are needed, in order. `read` is
 // given the number of the segment's first line, and runs for several segments at once. A needed
 // segment that can't be read is reported on standard error, and left out.
-pub fn scan<R: Copy + Owned, E>(
-  store: Path,
+pub fn Store.scan<R: Copy + Owned, E>(
+  self,
   held: Manifest,
   is_needed: fn(Interval) -> Bool,
   read: pure fn(Segment, LineNumber) -> R fails Damaged,
@@ -131,9 +142,7 @@ pub fn scan<R: Copy + Owned, E>(
   var coverage = Coverage.whole
   for batch in numbered.chunks(segments_at_once()) {
     readings: List<Reading<R>> = cores.map(batch, ((entry, first_line)) => {
-      :intact(read_segment(store, entry, opened => read(opened, first_line))) catch e {
-        :lost("{e}")
-      }
+      :intact(@read_segment(entry, opened => read(opened, first_line))) catch e { :lost("{e}") }
     })
 
     for index, (entry, first_line) in batch {
@@ -151,40 +160,52 @@ pub fn scan<R: Copy + Owned, E>(
   coverage
 }
 
-fn require_store(store: Path) {
-  if not io.exists(manifest_path(store)) {
-    fail error.other("there's no store in {store}. `radiolog init` makes one")
+// An open store moves with its folder. But if the folder is emptied, as by `mv STORE/* elsewhere`,
+// whatever is put there next is another store.
+fn Store.require_in_place(self) {
+  own = @segments else return
+  if @folder.stat(segments_name)?.inode != own.stat()?.inode {
+    fail error.other("the store's files were moved out of {@folder.name}, or removed")
   }
 }
 
 // A change removes or overwrites the segments that the manifest doesn't list. If it has the wrong
 // manifest, as after a partial restore, those may be the only copy of some lines.
-fn require_segments(store: Path, held: Manifest) {
+fn Store.require_segments(self, held: Manifest) {
   for entry in held.segments {
-    path = segment_path(store, entry.number)
-    found = io.stat(path) else fail io.error(path, :missing)
-    if found.size != entry.saved_bytes { fail damaged(path) }
+    found =
+      @folder_of(entry.number).stat(segment_name(entry.number)) else fail @missing(entry.number)
+    if found.size != entry.saved_bytes { fail @damaged(segment_path(entry.number)) }
   }
 }
 
-fn load_manifest(store: Path) -> Manifest {
-  saved = io.read(manifest_path(store))
-  manifest.decode(saved) catch _ { fail damaged(manifest_path(store)) }
+fn Store.load_manifest(self) -> Manifest {
+  saved = @folder.read(manifest_name)
+  @require_in_place()
+  manifest.decode(saved) catch _ { fail @damaged(manifest_name) }
 }
 
-fn damaged(path: Path) -> error.Error { error.other("{path} is damaged") }
+fn Store.folder_of(self, number: Size) -> read io.Folder { @segments else fail @missing(number) }
+
+fn Store.missing(self, number: Size) -> io.Error { @folder.error(segment_path(number), :missing) }
+
+fn Store.damaged(self, path: Str) -> error.Error {
+  error.other("{@folder.name_of(path)} is damaged")
+}
 
 // Removes the unused segments, and what a killed command left half saved. They only waste space, so
 // if there's a reader or a failure, they're left for the next change.
-fn remove_segments(store: Path, is_unused: fn(Size) -> Bool) {
+fn Store.remove_segments(self, is_unused: fn(Size) -> Bool) {
+  segments = @segments else return
   {
-    unused = io.list_names(segments_path(store)).filter(name => {
+    unused = segments.list_names().filter(name => {
       file_trees.is_unfinished(name) or (segment_number(name) is some(n) and is_unused(n))
     })
 
     if unused.is_empty() { return }
-    _lock = io.lock(segments_path(store), 0s) catch io.Error { reason: :busy, .. } { return }
-    for name in unused { io.remove("{store}/segments/{name}", durable: false) }
+    @require_in_place()
+    _lock = segments.lock(0s) catch io.Error { reason: :busy, .. } { return }
+    for name in unused { segments.remove(name, durable: false) }
   } catch e {
     Log.line("radiolog: unused files were left behind: {e}")
   }
