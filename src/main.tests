@@ -2,8 +2,8 @@
 import file_details
 import tasks
 import server/scenarios {
-  CommandResult, check_all_or_nothing, check_concurrent, main_host, read_file_bytes, run_command,
-  start_command, write_file,
+  CommandResult, HostProcess, check_all_or_nothing, check_concurrent, main_host, read_file_bytes,
+  run_command, start_command, write_file,
 }
 import ./commands { counts, output, refusal }
 import ./compared_store
@@ -903,6 +903,25 @@ test "if a store's files are moved out of its folder, its writers fail and chang
     expect adding.wait_for_exit(1m) == 1 and waiting.wait_for_exit(1m) == 1
     expect waiting.stderr() == "radiolog: the store's files were moved out of s, or removed\n"
     expect store_files() == before and output("cat old") == morning + "fan 1\n"
+  })
+}
+
+// Starts a command, and lets it run until it has to wait.
+fn start_and_pause(arguments: Str) -> HostProcess {
+  process = start_command(arguments)
+  expect tasks.sleep(1s) is :woke
+  process
+}
+
+test "a waiting add stores the file that it was given, and not its successor" with scenarios {
+  with_store("", () => {
+    slow = start_and_pause("add s")
+    adding = start_and_pause("add s morning")
+    rotation.rename("morning", "morning.1")
+    write_file("morning", "log opened\n")
+    slow.close_input()
+    expect adding.wait_for_exit(1m) == 0
+    expect output("cat s") == morning
   })
 }
 

@@ -5,7 +5,7 @@ import sim
 import server/scenarios { main_host, run_command }
 import ./commands { output }
 
-fn rename(from: Path, to: Path) {
+pub fn rename(from: Path, to: Path) {
   main_host().run_function(() => io.rename(from, to) catch e { panic("{e}") })
 }
 
