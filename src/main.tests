@@ -1,5 +1,6 @@
 // These tests run the real main on a simulated machine.
 import file_details
+import io
 import tasks
 import server/scenarios {
   CommandResult, HostProcess, check_all_or_nothing, check_concurrent, main_host, read_file_bytes,
@@ -922,6 +923,47 @@ test "a waiting add stores the file that it was given, and not its successor" wi
     slow.close_input()
     expect adding.wait_for_exit(1m) == 0
     expect output("cat s") == morning
+  })
+}
+
+type LogEvent = renamed | removed | replaced | linked_elsewhere
+
+fn LogEvent.happen(self) {
+  write_file("other", "log opened\n")
+  match self {
+    :renamed => rotation.rename("log", "log.1")
+    :removed => rotation.remove("log")
+    :replaced => rotation.rename("other", "log")
+    :linked_elsewhere => rotation.point_link("log", "other")
+  }
+}
+
+test "a waiting add stores all of its file, whatever becomes of the name" with scenarios {
+  with_store("", () => {
+    (is_link, more) = (each(false, true), each("", "fan 1\n"))
+    if is_link { rotation.point_link("log", "morning") } else { rotation.rename("morning", "log") }
+    slow = start_and_pause("add s")
+    adding = start_and_pause("add s log")
+    main_host().run_function(() => io.append_lines("log", more) catch e { panic("{e}") })
+    each(LogEvent.all).happen()
+    slow.close_input()
+    expect adding.wait_for_exit(1m) == 0
+    expect output("cat s") == morning + more
+  })
+}
+
+test "an add whose file can't be opened fails without waiting" with scenarios {
+  with_store("", () => {
+    _ = start_and_pause("add s")
+    main_host().edit_disk(disk => { disk.denied = ["morning"] })
+    (file, reason) = each(
+      ("absent.log", "no such file or folder"),
+      ("morning", "access is denied"),
+      ("s", "it's a folder"),
+    )
+
+    adding = start_and_pause("add s {file}")
+    expect adding.exit_code() == 1 and adding.stderr() == "radiolog: \"{file}\": {reason}\n"
   })
 }
 

@@ -1,4 +1,4 @@
-// Puts a new store in the place of one that a command is using.
+// Puts a new store or log in the place of one that a command is using.
 import file_details
 import io
 import sim
@@ -9,7 +9,11 @@ pub fn rename(from: Path, to: Path) {
   main_host().run_function(() => io.rename(from, to) catch e { panic("{e}") })
 }
 
-fn point_link(at: Path, target: Path) {
+pub fn remove(path: Path) {
+  main_host().run_function(() => io.remove(path) catch e { panic("{e}") })
+}
+
+pub fn point_link(at: Path, target: Path) {
   main_host().run_function(() => file_details.make_symlink(target, "link") catch e { panic("{e}") })
   rename("link", at)
 }
