@@ -18,7 +18,7 @@
 5. A message that I had before an upgrade is never listed as new after it. So a store keeps the rule
    for slots that it was made with.
 6. Whatever crashes, a command has happened completely or not at all, and what it reported as
-   stored stays stored, even if I move the store meanwhile.
+   stored stays stored, even if I move the store or rename the log meanwhile.
 7. A damaged file is reported, and never read as other lines. But a segment wholly outside `--after`
    and `--before` is ignored, unless it has a line before the mark of a `compare`.
 8. Damage costs me only the lines of the damaged segments, and an answer that lacks them never exits
@@ -60,6 +60,8 @@
 - A command stays with the folder that STORE led to when it started. If the segments are moved out
   of that folder or removed with it, as by `mv s/* old`, a change fails with exit 1.
 - STORE may be a symbolic link, but no link inside a store is followed.
+- An add reads its file up to the size that it has when the add's turn comes, so it includes lines
+  that were written while it waited.
 - A mark that exists moves only if `--line` is given.
 - A saved mark whose name is empty or has a control character still works with `--new-after`, and
   `info` prints it as it is. `mark` refuses that name, so it can't be moved.

@@ -179,6 +179,10 @@ You can rotate a store at any time, by renaming its folder or pointing a link at
 that's running or waiting finishes on the store that it started with, or else exits with 1 and
 changes neither. A move to another disk is really a copy, so let the writers finish first.
 
+An add opens its FILE before it waits, and fails at once if it can't. It stores that file even if
+it's then renamed or removed. **Emptying a file in place isn't covered,** as with `> radio.log` or
+logrotate's `copytruncate`: a waiting add then stores only what was written since, and exits with 0.
+
 `cat`, `search`, `kinds`, `values` and `compare` leave out each damaged or missing segment whole,
 answer from all of the others, and exit with 1. Standard error names each such file, and its first
 and last line numbers. The other lines keep their numbers, and kinds keep their first lines. A

@@ -70,10 +70,20 @@ fn confirm(summary: Str) {
   }
 }
 
+fn open_log(path: Path) -> io.File {
+  log = io.open(path)
+  if log.stat().kind is :folder { fail log.error(:is_folder) }
+  log
+}
+
 fn add(folder: Path, file: Path?) {
   opened = store.open(folder)
-  added =
-    opened.change((edit changed) => { ingest.add(opened, edit changed, io.reader_or_stdin(file)) })
+
+  // The file's name may lead to another by the time that the add has its turn.
+  log = if file is some(path) { some(open_log(path)) } else { none }
+  added = opened.change((edit changed) => {
+    ingest.add(opened, edit changed, if log is some(given) { given.reader() } else { io.stdin() })
+  })
 
   if added.line_count == 0 { return confirm("added no lines") }
   lines = added.line_count.with_noun("line", "lines")
