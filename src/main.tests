@@ -967,6 +967,23 @@ test "an add whose file can't be opened fails without waiting" with scenarios {
   })
 }
 
+test "waiting adds keep their order, and a later mark doesn't go before them" with scenarios {
+  with_store("", () => {
+    slow = start_and_pause("add s")
+    for number in 1..=4 {
+      adding = start_and_pause("add s")
+      adding.type_text("part {number}\n")
+      adding.close_input()
+    }
+
+    marking = start_and_pause("mark s v2")
+    slow.close_input()
+    expect tasks.sleep(5s) is :woke
+    expect output("cat s") == "part 1\npart 2\npart 3\npart 4\n"
+    expect marking.exit_code() == 1
+  })
+}
+
 // What a report gives if the first of `with_morning`'s segments can't be read.
 fn without_first_segment(report: Str, reason: Str) -> CommandResult {
   stdout = match report {
