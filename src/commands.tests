@@ -1,11 +1,23 @@
 // Helpers for the tests that run the real main on a simulated machine.
-import server/scenarios { CommandResult, run_command }
+import tasks
+import server/scenarios { CommandResult, HostProcess, run_command, start_command }
 
 // Runs a command that has to succeed without complaint, and returns what it printed.
 pub fn output(arguments: Str, input: [u8] = []) -> Text {
   result = run_command(arguments, input: input)
   expect result.stderr == "" and result.exit_code == 0
   result.stdout
+}
+
+// Starts a command, and lets it run until it has to wait.
+pub fn start_and_pause(arguments: Str) -> HostProcess {
+  process = start_command(arguments)
+  expect tasks.sleep(1s) is :woke
+  process
+}
+
+pub fn state_of(store: Str) -> List<Text> {
+  ["cat", "kinds", "info"].map(report => output("{report} {store}"))
 }
 
 pub fn refusal(message: Str) -> CommandResult {

@@ -3,15 +3,16 @@ import file_details
 import io
 import tasks
 import server/scenarios {
-  CommandResult, HostProcess, check_all_or_nothing, check_concurrent, main_host, read_file_bytes,
-  run_command, start_command, write_file,
+  CommandResult, check_all_or_nothing, check_concurrent, main_host, read_file_bytes, run_command,
+  start_command, write_file,
 }
-import ./commands { counts, output, refusal }
+import ./commands { counts, output, refusal, start_and_pause }
 import ./compared_store
 import ./damaged_store
 import ./model
 import ./older_store
 import ./rotation { Rotation }
+import ./waiting_writers
 
 const morning = """
   10:00:01 RU-0042 cell=007 attach accepted for ann
@@ -843,8 +844,7 @@ test "an add finishes on its own store, and leaves alone the one that replaced i
     (way, earlier) = (each(Rotation.all), each("", "boot 1\n"))
     way.prepare()
     _ = output("add s", earlier)
-    adding = start_command("add s")
-    expect tasks.sleep(1s) is :woke
+    adding = start_and_pause("add s")
     way.happen()
     _ = output("add s", "fan stopped 1\n")
     _ = output("mark s v2")
@@ -888,10 +888,8 @@ test "whenever a store is rotated, each command finishes on the one that it star
 test "if a store's files are moved out of its folder, its writers fail and change nothing"
     with scenarios {
   with_morning(() => {
-    adding = start_command("add s")
-    expect tasks.sleep(1s) is :woke
-    waiting = start_command(each("add s morning", "mark s v2", "merge s"))
-    expect tasks.sleep(1s) is :woke
+    adding = start_and_pause("add s")
+    waiting = start_and_pause(each("add s morning", "mark s v2", "merge s"))
     for other in ["old", "new"] { _ = output("init {other}") }
     rotation.move_files("s", "old")
     _ = output("add old", "fan 1\n")
@@ -905,13 +903,6 @@ test "if a store's files are moved out of its folder, its writers fail and chang
     expect waiting.stderr() == "radiolog: the store's files were moved out of s, or removed\n"
     expect store_files() == before and output("cat old") == morning + "fan 1\n"
   })
-}
-
-// Starts a command, and lets it run until it has to wait.
-fn start_and_pause(arguments: Str) -> HostProcess {
-  process = start_command(arguments)
-  expect tasks.sleep(1s) is :woke
-  process
 }
 
 test "a waiting add stores the file that it was given, and not its successor" with scenarios {
@@ -982,6 +973,12 @@ test "waiting adds keep their order, and a later mark doesn't go before them" wi
     expect output("cat s") == "part 1\npart 2\npart 3\npart 4\n"
     expect marking.exit_code() == 1
   })
+}
+
+test "writers take effect in the order that they started, whichever fail or are killed" (
+  writers: waiting_writers.Writers,
+) with scenarios {
+  with_store("", () => waiting_writers.check(writers, each("", "fan 1\n"), each(false, true)))
 }
 
 // What a report gives if the first of `with_morning`'s segments can't be read.

@@ -3,7 +3,7 @@ import file_details
 import io
 import sim
 import server/scenarios { main_host, run_command }
-import ./commands { output }
+import ./commands { output, state_of }
 
 pub fn rename(from: Path, to: Path) {
   main_host().run_function(() => io.rename(from, to) catch e { panic("{e}") })
@@ -49,10 +49,6 @@ fn fill(store: Str, word: Str) {
   _ = output("add {store}", "fan {word.size} of unit {word} stopped\n")
   _ = output("mark {store} v1")
   _ = output("add {store}", "fan {word.size} of unit {word} started\n")
-}
-
-fn state_of(store: Str) -> List<Text> {
-  ["cat", "kinds", "info"].map(report => output("{report} {store}"))
 }
 
 // Rotates s just before the command's file operation with this number. The command has to do to one
