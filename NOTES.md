@@ -9,6 +9,7 @@
 
 ## Rules that must always hold
 1. Every line comes back exactly as I gave it, spacing and leading zeros included, in my order.
+   `add`, `mark`, `merge` and `unify` take effect in the order that I started them.
 2. Two templates are unified only if they share the required proportion of fixed words, whether by
    an add, a merge or `unify`.
 3. A search skips a template only when none of its lines could match. In an intact store it finds
@@ -62,6 +63,9 @@
 - STORE may be a symbolic link, but no link inside a store is followed.
 - An add reads its file up to the size that it has when the add's turn comes, so it includes lines
   that were written while it waited.
+- A writer that's suspended, as by Ctrl-Z, keeps its place, and holds up those that started later.
+- An earlier build's writer still takes turns with this one's, but in any order. So may another
+  user's, if its umask keeps me from reading its files.
 - A mark that exists moves only if `--line` is given.
 - A saved mark whose name is empty or has a control character still works with `--new-after`, and
   `info` prints it as it is. `mark` refuses that name, so it can't be moved.

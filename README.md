@@ -171,9 +171,14 @@ manifest damaged.
 
 `STORE/manifest` has the kinds, the marks and a checksum for each file in `STORE/segments`. A
 command takes effect when it replaces the manifest. A segment has a template for each kind in it, a
-bit-packed column of values for each slot, and each line's template number. Writers take turns, and
-readers carry on meanwhile. Back up and restore a store as a whole: a change takes any segment that
-the manifest doesn't list for a leftover, and removes it.
+bit-packed column of values for each slot, and each line's template number. Back up and restore a
+store as a whole: a change takes any segment that the manifest doesn't list for a leftover, and
+removes it.
+
+`add`, `mark`, `merge` and `unify` take turns in the order that you started them, and readers carry
+on meanwhile. Those started at nearly the same instant may go either way. One that fails or is
+killed neither blocks nor reorders the others. While it waits, each has an empty file
+`STORE/.waiting-*`. If that's left behind, the next writer removes it.
 
 You can rotate a store at any time, by renaming its folder or pointing a link at another. A command
 that's running or waiting finishes on the store that it started with, or else exits with 1 and
@@ -256,7 +261,9 @@ The code that joins those parts into a store is only tested:
   src/samples, is read and added to as it was then.
 - A command happens completely or not at all, under simulated kills, power cuts and disk failures,
   and beside other commands. A reader that's stuck doesn't hold up a merge, or lose lines to it.
-- A command finishes on the store that it started with, whenever that store is rotated.
+- A command finishes on the store that it started with, whenever that store is rotated. A waiting
+  add stores the file that it was given.
+- Writers take effect in the order that they started, whichever of them fail or are killed.
 - A changed, truncated, missing or swapped segment is reported, and so is a changed or truncated
   manifest. An older manifest is noticed only if a segment that it lists has gone.
 - Damage costs only the lines of the damaged segments, and an answer that lacks them exits with 1.

@@ -93,12 +93,9 @@ fn add(folder: Path, file: Path?) {
 
 fn mark(folder: Path, name: Str, before: LineNumber?) {
   opened = store.open(folder)
-
-  // The mark may have to wait for an add, whose lines could be from either side of the upgrade.
-  // Viewing the store doesn't wait.
-  given_at = if before is none { some(opened.view(held => held.next_line())) } else { none }
   line = opened.change((edit changed) => {
-    if given_at is some(first) and first != changed.next_line() {
+    // The mark may have waited for an add, whose lines could be from either side of the upgrade.
+    if before is none and opened.first_line_since_opened(changed) is some(first) {
       fail error.other(
         "lines were added while this mark waited, from line {first} on. To place it, give --line"
       )

@@ -1,6 +1,7 @@
 // These tests run the real main on a simulated machine.
 import file_details
 import io
+import sim
 import tasks
 import server/scenarios {
   CommandResult, check_all_or_nothing, check_concurrent, main_host, read_file_bytes, run_command,
@@ -979,6 +980,28 @@ test "writers take effect in the order that they started, whichever fail or are 
   writers: waiting_writers.Writers,
 ) with scenarios {
   with_store("", () => waiting_writers.check(writers, each("", "fan 1\n"), each(false, true)))
+}
+
+test "two writers that start at once both go before a later one, and leave no tickets"
+    with scenarios {
+  with_store("", () => {
+    for name in ["a", "b", "c"] { write_file(name, "{name}\n") }
+    slow = start_and_pause("add s")
+    (_, second) = sim.pause_at_file_operation(
+      each(1..=30),
+      1m,
+      () => start_and_pause("add s a"),
+      _ => start_and_pause("add s b"),
+    )
+
+    expect second is not none and tasks.sleep(5s) is :woke
+    last = start_command("add s c")
+    slow.close_input()
+    expect last.wait_for_exit(1m) == 0
+    expect output("cat s") is "a\nb\nc\n" | "b\na\nc\n"
+    names = main_host().run_function(() => io.list_names("s") catch e { panic("{e}") })
+    expect names == ["manifest", "segments"]
+  })
 }
 
 // What a report gives if the first of `with_morning`'s segments can't be read.

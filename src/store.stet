@@ -13,6 +13,7 @@ import ./interval { Interval }
 import ./numbers { Damaged }
 import ./manifest { Entry, Manifest }
 import ./segment { Segment }
+import ./turns
 
 // Sealing a segment takes about ten times its text in memory, and far more if its lines are tiny.
 const max_segments_at_once = 8
@@ -32,6 +33,9 @@ pub type Store {
 
   // If this has gone, each segment is reported as missing.
   segments: io.Folder?,
+
+  // The manifest as it was when the store was opened. A change replaces that file with another.
+  first_manifest: io.File,
 }
 
 pub fn create(path: Path, empty: Manifest) {
@@ -53,9 +57,12 @@ pub fn open(path: Path) -> Store {
     fail no_store
   }
 
-  if not folder.exists(manifest_name) { fail no_store }
+  first_manifest = folder.open(manifest_name) catch io.Error { reason: :missing, .. } {
+    fail no_store
+  }
+
   segments = some(folder.subfolder(segments_name)) catch io.Error { reason: :missing, .. } { none }
-  Store { folder, segments }
+  Store { folder, segments, first_manifest }
 }
 
 // Calls `look` with the store as it is now, whatever other commands do meanwhile.
@@ -65,9 +72,9 @@ pub fn Store.view<R: Owned, E>(self, look: fn(Manifest) -> R fails E) -> R {
 }
 
 // Lets `edit_store` save segments and change the manifest, and then makes all of that take effect
-// at once.
+// at once. Changes are made in the order of these calls, so do nothing slow before one.
 pub fn Store.change<R: Owned, E>(self, edit_store: fn(edit Manifest) -> R fails E) -> R {
-  _lock = @folder.lock()
+  _turn = turns.wait(@folder)
   var changed = @load_manifest()
   @require_segments(changed)
   first_new = changed.next_segment
@@ -87,6 +94,14 @@ pub fn Store.change<R: Owned, E>(self, edit_store: fn(edit Manifest) -> R fails 
   listed = Set.of(changed.segments.map(entry => entry.number))
   @remove_segments(number => not listed.has(number))
   outcome
+}
+
+// Returns the first of the lines that were stored since the store was opened, if there are any.
+// `now` is the manifest that `change` has just loaded.
+pub fn Store.first_line_since_opened(self, now: Manifest) -> LineNumber? {
+  if @has_file(manifest_name, @first_manifest.stat()) { return none }
+  first = @decode_manifest(@first_manifest.read_all()).next_line()
+  if first == now.next_line() { none } else { first }
 }
 
 // Saves a sealed segment under the next number. The caller still has to list the entry.
@@ -164,9 +179,13 @@ pub fn Store.scan<R: Copy + Owned, E>(
 // whatever is put there next is another store.
 fn Store.require_in_place(self) {
   own = @segments else return
-  if @folder.stat(segments_name)?.inode != own.stat()?.inode {
+  if not (own.stat() is some(stat) and @has_file(segments_name, stat)) {
     fail error.other("the store's files were moved out of {@folder.name}, or removed")
   }
+}
+
+fn Store.has_file(self, name: Str, file: io.Stat) -> Bool {
+  @folder.stat(name) is some(found) and found.is_same_file(file)
 }
 
 // A change removes or overwrites the segments that the manifest doesn't list. If it has the wrong
@@ -182,6 +201,10 @@ fn Store.require_segments(self, held: Manifest) {
 fn Store.load_manifest(self) -> Manifest {
   saved = @folder.read(manifest_name)
   @require_in_place()
+  @decode_manifest(saved)
+}
+
+fn Store.decode_manifest(self, saved: [u8]) -> Manifest {
   manifest.decode(saved) catch _ { fail @damaged(manifest_name) }
 }
 
