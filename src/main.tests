@@ -291,6 +291,47 @@ test "exactly the slot words are slots, and info lists each once" with scenarios
   })
 }
 
+test "a message isn't new because the month changed" with scenarios {
+  with_store("", () => {
+    write_file(
+      "radio.log",
+      """
+        Jan 31 23:58:00 RU-01 fan ok
+        Jan 31 23:59:01 RU-02 fan ok
+        Sun Jan 31 23:59:30 2027 sync held
+        JAN report
+
+        """,
+    )
+    february = """
+      Feb  1 00:00:01 RU-01 fan ok
+      Mon Feb  1 00:00:30 2027 sync held
+      Feb  1 00:01:00 RU-02 Sat 12 lost
+      FEB report
+
+      """
+    first = output("add s radio.log")
+    expect output("mark s v2") == "marked v2 before line 5\n"
+    second = output("add s", february)
+    expect output("search s -n --new-after v2")
+      == "7:Feb  1 00:01:00 RU-02 Sat 12 lost\n8:FEB report\n"
+    expect first == "added 4 lines from line 1, with 3 new kinds\n"
+    expect second == "added 4 lines from line 5, with 2 new kinds\n"
+    expect output("compare s v2") == """
+      lines: 4 -> 4
+      before  after  change  wording
+           0      1     new  <*>  <*> <*>:<*>:<*> <*> <*> <*> lost
+           0      1     new  FEB report
+           1      1   x1.00  <*> <*> <*> <*>:<*>:<*> <*> sync held
+           2      1   x0.50  <*> <*> <*>:<*>:<*> <*> fan ok
+           1      0    gone  JAN report
+
+      """
+    expect output("values s 1 --kind 1")
+      == "{values_heading}    2           1  Jan\n    1           5  Feb\n"
+  })
+}
+
 test "a slot word that no line could have as a word is refused" with scenarios {
   with_store("", () => {
     separator = each(" \t\r\n=,;:()[]\{}<>\"'|".char_list())
