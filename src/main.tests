@@ -625,8 +625,13 @@ test "any damaged segment stops unify, even one that has neither kind" with scen
 
 fn with_modeled_store(share: Share, segment_bytes: u8, rule: model.Rule, scene: fn()) {
   with_store("--share {share} --segment-bytes {Int(segment_bytes) + 1} {rule.settings}", () => {
-    if rule is :older {
-      older = Manifest { catalog: catalog.Catalog(share), segment_bytes: Int(segment_bytes) + 1 }
+    if rule is :older | :undated {
+      var older = Manifest {
+        catalog: catalog.Catalog(share),
+        segment_bytes: Int(segment_bytes) + 1,
+      }
+
+      if rule is :undated { older.slot_rule.takes_hex = true }
       write_file("s/manifest", older.encode())
     }
 
@@ -712,6 +717,22 @@ test "an older store goes on taking hex words as fixed, and a copy of it doesn't
     _ = output("init t")
     _ = output("add t", output("cat s"))
     expect output("kinds t 'rx '").ends_with("  rx <1> <2>\n")
+  })
+}
+
+test "a store from before months were slots goes on taking them as fixed" with scenarios {
+  scenarios.run(main, autostart: false, () => {
+    older_store.install_undated()
+    _ = output("mark s v2")
+    _ = output("add s", "Jan 31 23:59:02 fan 7 00 ok\nFeb  1 00:00:01 fan NA ff ok\n")
+    expect numbers_found("--new-after v2") == "3"
+    expect output("compare s v2") == """
+      lines: 1 -> 2
+      before  after  change  wording
+           0      1     new  Feb  <*> <*>:<*>:<*> fan <*> <*> ok
+           1      1   x0.50  Jan <*> <*>:<*>:<*> fan <*> <*> ok
+
+      """
   })
 }
 

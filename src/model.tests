@@ -12,6 +12,7 @@ pub table Token | spelling: Str | is_number: Bool {
   padded        | "007"         | true
   hex           | "be"          | false
   missing       | "n/a"         | false
+  month         | "Jan"         | false
 }
 
 pub table Gap | spelling: Str {
@@ -28,15 +29,19 @@ pub fn Line.words(self) -> [Token] {
 
 fn Line.spelled(self) -> Text { @words().map(word => word.spelling).join(@gap.spelling) }
 
-// How a store tells its slots. An `older` one was made before hex words could be slots.
+// How a store tells its slots. An `older` one was made before hex words could be slots, and an
+// `undated` one before months and weekdays were.
 pub table Rule | settings: Str {
   older        | ""
+  undated      | ""
   plain        | ""
   with_word    | "--slot-word n/a"
 }
 
 fn Rule.is_value(self, word: Token) -> Bool {
-  word.is_number or (self is :with_word and word is :missing)
+  word.is_number
+    or (self is :with_word and word is :missing)
+    or (self is :plain | :with_word and word is :month)
 }
 
 // The line's words, with # for each that's a slot from the start. Two lines are the same message if

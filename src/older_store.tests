@@ -14,6 +14,16 @@ pub fn install() {
   for (name, contents) in segments { write_file("s/segments/{name}", contents) }
 }
 
+const undated_manifest: [u8] = embed "samples/undated_store/manifest"
+const undated_segment: [u8] = embed "samples/undated_store/segments/1.segment"
+
+// Puts in s a store from a later build, which had hex words but not months as slots. It has the
+// slot word NA, and the line "Jan 31 23:59:01 fan NA ff ok".
+pub fn install_undated() {
+  write_file("s/manifest", undated_manifest)
+  write_file("s/segments/1.segment", undated_segment)
+}
+
 pub fn check_reading() {
   expect output("cat s").bytes == added
   expect counts("kinds s") == [(4, 12), (1, 3), (2, 2), (3, 2), (5, 2), (7, 1)]

@@ -1,3 +1,5 @@
+import zone
+
 fn wording_of(line: Str) -> Wording { Wording.of_line(line, SlotRule()) }
 
 fn unified(first: Str, others: [Str], share: Share) -> Text? {
@@ -33,6 +35,23 @@ test "a hex word is a slot just if it's beside a number or another hex word" {
     has_company = [at - 1, at + 1].any(near => (tokens.get(near)?.sort else :other) != :other)
     expect (words[at] is :slot) == (token.sort is :number or (token.sort is :hex and has_company))
   }
+}
+
+fn dated_lines(day: Int) -> List<Text> {
+  moment = Moment.from_seconds(day * 90_001)
+  ["%b %e %T", "%a %b %e %T %Y", "[%a, %d %b %Y %T]"].map(layout => {
+    "{zone.format(layout, moment)} RU-01 fan ok"
+  })
+}
+
+test "a message's wording doesn't depend on its date" {
+  expect dated_lines(each(1..366)).map(line => wording_of(line))
+    == dated_lines(0).map(line => wording_of(line))
+}
+
+test "other spellings of a month or a weekday stay fixed" {
+  line = "JAN jan January Sept Jan. MON Monday Tues Fan Ma"
+  expect unified(line, [], 70) == line
 }
 
 type Dump = List<u8> where it.size >= 2
