@@ -34,9 +34,10 @@
 - A word is a slot from the start if it has two digits or more, or has one and either begins with a
   digit or a sign or is lower-case hex. So `-9`, `5ms` and `e7` are slots, and `S1AP`, `eth0` and
   a lone `face` are fixed until similar lines show that they vary. README.md has the rules for hex
-  words and slot words.
+  words, slot words, months and weekdays.
 - A slot word is matched byte for byte, so `NA` isn't `na`. It may begin with a dash, as in
   `--slot-word --`. A store's slot words can't be changed.
+- A month or a weekday, like any slot word, makes a hex word beside it a slot: `be` in `May be`.
 - Only lines with the same number of words share a kind, and a fixed word is shared only if it's in
   the same position. What separates the words doesn't count.
 - The required proportion is 70% unless the store was made with another. It's measured against the

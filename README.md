@@ -154,8 +154,17 @@ and exactly that word is always a slot from the start. Otherwise rows of numbers
 kind for most lines, and can make an add very slow. A slot word can't be empty, or hold a separator
 or a line feed.
 
-A store that was made before these two rules goes on without them, in later adds too, so that its
-old messages never look new. To get them, or other slot words, copy its lines into a new store:
+These are always slot words too, so that a new month or day doesn't make a message new. `info` lists
+only the slot words that you gave.
+
+`Jan Feb Mar Apr May Jun Jul Aug Sep Oct Nov Dec Mon Tue Wed Thu Fri Sat Sun`
+
+The limits are that `Sat` for a satellite becomes a slot, and that other spellings, such as `JAN`
+and `January`, still need `--slot-word`.
+
+A store that was made before any of these rules goes on without that rule, in later adds too, so
+that its old lines never look new when they come again. Without the last, a new month still makes
+its messages new. To get the rules, or other slot words, copy its lines into a new store:
 
 ```sh
 radiolog cat old > lines && radiolog init new && radiolog add new lines
@@ -164,8 +173,8 @@ radiolog cat old > lines && radiolog init new && radiolog add new lines
 Give `init` the settings that `info old` shows, and make each of its marks again with
 `radiolog mark new NAME --line N`. The lines keep their numbers, and the kinds get new ids.
 
-A build from before these rules can't read a store that this one has made or changed, and calls its
-manifest damaged.
+A build that lacks any of these rules can't read a store that this one has made or changed, and
+calls its manifest damaged.
 
 ## How it's stored
 

@@ -7,10 +7,13 @@ pub data SlotRule {
 
   // Placeholders such as NA, in the order that they were given.
   slot_words: Set<List<u8>> = Set(),
+
+  // Whether the names of months and weekdays are slot words too.
+  takes_dates: Bool = false,
 }
 
 pub fn SlotRule.new(slot_words: [List<u8>] = []) -> SlotRule {
-  SlotRule { takes_hex: true, slot_words: Set.of(slot_words) }
+  SlotRule { takes_hex: true, slot_words: Set.of(slot_words), takes_dates: true }
 }
 
 // Whether the word is like 0042, -97.5, 12ms, RU-0042 or e7. Terms such as S1AP, X2 and eth0 stay
@@ -46,15 +49,21 @@ fn is_hex(word: [u8]) -> Bool {
       or word.all(byte => byte is '0'..='9' | 'A'..='F'))
 }
 
+fn is_date_name(word: [u8]) -> Bool {
+  word is "Jan" | "Feb" | "Mar" | "Apr" | "May" | "Jun" | "Jul" | "Aug" | "Sep" | "Oct" | "Nov"
+      | "Dec"
+    or word is "Mon" | "Tue" | "Wed" | "Thu" | "Fri" | "Sat" | "Sun"
+}
+
 // Whether the word is a slot wherever it stands.
 spec fn SlotRule.always_takes(self, word: [u8]) -> Bool {
-  is_variable(word) or @slot_words.has(word)
+  is_variable(word) or @slot_words.has(word) or (@takes_dates and is_date_name(word))
 }
 
 fn SlotRule.is_value(self, word: [u8]) -> Bool {
   claim result == @always_takes(word)
 
-  is_number_like(word) or @slot_words.has(word)
+  is_number_like(word) or @slot_words.has(word) or (@takes_dates and is_date_name(word))
 }
 
 // Whether the word at this position among a line's pieces is a slot from the start. A hex word
