@@ -166,8 +166,7 @@ test "a search says how little it rebuilt" with scenarios {
 
 test "a search that makes no sense is refused" with scenarios {
   with_morning(() => {
-    expect run_command("search s --kind 9")
-      == refusal("there's no kind 9, or a merge has unified it with another")
+    expect run_command("search s --kind 9") == refusal("there's no kind 9")
     slot = each(0, 6)
     expect run_command("search s --kind 2 --slot {slot}=1") == refusal("kind 2 has no slot {slot}")
     for wrong in ["--slot 1=10", "--value ''", "--value cell=007", "--kind 1 --slot '1=a b'"] {
@@ -237,8 +236,7 @@ test "values needs a kind, and one of its slots" with scenarios {
     refused = run_command("values s 1 {each("", "fan")}")
     expect refused.exit_code == 2 and refused.stdout == ""
     expect refused.stderr.contains("--kind is needed")
-    expect run_command("values s 1 --kind 9")
-      == refusal("there's no kind 9, or a merge has unified it with another")
+    expect run_command("values s 1 --kind 9") == refusal("there's no kind 9")
     slot = each(0, 6)
     expect run_command("values s {slot} --kind 2") == refusal("kind 2 has no slot {slot}")
   })
@@ -599,6 +597,18 @@ test "a pair that can't be unified is refused, and nothing changes" with scenari
 
     expect run_command("unify s {ids}") == refusal(reason)
     expect store_files() == before
+  })
+}
+
+test "--kind refuses a retired or unknown id in the words that unify does" with scenarios {
+  with_rewording(() => {
+    _ = output(each("unify s 1 3", "merge s"))
+    _ = output("mark s v2 --line 4")
+    (id, reason) =
+      each((3, "kind 3 has already been unified into another"), (5, "there's no kind 5"))
+    report = each("search s", "kinds s", "values s 1", "compare s v2")
+    expect run_command("{report} --kind {id}") == refusal(reason)
+    expect run_command("unify s 1 {id}") == refusal(reason)
   })
 }
 
