@@ -199,7 +199,7 @@ pub fn Catalog.unify_pair(edit self, older: KindId, newer: KindId) {
   _ = @kinds.remove(gone)
 }
 
-fn Catalog.position_of(self, id: KindId) -> Size {
+pub fn Catalog.position_of(self, id: KindId) -> Size {
   if id >= @next_id { fail error.other("there's no kind {id}") }
   @kinds.find_where(kind => kind.id == id)
     else fail error.other("kind {id} has already been unified into another")

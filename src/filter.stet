@@ -157,8 +157,7 @@ fn slot_condition(kind: Kind, slot: Size, value: Value) -> Condition {
 }
 
 pub fn find_kind(held: Manifest, id: KindId) -> read Kind {
-  held.catalog.kinds.first_where(kind => kind.id == id)
-    else fail error.other("there's no kind {id}, or a merge has unified it with another")
+  held.catalog.kinds[held.catalog.position_of(id)]
 }
 
 // Returns where the slot is among the pieces of the kind's lines.
