@@ -1,11 +1,7 @@
 # Notes
 
 ## Open questions about the spec
-- Should `unify` take a pair that shares less than the store's `--share`? Its ticket doesn't list
-  that among the refusals, but SPEC.md and rule 2 forbid it, and the ticket doesn't lift them. So
-  it's refused, with exit 1: at 70%, `link is up` and `link is down` can't be unified. Allowing it
-  would take an exception in SPEC.md and a new form of manifest, since one with such a kind is now
-  read as damaged.
+None.
 
 ## Rules that must always hold
 1. Every line comes back exactly as I gave it, spacing and leading zeros included, in my order.
