@@ -1,3 +1,4 @@
+import random
 import ./slots { SlotRule }
 
 fn Classifier.kinds_of(edit self, lines: [[u8]], first_line: LineNumber = 1) -> List<KindId> {
@@ -62,6 +63,27 @@ test "until a merge, a message always gets the same kind" (batches: [Batch; 3], 
       }
 
       next_line += lines.size
+    }
+  }
+}
+
+test "among many like kinds, a line gets the oldest that it fits" {
+  (width, odds, share) = each((12, 2, 80), (20, 4, 90), (30, 12, 95))
+  other = each("off", "7")
+  var rng = random.new(1), classifier = Classifier(Catalog(share))
+  for batch in 0..10 {
+    lines = List.filled_by(200, _ => {
+      List.filled_by(width, _ => if rng.below(odds) == 0 { other } else { "on" }).join(" ")
+    })
+
+    known = classifier.catalog
+    for index, id in classifier.kinds_of(lines.map(line => line.bytes), 200 * batch + 1) {
+      added = Wording.of_line(lines[index], SlotRule())
+      oldest = known.kinds.first_where(kind => {
+        wording.unify(kind.wording, added, share)?.words == kind.wording.words
+      })
+
+      expect if oldest is some(kind) { id == kind.id } else { id >= known.next_id }
     }
   }
 }

@@ -12,13 +12,15 @@ def run(*arguments, text=""):
     return done.stdout
 
 
-def rows(count, width, weights):
-    rng = random.Random(1)
-    return "".join(
-        f"{row} state {' '.join(rng.choices(['on', 'off'], weights, k=width))}\n" for row in range(count))
+# Uneven odds make fewer kinds, but each is like more of the rows. These are the numbers of kinds
+# that an earlier build gave, in up to ten minutes.
+rng = random.Random(1)
+for one_off_in, kinds in [(2, 213_128), (20, 2_928), (5, 110_281), (10, 18_276)]:
+    text = "".join(
+        f"{row} state {' '.join(rng.choices(['on', 'off'], [one_off_in - 1, 1], k=40))}\n"
+        for row in range(400_000))
 
-
-text = rows(400_000, 40, [1, 1])
-run("init", "store")
-assert run("add", "store", text=text).endswith("with 213,128 new kinds\n")
-assert run("cat", "store") == text
+    store = f"store{one_off_in}"
+    run("init", store)
+    assert run("add", store, text=text).endswith(f"with {kinds:,} new kinds\n"), store
+    assert run("cat", store) == text, store
