@@ -13,6 +13,9 @@ pub type Groups {
 
   // For each of `index_keys`, the groups that had it when they began.
   index: Map<u64, List<Size>> = Map(),
+
+  // Each group's sketch from when it began.
+  sketches: List<List<u8>> = [],
 }
   claim every group in @wordings { wording.keeps_share(group, @share) }
 
@@ -37,7 +40,8 @@ pub fn Groups.add(edit self, added: Wording) -> Size {
   }
 
   keys = index_keys(added)
-  if @oldest_similar(added, keys) is some(group)
+  sketch = sketch_of(added, keys)
+  if @oldest_similar(added, keys, sketch) is some(group)
       and wording.unify(@wordings[group], added, @share) is some(unified) {
     @wordings[group] = unified
     return group
@@ -45,12 +49,15 @@ pub fn Groups.add(edit self, added: Wording) -> Size {
 
   group = @wordings.size
   @wordings.push(added)
+  @sketches.push(sketch)
   for key in keys { @index.get_or_insert(key, []).push(group) }
   group
 }
 
-fn Groups.oldest_similar(self, added: Wording, keys: [u64]) -> Size? {
-  for group in @candidates(added, keys).sorted() {
+fn Groups.oldest_similar(self, added: Wording, keys: [u64], sketch: [u8]) -> Size? {
+  needed = added.words_to_share(@share)
+  likely = @candidates(added, keys).filter(group => most_shared(@sketches[group], sketch) >= needed)
+  for group in likely.sorted() {
     if wording.are_similar(@wordings[group], added, @share) { return group }
   }
 
@@ -86,4 +93,25 @@ fn index_keys(of: Wording) -> List<u64> {
 
   if keys.is_empty() { keys.push(length) }
   keys
+}
+
+// A byte for each word, which is 0 just for a slot. These are far quicker to compare than words.
+fn sketch_of(of: Wording, keys: [u64]) -> List<u8> {
+  var sketch = List.filled(of.words.size, u8(0)), fixed = 0
+  for at, word in of.words {
+    if word is :fixed(_) {
+      sketch[at] = u8(1 + keys[fixed] % 255)
+      fixed += 1
+    }
+  }
+
+  sketch
+}
+
+// The most fixed words that the wordings with these sketches could share.
+fn most_shared(a: [u8], b: [u8]) -> Size {
+  if a.size != b.size { return 0 }
+  var shared = 0
+  for at in 0..a.size { shared += Int((a[at] == b[at]) & (a[at] != 0)) }
+  shared
 }
