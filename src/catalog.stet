@@ -3,6 +3,7 @@ part proofs/catalog
 
 import bytes { Bytes }
 import error
+import parallel
 import ./grouping { Groups }
 import ./survey { Sample, Survey }
 import ./trie { Trie }
@@ -207,13 +208,14 @@ pub fn Catalog.position_of(self, id: KindId) -> Size {
 
 // A catalog, with the index that adding lines needs.
 pub type Classifier { pub readonly catalog: Catalog, index: Trie }
+  claim @index.size == @catalog.kinds.size
   claim every position, kind in @catalog.kinds { @index.has(kind.wording.words, position) }
 
 pub fn Classifier.new(take catalog: Catalog) -> Classifier {
   claim result.catalog == catalog
 
   var index = Trie()
-  for position, kind in catalog.kinds { index.add(kind.wording.words, position) }
+  for kind in catalog.kinds { index.add(kind.wording.words) }
   Classifier { catalog, index }
 }
 
@@ -278,10 +280,12 @@ fn Classifier.choose_kinds(edit self, found: Survey) -> (List<KindId>, List<Samp
 
   claim every at, id in result.0 { is_oldest(old @catalog.kinds, id, found.samples[at].wording) }
 
+  fits = parallel.map(found.samples, sample => @oldest_fit(sample.wording))
   var groups = Groups.new(@catalog.share), kind_of_sample = List<KindId>(), firsts = List<Size>()
   for at, sample in found.samples {
     invariant kind_of_sample.size == at and firsts.size == groups.wordings.size
     invariant every first in firsts { at > 0 and first <= found.samples[at - 1].line }
+    invariant every group in 1..firsts.size { firsts[group - 1] < firsts[group] }
 
     invariant every done, id in kind_of_sample {
       group = id - @catalog.next_id
@@ -291,8 +295,8 @@ fn Classifier.choose_kinds(edit self, found: Survey) -> (List<KindId>, List<Samp
           and firsts[group] <= found.samples[done].line)
     }
 
-    if @join_known_kind(sample.wording) is some(id) {
-      kind_of_sample.push(id)
+    if fits[at] is some(position) {
+      kind_of_sample.push(@join_kind(position, sample.wording))
     } else {
       group = groups.add(sample.wording)
       if group == firsts.size { firsts.push(sample.line) }
@@ -322,7 +326,7 @@ fn Classifier.add_kinds(edit self, new_kinds: [Sample], lines: [[u8]], first_lin
   }
 
   for added in new_kinds {
-    @index.add(added.wording.words, @catalog.kinds.size)
+    @index.add(added.wording.words)
     @catalog.add_kind(added.wording, first_line + added.line, lines[added.line])
   }
 }
@@ -335,27 +339,23 @@ fn Catalog.add_kind(edit self, take added: Wording, first_line: LineNumber, exam
   @next_id += 1
 }
 
-// The oldest kind that fits is chosen, so a wording that was seen before never moves to a newer
-// one.
-fn Classifier.join_known_kind(edit self, added: Wording) -> KindId? {
-  claim has_same_kinds(@catalog, old @catalog)
-  claim if result is some(id) { is_known(@catalog.kinds, id, added) }
-  claim is_oldest(old @catalog.kinds, result else @catalog.next_id, added)
+// Returns the position of the oldest kind that takes the wording as it is. So a wording that was
+// seen before never moves to a newer one.
+fn Classifier.oldest_fit(self, added: Wording) -> Size? {
+  claim is_oldest_fit(@catalog, result, added)
 
   proof all_in_order(@catalog.kinds)
-  positions = @index.may_fit(added.words)
-  for done, position in positions {
-    invariant every passed in positions[..done] {
-      passed < @catalog.kinds.size and not wording.stands_for(@catalog.kinds[passed].wording, added)
-    }
+  @index.first_fit(added.words, at => added.fits(@catalog.kinds[at].wording.words, @catalog.share))
+}
 
-    edit kind = @catalog.kinds[position]
-    if wording.unify(kind.wording, added, @catalog.share) is some(unified)
-        and unified.words == kind.wording.words {
-      kind.wording = unified
-      return kind.id
-    }
-  }
+fn Classifier.join_kind(edit self, position: Size, added: Wording) -> KindId {
+  proved require position < @catalog.kinds.size
+  proved require wording.fits_in(added, @catalog.kinds[position].wording.words, @catalog.share)
 
-  none
+  claim has_same_kinds(@catalog, old @catalog)
+  claim result == @catalog.kinds[position].id and is_known(@catalog.kinds, result, added)
+
+  edit kind = @catalog.kinds[position]
+  kind.wording = wording.unify(kind.wording, added, @catalog.share) else never
+  kind.id
 }

@@ -14,7 +14,7 @@ pub type Groups {
   // For each of `index_keys`, the groups that had it when they began.
   index: Map<u64, List<Size>> = Map(),
 
-  // Each group's sketch from when it began.
+  // Each group's `sketch_of`.
   sketches: List<List<u8>> = [],
 }
   claim every group in @wordings { wording.keeps_share(group, @share) }
@@ -43,6 +43,10 @@ pub fn Groups.add(edit self, added: Wording) -> Size {
   sketch = sketch_of(added, keys)
   if @oldest_similar(added, keys, sketch) is some(group)
       and wording.unify(@wordings[group], added, @share) is some(unified) {
+    for at, word in unified.words {
+      if word is :slot { @sketches[group][at] = 0 }
+    }
+
     @wordings[group] = unified
     return group
   }

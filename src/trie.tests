@@ -3,14 +3,23 @@ import ./wording { Wording }
 
 fn wording_of(line: Str) -> Wording { Wording.of_line(line, SlotRule()) }
 
-test "only the wordings that a line fits are proposed, oldest first" {
-  var trie = Trie()
-  for position, line in ["a 1 c", "a b", "a b c", "1 b 2", "a x c", "a b c d", ""] {
-    trie.add(wording_of(line).words, position)
+fn Trie.proposed(self, line: Str) -> List<Size> {
+  var found = List<Size>()
+  while @first_fit(wording_of(line).words, at => not found.has(at)) is some(position) {
+    found.push(position)
   }
 
-  expect trie.may_fit(wording_of("a b c").words) == [0, 2, 3]
-  expect trie.may_fit(wording_of("a 7 c").words) == [0]
-  expect trie.may_fit(wording_of("a").words) == []
-  expect trie.may_fit([]) == [6]
+  found
+}
+
+test "only the wordings that a line fits are proposed, oldest first" {
+  var trie = Trie()
+  for line in ["a 1 c", "a b", "a b c", "1 b 2", "a x c", "a b c d", ""] {
+    trie.add(wording_of(line).words)
+  }
+
+  expect trie.proposed("a b c") == [0, 2, 3]
+  expect trie.proposed("a 7 c") == [0]
+  expect trie.proposed("a") == []
+  expect trie.proposed("") == [6]
 }

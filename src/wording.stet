@@ -96,6 +96,22 @@ pub fn are_similar(a: Wording, b: Wording, share: Share) -> Bool {
   100 * shared >= share * max(a.most_fixed, b.most_fixed)
 }
 
+// Whether a wording with the words `known` can take the added one without gaining a slot.
+pub spec fn fits_in(added: Wording, known: [Word], share: Share) -> Bool {
+  generalizes(known, added.words) and 100 * fixed_count(known) >= share * added.most_fixed
+}
+
+pub fn Wording.fits(self, known: [Word], share: Share) -> Bool {
+  claim result == fits_in(self, known, share)
+
+  if known.size != @words.size { return false }
+  for at, word in known {
+    if word is :fixed(_) and word != @words[at] { return false }
+  }
+
+  100 * fixed_count(known) >= share * @most_fixed
+}
+
 // Returns the wording that has a slot wherever the two differ, or none if they share too little.
 pub fn unify(a: Wording, b: Wording, share: Share) -> Wording? {
   claim (result is not none) == are_similar(a, b, share)
@@ -120,8 +136,8 @@ pub fn unify(a: Wording, b: Wording, share: Share) -> Wording? {
 
   claim if result is some(unified) { keeps_share(unified, share) }
 
-  // A wording takes any line that it already stands for, and gains no slot by it.
-  claim if stands_for(a, b) and keeps_share(a, share) {
+  // A wording takes any line that it already stands for, or that fits it, and gains no slot by it.
+  claim if (stands_for(a, b) or fits_in(b, a.words, share)) and keeps_share(a, share) {
     result is some(unified) and unified.words == a.words
   }
 

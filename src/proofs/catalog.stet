@@ -40,6 +40,16 @@ spec fn is_oldest(kinds: [Kind], id: Int, message: Wording) -> Bool {
   }
 }
 
+// Whether the message fits the kind at this position, if any, and no older kind stands for it.
+spec fn is_oldest_fit(of: Catalog, position: Size?, message: Wording) -> Bool {
+  match position {
+    some(at) => at < of.kinds.size
+      and wording.fits_in(message, of.kinds[at].wording.words, of.share)
+      and is_oldest(of.kinds, of.kinds[at].id, message)
+    none => is_oldest(of.kinds, of.next_id, message)
+  }
+}
+
 spec fn is_new(new_kinds: [Sample], at: Int, sample: Sample) -> Bool {
   0 <= at < new_kinds.size
     and wording.stands_for(new_kinds[at].wording, sample.wording)
