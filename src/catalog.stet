@@ -344,7 +344,6 @@ fn Catalog.add_kind(edit self, take added: Wording, first_line: LineNumber, exam
 fn Classifier.oldest_fit(self, added: Wording) -> Size? {
   claim is_oldest_fit(@catalog, result, added)
 
-  proof all_in_order(@catalog.kinds)
   @index.first_fit(added.words, at => added.fits(@catalog.kinds[at].wording.words, @catalog.share))
 }
 

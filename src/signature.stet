@@ -28,11 +28,7 @@ pub fn Signature.of(words: [Word]) -> Signature {
   claim result == of_first(words, words.size)
 
   var signature = Signature {}
-  for at, word in words {
-    invariant signature == of_first(words, at)
-
-    signature = signature.union(of_word(word, at))
-  }
+  for at, word in words { signature = signature.union(of_word(word, at)) }
 
   signature
 }
