@@ -50,9 +50,10 @@ fn is_hex(word: [u8]) -> Bool {
 }
 
 fn is_date_name(word: [u8]) -> Bool {
+  // This only saves time.
   if word.size != 3 or word[0] is not 'A'..='Z' { return false }
-  word is "Jan" | "Feb" | "Mar" | "Apr" | "May" | "Jun" | "Jul" | "Aug" | "Sep" | "Oct" | "Nov"
-      | "Dec"
+  word is "Jan" | "Feb" | "Mar" | "Apr" | "May" | "Jun"
+    or word is "Jul" | "Aug" | "Sep" | "Oct" | "Nov" | "Dec"
     or word is "Mon" | "Tue" | "Wed" | "Thu" | "Fri" | "Sat" | "Sun"
 }
 
