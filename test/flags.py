@@ -3,6 +3,10 @@
 import os
 import random
 import subprocess
+import sys
+
+# The kinds that an earlier build gave, in up to ten minutes, with one flag in this many off.
+KINDS = {2: 213_128, 5: 110_449, 10: 18_180, 20: 2_855}
 
 
 def run(*arguments, text=""):
@@ -12,15 +16,14 @@ def run(*arguments, text=""):
     return done.stdout
 
 
-# Uneven odds make fewer kinds, but each is like more of the rows. These are the numbers of kinds
-# that an earlier build gave, in up to ten minutes.
-rng = random.Random(1)
-for one_off_in, kinds in [(2, 213_128), (20, 2_928), (5, 110_281), (10, 18_276)]:
+# slow/flags.sh runs the other odds.
+for odds in map(int, sys.argv[1:] or [10, 20]):
+    rng = random.Random(1)
     text = "".join(
-        f"{row} state {' '.join(rng.choices(['on', 'off'], [one_off_in - 1, 1], k=40))}\n"
+        f"{row} state {' '.join(rng.choices(['on', 'off'], [odds - 1, 1], k=40))}\n"
         for row in range(400_000))
 
-    store = f"store{one_off_in}"
+    store = f"store{odds}"
     run("init", store)
-    assert run("add", store, text=text).endswith(f"with {kinds:,} new kinds\n"), store
+    assert run("add", store, text=text).endswith(f"with {KINDS[odds]:,} new kinds\n"), store
     assert run("cat", store) == text, store
