@@ -151,8 +151,8 @@ if they share enough.
 
 If a placeholder such as `NA` can stand in place of a number, give it to `init` as a `--slot-word`,
 and exactly that word is always a slot from the start. Otherwise rows of numbers and `NA` make a
-kind for most lines, and can make an add very slow. A slot word can't be empty, or hold a separator
-or a line feed.
+kind for most lines, which is slow and bulky. A slot word can't be empty, or hold a separator or a
+line feed.
 
 These are always slot words too, so that a new month or day doesn't make a message new. `info` lists
 only the slot words that you gave.
@@ -175,6 +175,30 @@ Give `init` the settings that `info old` shows, and make each of its marks again
 
 A build that lacks any of these rules can't read a store that this one has made or changed, and
 calls its manifest damaged.
+
+## Slow or bulky input
+
+A message with many words that vary, but aren't slots from the start, can make a kind for most of
+its lines. Its store is then several times the size of its text, and every command has to load those
+kinds. These adds were timed on four cores:
+
+| Input | Text | Add | Memory | Store |
+|-|-:|-:|-:|-:|
+| 400,000 rows of 40 `on`/`off` flags, at even odds | 61 MB | 14 s | 1 GB | 266 MB |
+| The same, with `--slot-word on --slot-word off` | 61 MB | 1.5 s | 0.3 GB | 3 MB |
+| 100,000 rows of 200 flags, with one in 20 `off` | 62 MB | 48 s | 0.5 GB | 112 MB |
+| 400,000 rows of 64 single hex digits | 52 MB | 16 s | 2.5 GB | 425 MB |
+| The same, with `a` to `f` as six slot words | 52 MB | 2.4 s | 0.6 GB | 13 MB |
+| 1,200,000 rows of 48 hex samples of an odd width (`%03x`) | 234 MB | 19 s | 2.2 GB | 1 GB |
+
+With 40 flags and one in 20 `off`, the add takes 2 s. The time still grows faster than the number of
+rows, so millions of rows of flags can take minutes. Wider rows, and flags with names such as
+`fan=on`, get there sooner. Rows of numbers and a placeholder such as `NA` are bulky too.
+
+`--slot-word` helps if the words that vary are few enough to list, as flags, placeholders and single
+hex digits are. It has to be given to `init`, so an existing store has to be copied, as above. It's
+little help with hex of three digits or another odd width, which would take hundreds of words or
+more. Print those with an even width, or with `0x` before each.
 
 ## How it's stored
 
@@ -265,9 +289,9 @@ The code that joins those parts into a store is only tested:
   plain list of lines, with and without damage, and a script runs four million lines through them.
 - Similar kinds do get unified, and copies of a message get the same kind until a merge. NOTES.md
   has the limits of both.
-- Words are separated by the bytes that are listed above, and numbers, hex words and slot words are
-  told from fixed words as this page and NOTES.md say. A store that an earlier build saved, in
-  src/samples, is read and added to as it was then.
+- Words are separated by the bytes that are listed above, and numbers, hex words, slot words, months
+  and weekdays are told from fixed words as this page and NOTES.md say. Stores that earlier builds
+  saved, in src/samples, are read and added to as they were then.
 - A command happens completely or not at all, under simulated kills, power cuts and disk failures,
   and beside other commands. A reader that's stuck doesn't hold up a merge, or lose lines to it.
 - A command finishes on the store that it started with, whenever that store is rotated. A waiting
