@@ -56,7 +56,7 @@ None.
 - A text, `--value`, `--slot` and `--slot-word` may be repeated. A second value for any other option
   is refused.
 - A command stays with the folder that STORE led to when it started. If the segments are moved out
-  of that folder or removed with it, as by `mv s/* old`, a change fails with exit 1.
+  of that folder, as by `mv s/* old`, or removed, a change fails with exit 1.
 - STORE may be a symbolic link, but no link inside a store is followed.
 - An add reads its file up to the size that it has when the add's turn comes, so it includes lines
   that were written while it waited.
