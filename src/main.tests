@@ -1291,6 +1291,36 @@ test "a comparison shows what an upgrade changed, even after a merge" with scena
   })
 }
 
+test "a comparison can't see a change inside a slot or a separator" with scenarios {
+  with_store("--share 75", () => {
+    before = "link is up\nlink is\tdown \npa temp < 85\ncnt 5,,7\nevent 5G_CELL_UP\n"
+    after = "pa temp > 85\ncnt 5,9,\nevent 5G_CELL_DOWN"
+    expect output("add s -", before + after) == "added 8 lines from line 1, with 5 new kinds\n"
+    expect run_command("unify s 1 2")
+      == refusal("kinds 1 and 2 share less than the 75% of fixed words that this store requires")
+    expect output("mark s v2 --line 6") == "marked v2 before line 6\n"
+    expect output("compare s v2") == """
+      lines: 5 -> 3
+      before  after  change  wording
+           1      1   x1.67  pa temp < <*>
+           1      1   x1.67  cnt <*>,,<*>
+           1      1   x1.67  event <*>
+           1      0    gone  link is up
+           1      0    gone  link is down
+
+      """
+
+    // An empty field is no word, so the 7 and the 9 are in one slot.
+    expect output("values s 2 --kind 4")
+      == "{values_heading}    1           4  7\n    1           7  9\n"
+
+    stderr = "templates skipped: 4 of 5\ncolumns searched: 0\nlines rebuilt: 1 of 8\n"
+    expect run_command("search s -n --before v2 --stats cnt")
+      == CommandResult { stdout: "4:cnt 5,,7\n", stderr }
+    expect output("cat s") == before + after
+  })
+}
+
 test "with damage before the mark, a comparison calls nothing new" with scenarios {
   with_upgrade(() => {
     write_file("s/segments/2.segment", "damaged")
