@@ -7,31 +7,23 @@ import server/scenarios {
   CommandResult, check_all_or_nothing, check_concurrent, main_host, read_file_bytes, run_command,
   start_command, write_file,
 }
-import ./commands { counts, output, refusal, start_and_pause }
-import ./compared_store
-import ./damaged_store
-import ./model
-import ./older_store
-import ./rotation { Rotation }
-import ./waiting_writers
-
-const morning = """
-  10:00:01 RU-0042 cell=007 attach accepted for ann
-  10:00:02 RU-0042 fan speed  900 rpm
-  10:00:03 RU-0107 cell=012 attach accepted for bob
-  10:00:04 RU-0107 fan speed 1200 rpm
-
-  """
-
-// Runs a test on a machine that has an empty store in s, and the file `morning`.
-fn with_store(settings: Str, scene: fn()) {
-  scenarios.run(main, autostart: false, files: [("morning", morning)], () => {
-    expect output("init s {settings}") == ""
-    scene()
-  })
+import ./scenarios/commands {
+  counts, numbers_found, output, refusal, start_and_pause, values_heading,
 }
+import ./scenarios/compared_store
+import ./scenarios/damaged_store
+import ./scenarios/model
+import ./scenarios/older_store
+import ./scenarios/rotation { Rotation }
+import ./scenarios/stores {
+  morning, saved_file, segment_files, store_files, with_morning, with_store,
+}
+import ./scenarios/waiting_writers
 
-fn saved_file(path: Str) -> List<u8> { read_file_bytes(path) else panic("the store has this file") }
+// Runs a test on a machine that has the program and these files.
+pub fn with_machine(files: [(Str, [u8])], scene: fn()) {
+  scenarios.run(main, autostart: false, files: files, scene)
+}
 
 test "lines come back as they were added, whatever the size of a segment" with scenarios {
   with_store("--segment-bytes {each(1, 50, 86, 1000)}", () => {
@@ -92,10 +84,6 @@ test "an add that stored its lines succeeds, even if nobody reads its summary" w
     expect output("cat s") == morning
     expect exit_code == 0
   })
-}
-
-fn numbers_found(conditions: Str) -> Text {
-  output("search s -n {conditions}").lines().map(line => line.cut(':').0).join(" ")
 }
 
 test "a search prints the matching lines exactly, in order" with scenarios {
@@ -191,8 +179,6 @@ test "lines are counted by kind, commonest first" with scenarios {
     expect counts("kinds s nothing") == []
   })
 }
-
-const values_heading = "lines  first line  value\n"
 
 test "lines are counted by a slot's value, commonest first and then earliest" with scenarios {
   with_store("--segment-bytes {each(1, 30, 1000)}", () => {
@@ -492,10 +478,6 @@ test "a kind remembers its wordiest line from one command to the next" with scen
   })
 }
 
-fn segment_files() -> List<Int> {
-  List.filled_by(9, n => n).filter(n => read_file_bytes("s/segments/{n}.segment") is not none)
-}
-
 test "a merge replaces only the segments that it has to" with scenarios {
   with_morning(() => {
     expect output("merge s") == "kinds: 3 -> 2\nsegments: 2 -> 2\n"
@@ -696,7 +678,7 @@ test "a comparison leaves out and reports just the damage that it meets" (
 }
 
 test "a store that an earlier build saved can be read and added to" with scenarios {
-  scenarios.run(main, autostart: false, () => {
+  with_machine([], () => {
     older_store.install()
     older_store.check_reading()
     older_store.check_adding_again()
@@ -704,7 +686,7 @@ test "a store that an earlier build saved can be read and added to" with scenari
 }
 
 test "a kind that an earlier build saved can be unified" with scenarios {
-  scenarios.run(main, autostart: false, () => {
+  with_machine([], () => {
     older_store.install()
     _ = output("add s", "terms X2AP eth0 A3 face e7 -9 +2 5ms RU-0042\n")
     before = output("cat s")
@@ -716,7 +698,7 @@ test "a kind that an earlier build saved can be unified" with scenarios {
 }
 
 test "an older store goes on taking hex words as fixed, and a copy of it doesn't" with scenarios {
-  scenarios.run(main, autostart: false, () => {
+  with_machine([], () => {
     older_store.install()
     for change in ["add s", "mark s v3", "merge s"] { _ = output(change, "rx ff 00\n") }
     _ = output("add s", "rx ff 01\n")
@@ -731,7 +713,7 @@ test "an older store goes on taking hex words as fixed, and a copy of it doesn't
 }
 
 test "a store from before months were slots goes on taking them as fixed" with scenarios {
-  scenarios.run(main, autostart: false, () => {
+  with_machine([], () => {
     older_store.install_undated()
     _ = output("mark s v2")
     _ = output("add s", "Jan 31 23:59:02 fan 7 00 ok\nFeb  1 00:00:01 fan NA ff ok\n")
@@ -758,13 +740,6 @@ table Operation | arguments: Str {
 }
 
 const state: List<Text> = ["cat s", "kinds s", "info s"]
-
-fn with_morning(scene: fn()) {
-  with_store("--segment-bytes 100", () => {
-    _ = output("add s morning")
-    scene()
-  })
-}
 
 test "two commands at once act as if one ran after the other" (first: Operation, second: Operation)
     with scenarios {
@@ -1427,10 +1402,6 @@ fn Mishap.happen(self) {
       write_file("s/manifest", saved_file("t/manifest"))
     }
   }
-}
-
-fn store_files() -> List<List<u8>> {
-  segment_files().map(n => saved_file("s/segments/{n}.segment")) + [saved_file("s/manifest")]
 }
 
 test "if the manifest and the segments disagree, commands fail and touch nothing" with scenarios {

@@ -1,4 +1,4 @@
-// Helpers for the tests that run the real main on a simulated machine.
+// Ways to run a command and to read its answer, for all of the scenarios.
 import tasks
 import server/scenarios { CommandResult, HostProcess, run_command, start_command }
 
@@ -31,3 +31,10 @@ pub fn counts(arguments: Str) -> List<(Int, Int)> {
     (numbers[0], numbers[1])
   })
 }
+
+// Searches s, and returns the numbers of the matching lines.
+pub fn numbers_found(conditions: Str) -> Text {
+  output("search s -n {conditions}").lines().map(line => line.cut(':').0).join(" ")
+}
+
+pub const values_heading = "lines  first line  value\n"

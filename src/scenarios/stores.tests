@@ -1,0 +1,40 @@
+// The stores that most scenarios start from, and ways to look at their files.
+import server/scenarios { read_file_bytes }
+import ../main { with_machine }
+import ./commands { output }
+
+pub const morning = """
+  10:00:01 RU-0042 cell=007 attach accepted for ann
+  10:00:02 RU-0042 fan speed  900 rpm
+  10:00:03 RU-0107 cell=012 attach accepted for bob
+  10:00:04 RU-0107 fan speed 1200 rpm
+
+  """
+
+// Runs a test on a machine that has an empty store in s, and the file `morning`.
+pub fn with_store(settings: Str, scene: fn()) {
+  with_machine([("morning", morning)], () => {
+    expect output("init s {settings}") == ""
+    scene()
+  })
+}
+
+// The same, once s holds `morning` in two segments. A merge would unify its kinds 1 and 3.
+pub fn with_morning(scene: fn()) {
+  with_store("--segment-bytes 100", () => {
+    _ = output("add s morning")
+    scene()
+  })
+}
+
+pub fn saved_file(path: Str) -> List<u8> {
+  read_file_bytes(path) else panic("the store has this file")
+}
+
+pub fn segment_files() -> List<Int> {
+  List.filled_by(9, n => n).filter(n => read_file_bytes("s/segments/{n}.segment") is not none)
+}
+
+pub fn store_files() -> List<List<u8>> {
+  segment_files().map(n => saved_file("s/segments/{n}.segment")) + [saved_file("s/manifest")]
+}
