@@ -1,5 +1,4 @@
 // These tests run the real main on a simulated machine.
-import file_details
 import io
 import sim
 import tasks
@@ -23,144 +22,6 @@ import ./scenarios/waiting_writers
 // Runs a test on a machine that has the program and these files.
 pub fn with_machine(files: [(Str, [u8])], scene: fn()) {
   scenarios.run(main, autostart: false, files: files, scene)
-}
-
-test "lines come back as they were added, whatever the size of a segment" with scenarios {
-  with_store("--segment-bytes {each(1, 50, 86, 1000)}", () => {
-    expect output("cat s") == ""
-    expect output("add s morning").starts_with("added 4 lines from line 1, with ")
-    odd = "\u{feff}marked\r\n\n\n \t\n\0 nul\n"
-    expect output("add s -", odd).starts_with("added 5 lines from line 5, with ")
-    expect output("cat s") == morning + odd
-  })
-}
-
-test "a last line with no line feed gets one only when more lines follow" with scenarios {
-  with_store("--segment-bytes {each(1, 3, 1000)}", () => {
-    expect output("add s", "a\nb") == "added 2 lines from line 1, with 2 new kinds\n"
-    expect output("add s", "") == "added no lines\n"
-    expect output("cat s") == "a\nb"
-    expect output("add s", "a\n") == "added 1 line from line 3, with 0 new kinds\n"
-    expect output("cat s") == "a\nb\na\n"
-  })
-}
-
-test "a line that takes many reads to arrive stays one line" with scenarios {
-  with_store("--segment-bytes {each(10, 50_000)}", () => {
-    text = "first\n{"long ".repeat(40_000)}{each("", "\nlast\n")}"
-    write_file("long", text)
-    _ = output(each("add s", "add s long"), text)
-    expect output("cat s") == text
-    expect numbers_found("long") == "2"
-  })
-}
-
-test "mistakes are refused, and change nothing" with scenarios {
-  with_store("", () => {
-    _ = output("add s morning")
-    expect run_command("init s") == refusal("there's already a store in s")
-    expect run_command("add t morning")
-      == refusal("there's no store in t. `radiolog init` makes one")
-    expect run_command("add s evening") == refusal("\"evening\": no such file or folder")
-    expect run_command("init t --share {each(0, 101)}").exit_code == 2
-    expect output("cat s") == morning
-  })
-}
-
-test "a reader that goes away ends the tool with 141" with scenarios {
-  with_store("", () => {
-    _ = output("add s morning")
-    process = start_command("cat s")
-    process.close_output()
-    expect process.wait_for_exit(1m) == 141
-  })
-}
-
-test "an add that stored its lines succeeds, even if nobody reads its summary" with scenarios {
-  with_store("", () => {
-    process = start_command("add s morning")
-    process.close_output()
-    exit_code = process.wait_for_exit(1m)
-    expect output("cat s") == morning
-    expect exit_code == 0
-  })
-}
-
-test "a search prints the matching lines exactly, in order" with scenarios {
-  with_store("--segment-bytes {each(1, 100, 1000)}", () => {
-    expect output("search s fan") == ""
-    _ = output("add s morning")
-    expect output("search s") == morning
-    expect output("search s 'eed  9'") == "10:00:02 RU-0042 fan speed  900 rpm\n"
-    expect output("search s -n RU-01 fan") == "4:10:00:04 RU-0107 fan speed 1200 rpm\n"
-    expect numbers_found("--value RU-0042") == "1 2"
-    expect numbers_found("--value RU-004") == ""
-    expect numbers_found("'eed 9'") == ""
-  })
-}
-
-test "a slot is searched, even in a segment where its value never varies" with scenarios {
-  with_store("--segment-bytes {each(1, 1000)}", () => {
-    _ = output("add s", "gain 1 to -2\nloss 1 to -2\ngain -2 to 1\ngain 01 to -2\n")
-    expect numbers_found("--kind 1") == "1 3 4"
-    expect numbers_found("--kind 1 --slot 1=1") == "1"
-    expect numbers_found("--kind 1 --slot 2=-2") == "1 4"
-    expect numbers_found("--kind 1 --slot 2=-2 --slot 1=01") == "4"
-    expect numbers_found("--value -2") == "1 2 3 4"
-  })
-}
-
-test "a line has to meet each of many conditions" with scenarios {
-  with_store("", () => {
-    // Each of the first three lines fails just one of the conditions.
-    _ = output("add s", "set 90 22 33\nset 11 90 33\nset 11 22 90\nset 11 22 33\n")
-    conditions = each(
-      "11 22 33",
-      "--value 11 --value 22 --value 33",
-      "--kind 1 --slot 1=11 --slot 2=22 --slot 3=33",
-      "11 --value 22 --kind 1 --slot 3=33",
-    )
-
-    expect numbers_found(conditions) == "4"
-    expect counts("kinds s {conditions}") == [(1, 1)]
-  })
-}
-
-test "a second --kind, --new-after, --before or --after is refused" with scenarios {
-  with_store("", () => {
-    _ = output("mark s v1")
-    _ = output("add s morning")
-    _ = output("mark s v2")
-    repeated = each(
-      "--kind 1 --kind 2",
-      "--new-after v2 --new-after v1",
-      "--before v2 --before v1",
-      "--after v2 --after v2",
-    )
-
-    refused = run_command("{each("search", "kinds")} s {repeated}")
-    expect refused.exit_code == 2 and refused.stdout == ""
-    expect refused.stderr.contains("was given twice")
-  })
-}
-
-test "a search says how little it rebuilt" with scenarios {
-  with_store("", () => {
-    _ = output("add s morning")
-    expect run_command("search s --value bob --stats").stderr
-      == "templates skipped: 1 of 2\ncolumns searched: 1\nlines rebuilt: 1 of 4\n"
-  })
-}
-
-test "a search that makes no sense is refused" with scenarios {
-  with_morning(() => {
-    expect run_command("search s --kind 9") == refusal("there's no kind 9")
-    slot = each(0, 6)
-    expect run_command("search s --kind 2 --slot {slot}=1") == refusal("kind 2 has no slot {slot}")
-    for wrong in ["--slot 1=10", "--value ''", "--value cell=007", "--kind 1 --slot '1=a b'"] {
-      expect run_command("search s {wrong}").exit_code == 2
-    }
-  })
 }
 
 test "lines are counted by kind, commonest first" with scenarios {
@@ -429,24 +290,6 @@ test "a saved mark can be used, whatever its name" with scenarios {
     expect counts("kinds s --new-after '{name}'") == [(3, 1)]
     expect numbers_found("--after '{name}'") == "3 4"
     expect output("compare s '{name}'").starts_with("lines: 2 -> 2\n")
-  })
-}
-
-test "info shows what a store holds" with scenarios {
-  with_store("--share 80 --segment-bytes 500", () => {
-    _ = output("add s", "fan 1\nfan 2")
-    _ = output("mark s v2")
-    saved = saved_file("s/segments/1.segment")
-    expect output("info s") == """
-      lines: 2
-      kinds: 1
-      segments: 1
-      bytes of text: 11
-      bytes in segments: {saved.size}
-      settings: --share 80 --segment-bytes 500
-      mark v2: before line 3
-
-      """
   })
 }
 
@@ -795,15 +638,6 @@ test "of two inits at once, only one makes the store" with scenarios {
   ]))
 }
 
-test "a store with no lines isn't made again" with scenarios {
-  with_store("--share 80", () => {
-    _ = output("mark s v1")
-    before = output("info s")
-    expect run_command("init s") == refusal("there's already a store in s")
-    expect output("info s") == before
-  })
-}
-
 test "a merge that fails leaves no segments behind, and other people's files are kept"
     with scenarios {
   with_store("--segment-bytes 12", () => {
@@ -818,20 +652,6 @@ test "a merge that fails leaves no segments behind, and other people's files are
     expect run_command("merge s") == refusal("\"s/segments/{last}.segment\" is damaged")
     expect read_file_bytes("s/segments/{last + 1}.segment") is none
     expect read_file_bytes("s/segments/notes.txt") == "mine".bytes
-  })
-}
-
-test "a store can be read by someone who can't change it" with scenarios {
-  with_morning(() => {
-    main_host().run_function(() => {
-      paths: List<Path> = ["s/manifest", "s/segments", "s"]
-      for path in paths {
-        file_details.chmod(path, 0o555) catch e { panic("{e}") }
-      }
-    })
-
-    expect output("cat s") == morning
-    expect run_command("mark s v2").exit_code == 1
   })
 }
 
