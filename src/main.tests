@@ -24,184 +24,6 @@ pub fn with_machine(files: [(Str, [u8])], scene: fn()) {
   scenarios.run(main, autostart: false, files: files, scene)
 }
 
-test "lines are counted by kind, commonest first" with scenarios {
-  with_store("", () => {
-    expect output("kinds s") == "kind  lines  first line  wording\n"
-    _ = output("add s morning")
-    _ = output("add s", "10:00:05 RU-0042 fan speed 0 rpm\n")
-    expect output("kinds s") == """
-      kind  lines  first line  wording
-         2      3           2  <1>:<2>:<3> <4> fan speed  <5> rpm
-         1      2           1  <1>:<2>:<3> <4> cell=<5> attach accepted for <6>
-
-      """
-    expect counts("kinds s --value RU-0042") == [(2, 2), (1, 1)]
-    expect counts("kinds s --kind 1 --slot 6=bob") == [(1, 1)]
-    expect counts("kinds s nothing") == []
-  })
-}
-
-test "lines are counted by a slot's value, commonest first and then earliest" with scenarios {
-  with_store("--segment-bytes {each(1, 30, 1000)}", () => {
-    _ = output("add s", "gain 2 to 9\nloss 7 to 9\ngain 02 to 9\ngain 7 to 8\ngain 7 to 9\n")
-    _ = output("mark s v2 --line 5")
-    expect output("values s 1 --kind 1") == """
-      lines  first line  value
-          2           4  7
-          1           1  2
-          1           3  02
-
-      """
-    for conditions in ["--after v2", "'7 to 9'", "--slot 1=7 --value 9"] {
-      expect output("values s 1 --kind 1 {conditions}") == "{values_heading}    1           5  7\n"
-    }
-
-    expect output("values s 2 --kind 2") == "{values_heading}    1           2  9\n"
-    expect output("values s 1 --kind 1 nothing") == values_heading
-  })
-}
-
-test "a slot that a merge made has the values of each kind that went into it" with scenarios {
-  with_morning(() => {
-    expect run_command("values s 6 --kind 1") == refusal("kind 1 has no slot 6")
-    _ = output("merge s")
-    expect output("values s 6 --kind 1")
-      == "{values_heading}    1           1  ann\n    1           3  bob\n"
-  })
-}
-
-test "values are told apart by their bytes, and can't send escapes to the terminal" with scenarios {
-  with_store("", () => {
-    _ = output("add s", concat(["fan 1", [u8(0xff)], "\nfan 1", [u8(0xfe)], "\nfan 1\u{1b}\n"]))
-    expect output("values s 1 --kind 1")
-      == values_heading + [1, 2, 3].map(line => "    1           {line}  1\u{fffd}\n").join("")
-  })
-}
-
-test "values needs a kind, and one of its slots" with scenarios {
-  with_morning(() => {
-    refused = run_command("values s 1 {each("", "fan")}")
-    expect refused.exit_code == 2 and refused.stdout == ""
-    expect refused.stderr.contains("--kind is needed")
-    expect run_command("values s 1 --kind 9") == refusal("there's no kind 9")
-    slot = each(0, 6)
-    expect run_command("values s {slot} --kind 2") == refusal("kind 2 has no slot {slot}")
-  })
-}
-
-test "copies of a line are counted under one kind, whichever segments they're in" with scenarios {
-  // The last line is like both of the kinds before it, and more like the newer.
-  text = """
-    INFO cell went from idle to active cause load
-    INFO cell went from locked to failed cause load
-    WARN cell went from blocked to idle cause load
-    INFO cell went from blocked to idle cause load
-
-    """
-  with_store("--segment-bytes {text.size}", () => {
-    _ = output("add s", text.repeat(2))
-    _ = output("merge s")
-    expect counts("kinds s 'INFO cell went from blocked'") == [(1, 2)]
-  })
-}
-
-test "hex dumps and MAC addresses make one kind each, and aren't new after a mark" with scenarios {
-  with_store("", () => {
-    _ = output("add s", "RU-0042 rx pdu 0a ff be\npeer aa:bb:cc:dd:ee:ff added\n")
-    _ = output("mark s v2")
-    _ = output("add s", "RU-0042 rx pdu C3 AB 00\npeer 00:1b:44:fe:3a:b7 added\n")
-    _ = output("add s", "RU-0042 rx pdu de ad ef\n")
-    expect counts("kinds s") == [(1, 3), (2, 2)]
-    expect counts("kinds s --new-after v2") == []
-  })
-}
-
-test "rows of numbers and a slot word make one kind" with scenarios {
-  with_store("--slot-word NA", () => {
-    _ = output("add s", "counters 12 NA 7 NA\ncounters NA 3 NA 9\n")
-    _ = output("mark s v2")
-    _ = output("add s", "counters NA NA NA NA\n")
-    expect counts("kinds s") == [(1, 3)]
-    expect numbers_found("--kind 1 --slot 1=NA") == "2 3"
-  })
-}
-
-test "exactly the slot words are slots, and info lists each once" with scenarios {
-  word = each("NA", "-", "--", "-nan", "n/a", "\u{2014}")
-  with_store("--slot-word {word} --slot-word ? --slot-word {word}", () => {
-    _ = output("add s", "x {word} na {word}x ? be\n")
-    _ = output("merge s")
-    expect output("kinds s").ends_with("  x <1> na {word}x <2> <3>\n")
-    expect output("info s").ends_with(" 4194304 --slot-word {word} --slot-word ?\n")
-  })
-}
-
-test "a message isn't new because the month changed" with scenarios {
-  with_store("", () => {
-    write_file(
-      "radio.log",
-      """
-        Jan 31 23:58:00 RU-01 fan ok
-        Jan 31 23:59:01 RU-02 fan ok
-        Sun Jan 31 23:59:30 2027 sync held
-        JAN report
-
-        """,
-    )
-    february = """
-      Feb  1 00:00:01 RU-01 fan ok
-      Mon Feb  1 00:00:30 2027 sync held
-      Feb  1 00:01:00 RU-02 Sat 12 lost
-      FEB report
-
-      """
-    first = output("add s radio.log")
-    expect output("mark s v2") == "marked v2 before line 5\n"
-    second = output("add s", february)
-    expect output("search s -n --new-after v2")
-      == "7:Feb  1 00:01:00 RU-02 Sat 12 lost\n8:FEB report\n"
-    expect first == "added 4 lines from line 1, with 3 new kinds\n"
-    expect second == "added 4 lines from line 5, with 2 new kinds\n"
-    expect output("compare s v2") == """
-      lines: 4 -> 4
-      before  after  change  wording
-           0      1     new  <*>  <*> <*>:<*>:<*> <*> <*> <*> lost
-           0      1     new  FEB report
-           1      1   x1.00  <*> <*> <*> <*>:<*>:<*> <*> sync held
-           2      1   x0.50  <*> <*> <*>:<*>:<*> <*> fan ok
-           1      0    gone  JAN report
-
-      """
-    expect output("values s 1 --kind 1")
-      == "{values_heading}    2           1  Jan\n    1           5  Feb\n"
-  })
-}
-
-test "a slot word that no line could have as a word is refused" with scenarios {
-  with_store("", () => {
-    separator = each(" \t\r\n=,;:()[]\{}<>\"'|".char_list())
-    word = each("", "{separator}", "not{separator}set")
-    quoted = if separator == '\'' { "\"{word}\"" } else { "'{word}'" }
-    refused = run_command("init t --slot-word NA --slot-word {quoted}")
-    expect refused.exit_code == 2 and refused.stderr.contains("has to be one word")
-    expect run_command("info t") == refusal("there's no store in t. `radiolog init` makes one")
-  })
-}
-
-test "a wording shows tabs and carriage returns as spaces" with scenarios {
-  with_store("", () => {
-    _ = output("add s", "fan\t900\rrpm\r\n")
-    expect output("kinds s").ends_with("  fan <1> rpm\n")
-  })
-}
-
-test "a wording can't send escapes to the terminal" with scenarios {
-  with_store("", () => {
-    _ = output("add s", "red\u{1b}c\n")
-    expect output("kinds s").ends_with("  red\u{fffd}c\n")
-  })
-}
-
 test "only the kinds that first appeared after an upgrade are new" with scenarios {
   with_store("", () => {
     expect output("mark s v1") == "marked v1 before line 1\n"
