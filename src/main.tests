@@ -15,140 +15,14 @@ import ./scenarios/model
 import ./scenarios/older_store
 import ./scenarios/rotation { Rotation }
 import ./scenarios/stores {
-  morning, saved_file, segment_files, store_files, with_morning, with_store,
+  after_rewording, morning, saved_file, segment_files, store_files, with_morning, with_rewording,
+  with_store,
 }
 import ./scenarios/waiting_writers
 
 // Runs a test on a machine that has the program and these files.
 pub fn with_machine(files: [(Str, [u8])], scene: fn()) {
   scenarios.run(main, autostart: false, files: files, scene)
-}
-
-test "only the kinds that first appeared after an upgrade are new" with scenarios {
-  with_store("", () => {
-    expect output("mark s v1") == "marked v1 before line 1\n"
-    _ = output("add s morning")
-    expect output("mark s v2") == "marked v2 before line 5\n"
-    expect counts("kinds s --new-after v2") == []
-
-    _ = output("add s", "beam 3 lost\n{morning}beam 4 lost\n")
-    expect counts("kinds s --new-after v2") == [(3, 2)]
-    expect counts("kinds s --new-after v1") == [(1, 4), (2, 4), (3, 2)]
-    expect counts("kinds s --new-after v2 --kind 1") == []
-    expect counts("kinds s --new-after v1 --kind 1") == [(1, 4)]
-    expect output("search s --new-after v2 --value 4") == "beam 4 lost\n"
-    expect run_command("kinds s --new-after v3") == refusal("there's no mark v3")
-  })
-}
-
-test "--before and --after keep the lines on their sides of a mark" with scenarios {
-  with_store("--segment-bytes {each(1, 100, 1000)}", () => {
-    _ = output("add s morning")
-    for line in 1..=5 { _ = output("mark s at{line} --line {line}") }
-    expect numbers_found("--before at3") == "1 2"
-    expect numbers_found("--after at3") == "3 4"
-    expect numbers_found("--after at2 --before at4") == "2 3"
-    expect numbers_found("--after at2 --before at4 fan") == "2"
-    for nothing in ["--before at1", "--after at5", "--after at2 --before at2"] {
-      expect numbers_found(nothing) == "" and counts("kinds s {nothing}") == []
-    }
-
-    expect numbers_found("--after at4 --before at2") == ""
-    expect output("kinds s --after at3 fan") == """
-      kind  lines  first line  wording
-         2      1           2  <1>:<2>:<3> <4> fan speed  <5> rpm
-
-      """
-    for unknown in ["search s --before v9", "kinds s --after v9"] {
-      expect run_command(unknown) == refusal("there's no mark v9")
-    }
-  })
-}
-
-test "a mark can be put among earlier lines, and only moves on purpose" with scenarios {
-  with_store("", () => {
-    _ = output("add s morning")
-    expect output("mark s v2 --line 2") == "marked v2 before line 2\n"
-    expect run_command("mark s v2")
-      == refusal("mark v2 is already before line 2. To move it, give --line")
-    expect run_command("mark s v2 --line 6") == refusal("--line can be at most 5, the next line")
-    expect counts("kinds s --new-after v2") == [(2, 2)]
-
-    _ = output("mark s v2 --line 3")
-    expect counts("kinds s --new-after v2") == []
-  })
-}
-
-test "a mark's name can't be empty or have a line feed" with scenarios {
-  with_store("", () => {
-    before = output("info s")
-    expect run_command("mark s '{each("", "v2\nv3")}'").exit_code == 2
-    expect output("info s") == before
-  })
-}
-
-test "a mark's name may have any character but a control character" with scenarios {
-  with_store("", () => {
-    before = output("info s")
-    code = each(1..0xa2)
-    character = Char.of(u32(code)) else panic("these are all characters")
-    name = "v{character}2"
-    quoted = if character == '\'' { "\"{name}\"" } else { "'{name}'" }
-    is_control = code < 0x20 or 0x7f <= code <= 0x9f
-    marked = run_command("mark s {quoted} {each("", "--line 1")}")
-    expect marked.exit_code == if is_control { 2 } else { 0 }
-    expect output("info s")
-      == if is_control { before } else { before + "mark {name}: before line 1\n" }
-  })
-}
-
-test "a saved mark can be used, whatever its name" with scenarios {
-  with_morning(() => {
-    name = each("", "v2\nv3")
-    var saved = manifest.decode(saved_file("s/manifest"))
-    saved.marks[name] = 3
-    write_file("s/manifest", saved.encode())
-    _ = output("mark s v4")
-    expect counts("kinds s --new-after '{name}'") == [(3, 1)]
-    expect numbers_found("--after '{name}'") == "3 4"
-    expect output("compare s '{name}'").starts_with("lines: 2 -> 2\n")
-  })
-}
-
-test "a merge unifies kinds and joins segments, and the lines stay as they were" with scenarios {
-  with_store("", () => {
-    _ = output("add s", "user ann logged in at 09\n")
-    _ = output("mark s v2")
-    _ = output("add s", "fan on\nuser  bob logged in at 9")
-    expect counts("kinds s --new-after v2") == [(2, 1), (3, 1)]
-
-    expect output("merge s") == "kinds: 3 -> 2\nsegments: 2 -> 1\n"
-    expect output("cat s") == "user ann logged in at 09\nfan on\nuser  bob logged in at 9"
-    expect counts("kinds s") == [(1, 2), (2, 1)]
-    expect counts("kinds s --new-after v2") == [(2, 1)]
-    expect numbers_found("--kind 1 --slot 1=bob") == "3"
-    expect output("merge s") == "kinds: 2 -> 2\nsegments: 1 -> 1\n"
-  })
-}
-
-test "a kind remembers its wordiest line from one command to the next" with scenarios {
-  with_store("", () => {
-    for line in ["g h i j k l m 1 2 3", "g h i j k l m x y z", "g h i j k p q 1 2 3"] {
-      _ = output("add s", "{line}\n")
-    }
-
-    // The kinds share five of their seven fixed words, but the second line had ten.
-    expect output("merge s").starts_with("kinds: 2 -> 2\n")
-    expect counts("kinds s") == [(1, 2), (2, 1)]
-  })
-}
-
-test "a merge replaces only the segments that it has to" with scenarios {
-  with_morning(() => {
-    expect output("merge s") == "kinds: 3 -> 2\nsegments: 2 -> 2\n"
-    expect segment_files() == [1, 3]
-    expect output("cat s") == morning
-  })
 }
 
 // The size stays the same, so the damage only shows when the file is read.
@@ -160,112 +34,6 @@ test "a merge that meets a damaged segment changes nothing" with scenarios {
     damage("s/segments/2.segment")
     expect run_command("merge s") == refusal("\"s/segments/2.segment\" is damaged")
     expect output("info s") == before and segment_files() == [1, 2]
-  })
-}
-
-const before_rewording = """
-  RU-01 pdcp buffer status bearer=1 bytes=0040
-  RU-01 calibration of branch 2 passed in 40 ms
-  RU-02 pdcp buffer status bearer=2 bytes=512
-
-  """
-
-const after_rewording = """
-  RU-02 pdcp buffer  state bearer=2 bytes=007
-  RU-01 calibration of branch 3 failed in 95 ms
-  RU-01 pdcp buffer state bearer=1 bytes=64
-
-  """
-
-// A merge would unify kind 3 with kind 1, and kind 4 with kind 2.
-fn with_rewording(scene: fn()) {
-  with_store("", () => {
-    expect output("add s", before_rewording) == "added 3 lines from line 1, with 2 new kinds\n"
-    expect output("add s", after_rewording) == "added 3 lines from line 4, with 2 new kinds\n"
-    scene()
-  })
-}
-
-test "unify makes just the named kinds one, in either order" with scenarios {
-  with_rewording(() => {
-    expect output("unify s {each("3 1", "1 3")}") == "unified kind 3 into kind 1\n"
-    expect run_command("unify s 1 3") == refusal("kind 3 has already been unified into another")
-    expect output("kinds s") == """
-      kind  lines  first line  wording
-         1      4           1  <1> pdcp buffer <2> bearer=<3> bytes=<4>
-         2      1           2  <1> calibration of branch <2> passed in <3> ms
-         4      1           5  <1> calibration of branch <2> failed in <3> ms
-
-      """
-    expect output("search s -n --kind 1 --slot 2=state") == """
-      4:RU-02 pdcp buffer  state bearer=2 bytes=007
-      6:RU-01 pdcp buffer state bearer=1 bytes=64
-
-      """
-    expect output("cat s") == before_rewording + after_rewording
-    expect output("merge s") == "kinds: 3 -> 2\nsegments: 2 -> 1\n"
-  })
-}
-
-test "unify replaces only the newer kind's segments, and joins none and moves no mark"
-    with scenarios {
-  with_rewording(() => {
-    _ = output("mark s v2 --line 4")
-    _ = output("add s", "fan on")
-    _ = output("unify s 1 3")
-    expect segment_files() == [1, 3, 4]
-    expect output("cat s") == before_rewording + after_rewording + "fan on"
-    expect output("info s").ends_with("mark v2: before line 4\n")
-    expect counts("kinds s --new-after v2") == [(4, 1), (5, 1)]
-  })
-}
-
-test "a unified kind takes later lines and a third kind, and no id is used again" with scenarios {
-  with_store("--share 50", () => {
-    for line in ["a b c d", "a b c x"] { _ = output("add s", line) }
-    _ = output("unify s 1 2")
-    expect output("add s", "a b c y\na b z d\n") == "added 2 lines from line 3, with 1 new kind\n"
-    expect output("unify s 3 1") == "unified kind 3 into kind 1\n"
-    expect output("kinds s").lines()[1..] == ["   1      4           1  a b <1> <2>"]
-  })
-}
-
-test "a pair that can't be unified is refused, and nothing changes" with scenarios {
-  with_rewording(() => {
-    _ = output("unify s 1 3")
-    _ = output("add s", "link is up\nlink is down\n")
-    before = store_files()
-    (ids, reason) = each(
-      ("1 7", "there's no kind 7"),
-      ("4 3", "kind 3 has already been unified into another"),
-      ("5 1", "kinds 1 and 5 have different numbers of words"),
-      ("5 6", "kinds 5 and 6 share less than the 70% of fixed words that this store requires"),
-    )
-
-    expect run_command("unify s {ids}") == refusal(reason)
-    expect store_files() == before
-  })
-}
-
-test "--kind refuses a retired or unknown id in the words that unify does" with scenarios {
-  with_rewording(() => {
-    _ = output(each("unify s 1 3", "merge s"))
-    _ = output("mark s v2 --line 4")
-    (id, reason) =
-      each((3, "kind 3 has already been unified into another"), (5, "there's no kind 5"))
-    report = each("search s", "kinds s", "values s 1", "compare s v2")
-    expect run_command("{report} --kind {id}") == refusal(reason)
-    expect run_command("unify s 1 {id}") == refusal(reason)
-  })
-}
-
-test "unify needs two different ids, as the help says" with scenarios {
-  with_rewording(() => {
-    before = store_files()
-    refused = run_command("unify s {each("", "1", "1 3 4", "1 1", "1 01", "9 9", "1 x", "0 1")}")
-    expect refused.exit_code == 2 and refused.stdout == "" and refused.stderr != ""
-    expect store_files() == before
-    expect output("--help").contains("  unify STORE ID ID ")
   })
 }
 

@@ -27,6 +27,29 @@ pub fn with_morning(scene: fn()) {
   })
 }
 
+pub const before_rewording = """
+  RU-01 pdcp buffer status bearer=1 bytes=0040
+  RU-01 calibration of branch 2 passed in 40 ms
+  RU-02 pdcp buffer status bearer=2 bytes=512
+
+  """
+
+pub const after_rewording = """
+  RU-02 pdcp buffer  state bearer=2 bytes=007
+  RU-01 calibration of branch 3 failed in 95 ms
+  RU-01 pdcp buffer state bearer=1 bytes=64
+
+  """
+
+// A merge would unify kind 3 with kind 1, and kind 4 with kind 2.
+pub fn with_rewording(scene: fn()) {
+  with_store("", () => {
+    expect output("add s", before_rewording) == "added 3 lines from line 1, with 2 new kinds\n"
+    expect output("add s", after_rewording) == "added 3 lines from line 4, with 2 new kinds\n"
+    scene()
+  })
+}
+
 pub fn saved_file(path: Str) -> List<u8> {
   read_file_bytes(path) else panic("the store has this file")
 }
