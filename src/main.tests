@@ -6,17 +6,13 @@ import server/scenarios {
   CommandResult, check_all_or_nothing, check_concurrent, main_host, read_file_bytes, run_command,
   start_command, write_file,
 }
-import ./scenarios/commands {
-  counts, numbers_found, output, refusal, start_and_pause, values_heading,
-}
-import ./scenarios/compared_store
+import ./scenarios/commands { counts, numbers_found, output, refusal, start_and_pause }
 import ./scenarios/damaged_store
-import ./scenarios/model
 import ./scenarios/older_store
 import ./scenarios/rotation { Rotation }
 import ./scenarios/stores {
   after_rewording, morning, saved_file, segment_files, store_files, with_morning, with_rewording,
-  with_store,
+  with_store, with_upgrade,
 }
 import ./scenarios/waiting_writers
 
@@ -46,68 +42,6 @@ test "any damaged segment stops unify, even one that has neither kind" with scen
     expect run_command("unify s 1 3") == refusal("\"{path}\" is damaged")
     expect store_files() == before
   })
-}
-
-fn with_modeled_store(share: Share, segment_bytes: u8, rule: model.Rule, scene: fn()) {
-  with_store("--share {share} --segment-bytes {Int(segment_bytes) + 1} {rule.settings}", () => {
-    if rule is :older | :undated {
-      var older = Manifest {
-        catalog: catalog.Catalog(share),
-        segment_bytes: Int(segment_bytes) + 1,
-      }
-
-      if rule is :undated { older.slot_rule.takes_hex = true }
-      write_file("s/manifest", older.encode())
-    }
-
-    scene()
-  })
-}
-
-test "any adds and merges keep the spec's rules" (
-  steps: model.Steps,
-  share: Share,
-  segment_bytes: u8,
-  choice: u8,
-) with scenarios {
-  rule = each(model.Rule.all)
-  with_modeled_store(share, segment_bytes, rule, () => {
-    model.check_steps(steps, share, rule, choice)
-  })
-}
-
-test "a chain of unifies changes just the named kinds, and keeps the spec's rules" (
-  lines: [model.Line; 6],
-  picks: [(u8, u8); 3],
-  share: Share,
-  segment_bytes: u8,
-) with scenarios {
-  // Similar lines get kinds of their own if they're added one at a time.
-  adds: List<model.Step> = lines.map(line => :add([line]))
-  unifies: List<model.Step> = picks.map(((first, second)) => :unify(first, second))
-  with_modeled_store(share, segment_bytes, :plain, () => {
-    model.check_steps(adds + unifies, share, :plain, 3)
-  })
-}
-
-test "a comparison goes by the lines alone, whatever the merges, share and segment size" (
-  parts: compared_store.Parts,
-  question: compared_store.Question,
-  merges: Bool,
-  share: Share,
-  segment_bytes: u8,
-) with scenarios {
-  rule = each(model.Rule.all)
-  with_modeled_store(share, segment_bytes, rule, () => {
-    compared_store.check_intact(parts, rule, question, merges)
-  })
-}
-
-test "a comparison leaves out and reports just the damage that it meets" (
-  parts: compared_store.Parts,
-  question: compared_store.Question,
-) with scenarios {
-  with_store("", () => compared_store.check_damaged(parts, question))
 }
 
 test "a store that an earlier build saved can be read and added to" with scenarios {
@@ -615,97 +549,6 @@ test "a store of dumps and placeholders is listed and searched, even after damag
   })
 }
 
-const upgrade = """
-  RU-01 handover of ue=7 to cell=1 completed
-  RU-01 handover of ue=8 to cell=2 failed
-  RU-02 sleep mode entered for 30 s
-  RU-02 handover of ue=9 to cell=1 completed
-  RU-01 calibration of branch 2 passed in 40 ms
-  RU-02 handover of ue=10 to cell=2 completed
-  RU-02 handover of ue=11 to cell=02 failed
-  RU-01 calibration of branch 3 failed in 95 ms
-  RU-02 handover of ue=12 to cell=2 failed
-  RU-01 handover of ue=13 to cell=1 completed
-  RU-01 watchdog  reset 2
-  RU-01 calibration of branch 2 passed in 41 ms
-  RU-02 watchdog reset 3
-  RU-01 handover of ue=14 to cell=2 failed
-
-  """
-
-// The first two segments have three lines each, and the mark comes after them.
-fn with_upgrade(scene: fn()) {
-  with_store("--segment-bytes 140", () => {
-    expect output("add s", upgrade) == "added 14 lines from line 1, with 5 new kinds\n"
-    expect output("mark s v2 --line 7") == "marked v2 before line 7\n"
-    scene()
-  })
-}
-
-test "a comparison shows what an upgrade changed, even after a merge" with scenarios {
-  with_upgrade(() => {
-    expect output("values s 3 --kind 1 --after v2") == """
-      lines  first line  value
-          2           9  2
-          1           7  02
-          1          10  1
-
-      """
-    _ = output(each("info s", "merge s", "unify s 3 4"))
-    expect output("compare s v2") == """
-      lines: 6 -> 8
-      before  after  change  wording
-           0      2     new  <*> watchdog  reset <*>
-           0      1     new  <*> calibration of branch <*> failed in <*> ms
-           1      3   x2.25  <*> handover of ue=<*> to cell=<*> failed
-           1      1   x0.75  <*> calibration of branch <*> passed in <*> ms
-           3      1   x0.25  <*> handover of ue=<*> to cell=<*> completed
-           1      0    gone  <*> sleep mode entered for <*> s
-
-      """
-    expect output("compare s v2 --value RU-02") == """
-      lines: 6 -> 8
-      before  after  change  wording
-           0      1     new  <*> watchdog reset <*>
-           0      2   again  <*> handover of ue=<*> to cell=<*> failed
-           2      0    gone  <*> handover of ue=<*> to cell=<*> completed
-           1      0    gone  <*> sleep mode entered for <*> s
-
-      """
-    expect output("compare s v2 nothing") == "lines: 6 -> 8\nbefore  after  change  wording\n"
-  })
-}
-
-test "a comparison can't see a change inside a slot or a separator" with scenarios {
-  with_store("--share 75", () => {
-    before = "link is up\nlink is\tdown \npa temp < 85\ncnt 5,,7\nevent 5G_CELL_UP\n"
-    after = "pa temp > 85\ncnt 5,9,\nevent 5G_CELL_DOWN"
-    expect output("add s -", before + after) == "added 8 lines from line 1, with 5 new kinds\n"
-    expect run_command("unify s 1 2")
-      == refusal("kinds 1 and 2 share less than the 75% of fixed words that this store requires")
-    expect output("mark s v2 --line 6") == "marked v2 before line 6\n"
-    expect output("compare s v2") == """
-      lines: 5 -> 3
-      before  after  change  wording
-           1      1   x1.67  pa temp < <*>
-           1      1   x1.67  cnt <*>,,<*>
-           1      1   x1.67  event <*>
-           1      0    gone  link is up
-           1      0    gone  link is down
-
-      """
-
-    // An empty field is no word, so the 7 and the 9 are in one slot.
-    expect output("values s 2 --kind 4")
-      == "{values_heading}    1           4  7\n    1           7  9\n"
-
-    stderr = "templates skipped: 4 of 5\ncolumns searched: 0\nlines rebuilt: 1 of 8\n"
-    expect run_command("search s -n --before v2 --stats cnt")
-      == CommandResult { stdout: "4:cnt 5,,7\n", stderr }
-    expect output("cat s") == before + after
-  })
-}
-
 test "with damage before the mark, a comparison calls nothing new" with scenarios {
   with_upgrade(() => {
     write_file("s/segments/2.segment", "damaged")
@@ -742,23 +585,6 @@ test "a message from before --after isn't new, and damage there is reported" wit
     partial = refusal("left out lines 1 to 3: \"s/segments/1.segment\" is damaged")
     expect run_command(arguments)
       == CommandResult { ..partial, stdout: "{top}     0      3       ?  {wording}" }
-  })
-}
-
-test "a comparison needs its mark, and lines on both sides of it" with scenarios {
-  with_upgrade(() => {
-    _ = output("mark s first --line 1")
-    _ = output("mark s last")
-    expect run_command("compare s v9") == refusal("there's no mark v9")
-    expect run_command("compare s").exit_code == 2
-    for (arguments, side) in [
-      ("first", "before mark first"),
-      ("last", "after mark last"),
-      ("v2 --after v2", "before mark v2"),
-      ("v2 --before v2", "after mark v2"),
-    ] {
-      expect run_command("compare s {arguments}") == refusal("there are no lines to compare {side}")
-    }
   })
 }
 

@@ -1,7 +1,11 @@
 // Runs generated commands through the real main, and checks the spec's rules against a plain list
 // of the lines. It only looks at what the commands print.
-import server/scenarios { run_command }
+import server/scenarios { run_command, write_file }
+import ../catalog
+import ../manifest { Manifest }
+import ../wording { Share }
 import ./commands { counts, output }
+import ./stores { with_store }
 
 // With so few words, generated lines are often alike.
 pub table Token | spelling: Str | is_number: Bool {
@@ -61,12 +65,12 @@ pub fn Line.message(self, rule: Rule) -> List<Text> {
 type Batch = List<Line> where it.size <= 5
 
 // The numbers in `unify` choose among the kinds that there are by then.
-pub type Step = add(Batch) | merge | unify(u8, u8)
+type Step = add(Batch) | merge | unify(u8, u8)
 
-pub type Steps = List<Step> where it.size <= 8
+type Steps = List<Step> where it.size <= 8
 
 // The store in s has to be empty, and to have this share and rule.
-pub fn check_steps(steps: [Step], share: Int, rule: Rule, choice: u8) {
+fn check_steps(steps: [Step], share: Int, rule: Rule, choice: u8) {
   var lines = List<Line>()
   for step in steps {
     match step {
@@ -254,4 +258,44 @@ fn check_searches(lines: [Line], choice: u8) {
     part = sample[Int(choice) % sample.size..].first_bytes(size)
     expect found(lines, "'{part}'") == numbers_where(lines, line => line.spelled().contains(part))
   }
+}
+
+pub fn with_modeled_store(share: Share, segment_bytes: u8, rule: Rule, scene: fn()) {
+  with_store("--share {share} --segment-bytes {Int(segment_bytes) + 1} {rule.settings}", () => {
+    if rule is :older | :undated {
+      var older = Manifest {
+        catalog: catalog.Catalog(share),
+        segment_bytes: Int(segment_bytes) + 1,
+      }
+
+      if rule is :undated { older.slot_rule.takes_hex = true }
+      write_file("s/manifest", older.encode())
+    }
+
+    scene()
+  })
+}
+
+test "any adds and merges keep the spec's rules" (
+  steps: Steps,
+  share: Share,
+  segment_bytes: u8,
+  choice: u8,
+) with scenarios {
+  rule = each(Rule.all)
+  with_modeled_store(share, segment_bytes, rule, () => { check_steps(steps, share, rule, choice) })
+}
+
+test "a chain of unifies changes just the named kinds, and keeps the spec's rules" (
+  lines: [Line; 6],
+  picks: [(u8, u8); 3],
+  share: Share,
+  segment_bytes: u8,
+) with scenarios {
+  // Similar lines get kinds of their own if they're added one at a time.
+  adds: List<Step> = lines.map(line => :add([line]))
+  unifies: List<Step> = picks.map(((first, second)) => :unify(first, second))
+  with_modeled_store(share, segment_bytes, :plain, () => {
+    check_steps(adds + unifies, share, :plain, 3)
+  })
 }

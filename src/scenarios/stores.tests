@@ -50,6 +50,33 @@ pub fn with_rewording(scene: fn()) {
   })
 }
 
+const upgrade = """
+  RU-01 handover of ue=7 to cell=1 completed
+  RU-01 handover of ue=8 to cell=2 failed
+  RU-02 sleep mode entered for 30 s
+  RU-02 handover of ue=9 to cell=1 completed
+  RU-01 calibration of branch 2 passed in 40 ms
+  RU-02 handover of ue=10 to cell=2 completed
+  RU-02 handover of ue=11 to cell=02 failed
+  RU-01 calibration of branch 3 failed in 95 ms
+  RU-02 handover of ue=12 to cell=2 failed
+  RU-01 handover of ue=13 to cell=1 completed
+  RU-01 watchdog  reset 2
+  RU-01 calibration of branch 2 passed in 41 ms
+  RU-02 watchdog reset 3
+  RU-01 handover of ue=14 to cell=2 failed
+
+  """
+
+// The first two segments have three lines each, and the mark comes after them.
+pub fn with_upgrade(scene: fn()) {
+  with_store("--segment-bytes 140", () => {
+    expect output("add s", upgrade) == "added 14 lines from line 1, with 5 new kinds\n"
+    expect output("mark s v2 --line 7") == "marked v2 before line 7\n"
+    scene()
+  })
+}
+
 pub fn saved_file(path: Str) -> List<u8> {
   read_file_bytes(path) else panic("the store has this file")
 }

@@ -2,11 +2,13 @@
 // reading of the rules. That knows nothing of kinds, merges, shares or segments, except for which
 // lines were lost.
 import server/scenarios { run_command, write_file }
+import ../wording { Share }
 import ./commands { output }
-import ./model { Rule, Token }
+import ./model { Rule, Token, with_modeled_store }
+import ./stores { with_store }
 
 // With two words that vary, the same messages keep coming.
-pub data Line { first: Token, second: Token, is_long: Bool, gap: model.Gap }
+data Line { first: Token, second: Token, is_long: Bool, gap: model.Gap }
 
 fn Line.as_modeled(self) -> model.Line {
   model.Line { tokens: [:cell, @first, @second, :up], is_short: not @is_long, gap: @gap }
@@ -15,25 +17,14 @@ fn Line.as_modeled(self) -> model.Line {
 type Batch = List<Line> where 1 <= it.size <= 6
 
 // One add. If it's lost, so is its one segment.
-pub data Part { lines: Batch, is_lost: Bool }
+data Part { lines: Batch, is_lost: Bool }
 
-pub type Parts = List<Part> where 1 <= it.size <= 5
+type Parts = List<Part> where 1 <= it.size <= 5
 
 // Each number chooses a line for a mark.
-pub data Question { mark: u8, after: u8?, before: u8?, value: Token? }
+data Question { mark: u8, after: u8?, before: u8?, value: Token? }
 
 data Stored { number: Int, line: model.Line, part: Int, is_lost: Bool }
-
-// The store in s has to be empty, and to have this rule.
-pub fn check_intact(parts: Parts, rule: Rule, question: Question, merges: Bool) {
-  lines = add(parts.map(part => Part { ..part, is_lost: false }), merges)
-  check(lines, rule, question)
-}
-
-// Its segments also have to be large enough for any part.
-pub fn check_damaged(parts: Parts, question: Question) {
-  check(add(parts, merges: false), :plain, question)
-}
 
 fn add(parts: [Part], merges: Bool) -> List<Stored> {
   var stored = List<Stored>()
@@ -139,4 +130,25 @@ fn ratio_text(above: Int, below: Int) -> Text {
   thousandths = 1000 * above / below
   rounded = thousandths / 10 + Int(thousandths % 10 >= 5)
   "x{rounded / 100}.{rounded / 10 % 10}{rounded % 10}"
+}
+
+test "a comparison goes by the lines alone, whatever the merges, share and segment size" (
+  parts: Parts,
+  question: Question,
+  merges: Bool,
+  share: Share,
+  segment_bytes: u8,
+) with scenarios {
+  rule = each(model.Rule.all)
+  with_modeled_store(share, segment_bytes, rule, () => {
+    lines = add(parts.map(part => Part { ..part, is_lost: false }), merges)
+    check(lines, rule, question)
+  })
+}
+
+test "a comparison leaves out and reports just the damage that it meets" (
+  parts: Parts,
+  question: Question,
+) with scenarios {
+  with_store("", () => check(add(parts, merges: false), :plain, question))
 }
