@@ -2,8 +2,9 @@
 // other segments' lines.
 import server/scenarios { main_host, read_file_bytes, run_command, write_file }
 import ./commands { output }
+import ./stores { with_store }
 
-pub type Harm = missing | cut_short | changed | unreadable
+type Harm = missing | cut_short | changed | unreadable
 
 fn Harm.happen(self, path: Str) {
   saved = read_file_bytes(path) else panic("the store has this file")
@@ -20,17 +21,17 @@ type Message = fan | beam
 type Messages = List<Message> where 1 <= it.size <= 3
 
 // One add, which makes one segment.
-pub data Part { messages: Messages, harm: Harm? }
+data Part { messages: Messages, harm: Harm? }
 
 // There may be more than are read at once.
-pub type Parts = List<Part> where it.size <= 10
+type Parts = List<Part> where it.size <= 10
 
 data Line { number: Int, message: Message, is_lost: Bool }
 
 fn Line.text(self) -> Text { "{@message.name} {@number}\n" }
 
 // The store in s has to be empty.
-pub fn check_reading(parts: Parts, ends_mid_line: Bool) {
+fn check_reading(parts: Parts, ends_mid_line: Bool) {
   var lines = List<Line>(), complaints = List<Text>()
   for index, part in parts {
     first = lines.size + 1
@@ -86,4 +87,9 @@ fn answer(arguments: Str, complaints: [Text]) -> Text {
   expect logged.size == complaints.size
   for index, complaint in complaints { expect logged[index].contains(complaint) }
   result.stdout
+}
+
+test "damage costs only the lines of the damaged segments" (parts: Parts, ends_mid_line: Bool)
+    with scenarios {
+  with_store("", () => check_reading(parts, ends_mid_line))
 }
