@@ -5,70 +5,16 @@ import tasks
 import server/scenarios {
   check_all_or_nothing, check_concurrent, main_host, run_command, start_command, write_file,
 }
-import ./scenarios/commands { counts, numbers_found, output, refusal, start_and_pause }
-import ./scenarios/older_store
+import ./scenarios/commands { counts, output, refusal, start_and_pause }
 import ./scenarios/operations { Operation }
-import ./scenarios/rotation { Rotation }
 import ./scenarios/stores {
-  after_rewording, morning, saved_file, segment_files, store_files, with_morning, with_rewording,
-  with_store,
+  after_rewording, morning, saved_file, segment_files, with_morning, with_rewording, with_store,
 }
 import ./scenarios/waiting_writers
 
 // Runs a test on a machine that has the program and these files.
 pub fn with_machine(files: [(Str, [u8])], scene: fn()) {
   scenarios.run(main, autostart: false, files: files, scene)
-}
-
-test "a store that an earlier build saved can be read and added to" with scenarios {
-  with_machine([], () => {
-    older_store.install()
-    older_store.check_reading()
-    older_store.check_adding_again()
-  })
-}
-
-test "a kind that an earlier build saved can be unified" with scenarios {
-  with_machine([], () => {
-    older_store.install()
-    _ = output("add s", "terms X2AP eth0 A3 face e7 -9 +2 5ms RU-0042\n")
-    before = output("cat s")
-    expect run_command("unify s 5 6") == refusal("kind 6 has already been unified into another")
-    expect output("unify s 8 3") == "unified kind 8 into kind 3\n"
-    expect counts("kinds s") == [(4, 12), (1, 3), (3, 3), (2, 2), (5, 2), (7, 1)]
-    expect output("cat s") == before
-  })
-}
-
-test "an older store goes on taking hex words as fixed, and a copy of it doesn't" with scenarios {
-  with_machine([], () => {
-    older_store.install()
-    for change in ["add s", "mark s v3", "merge s"] { _ = output(change, "rx ff 00\n") }
-    _ = output("add s", "rx ff 01\n")
-    expect counts("kinds s --new-after v3") == []
-    expect output("kinds s 'rx '").ends_with("  rx ff <1>\n")
-    expect output("compare s v3 'rx '").ends_with("  rx ff <*>\n")
-
-    _ = output("init t")
-    _ = output("add t", output("cat s"))
-    expect output("kinds t 'rx '").ends_with("  rx <1> <2>\n")
-  })
-}
-
-test "a store from before months were slots goes on taking them as fixed" with scenarios {
-  with_machine([], () => {
-    older_store.install_undated()
-    _ = output("mark s v2")
-    _ = output("add s", "Jan 31 23:59:02 fan 7 00 ok\nFeb  1 00:00:01 fan NA ff ok\n")
-    expect numbers_found("--new-after v2") == "3"
-    expect output("compare s v2") == """
-      lines: 1 -> 2
-      before  after  change  wording
-           0      1     new  Feb  <*> <*>:<*>:<*> fan <*> <*> ok
-           1      1   x0.50  Jan <*> <*>:<*>:<*> fan <*> <*> ok
-
-      """
-  })
 }
 
 const state: List<Text> = ["cat s", "kinds s", "info s"]
@@ -176,110 +122,6 @@ test "a mark that waits goes where it was given, or is refused" with scenarios {
     expect other.wait_for_exit(1m) == 0
     marks = output("info s").lines().filter(line => line.starts_with("mark v2"))
     expect marks.join("") == if is_refused { "" } else { "mark v2: before line 5" }
-  })
-}
-
-test "an add finishes on its own store, and leaves alone the one that replaced it" with scenarios {
-  with_store("", () => {
-    (way, earlier) = (each(Rotation.all), each("", "boot 1\n"))
-    way.prepare()
-    _ = output("add s", earlier)
-    adding = start_and_pause("add s")
-    way.happen()
-    _ = output("add s", "fan stopped 1\n")
-    _ = output("mark s v2")
-    _ = output("add s", "fan stopped 2\n")
-    adding.type_text("slow feed 1\n")
-    adding.close_input()
-
-    expect adding.wait_for_exit(1m) == 0
-    expect output("cat s") == "fan stopped 1\nfan stopped 2\n"
-    expect output("info s").ends_with("mark v2: before line 2\n")
-    expect output("cat old") == "{earlier}slow feed 1\n"
-  })
-}
-
-test "whenever a store is rotated, each command finishes on the one that it started with"
-    with scenarios {
-  (command, operands) = each(
-    ("add", "morning"),
-    ("mark", "v2"),
-    ("merge", ""),
-    ("unify", "1 2"),
-    ("cat", ""),
-    ("search", "fan"),
-    ("kinds", ""),
-    ("values", "1 --kind 1"),
-    ("compare", "v1"),
-    ("info", ""),
-  )
-
-  way = each(Rotation.all)
-  var operation = 1, was_rotated = true
-  while was_rotated {
-    with_store("", () => {
-      was_rotated = rotation.check_during(command, operands, way, operation)
-    })
-
-    operation += 1
-  }
-}
-
-test "if a store's files are moved out of its folder, its writers fail and change nothing"
-    with scenarios {
-  with_morning(() => {
-    adding = start_and_pause("add s")
-    waiting = start_and_pause(each("add s morning", "mark s v2", "merge s"))
-    for other in ["old", "new"] { _ = output("init {other}") }
-    rotation.move_files("s", "old")
-    _ = output("add old", "fan 1\n")
-    _ = output("add new", "fan 2\n")
-    rotation.move_files("new", "s")
-    before = store_files()
-    adding.type_text(each("", "slow feed 1\n"))
-    adding.close_input()
-
-    expect adding.wait_for_exit(1m) == 1 and waiting.wait_for_exit(1m) == 1
-    expect waiting.stderr() == "radiolog: the store's files were moved out of s, or removed\n"
-    expect store_files() == before and output("cat old") == morning + "fan 1\n"
-  })
-}
-
-test "a waiting add stores the file that it was given, and not its successor" with scenarios {
-  with_store("", () => {
-    slow = start_and_pause("add s")
-    adding = start_and_pause("add s morning")
-    rotation.rename("morning", "morning.1")
-    write_file("morning", "log opened\n")
-    slow.close_input()
-    expect adding.wait_for_exit(1m) == 0
-    expect output("cat s") == morning
-  })
-}
-
-type LogEvent = renamed | removed | replaced | linked_elsewhere
-
-fn LogEvent.happen(self) {
-  write_file("other", "log opened\n")
-  match self {
-    :renamed => rotation.rename("log", "log.1")
-    :removed => rotation.remove("log")
-    :replaced => rotation.rename("other", "log")
-    :linked_elsewhere => rotation.point_link("log", "other")
-  }
-}
-
-test "a waiting add stores all of its file, whatever becomes of the name" with scenarios {
-  with_store("", () => {
-    (is_link, more) = (each(false, true), each("", "fan 1\n"))
-    if is_link { rotation.point_link("log", "morning") } else { rotation.rename("morning", "log") }
-    slow = start_and_pause("add s")
-    adding = start_and_pause("add s log")
-    main_host().run_function(() => io.append_lines("log", more) catch e { panic("{e}") })
-    each(LogEvent.all).happen()
-    slow.close_input()
-    expect adding.wait_for_exit(1m) == 0
-    expect output("cat s") == morning + more
   })
 }
 

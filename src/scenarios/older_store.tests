@@ -1,15 +1,16 @@
 // Checks that a store which an earlier build saved still means what it did. That build added the
 // first 20 lines of samples/lines.txt, marked v2, added the rest and merged. If these checks fail,
 // people's stores would be misread, so don't mend them by saving samples/store again.
-import server/scenarios { write_file }
-import ./commands { counts, output }
+import server/scenarios { run_command, write_file }
+import ../main { with_machine }
+import ./commands { counts, numbers_found, output, refusal }
 
 const added: [u8] = embed "samples/lines.txt"
 const manifest: [u8] = embed "samples/store/manifest"
 const segments = embed "samples/store/segments/"
 
 // Puts the store in s.
-pub fn install() {
+fn install() {
   write_file("s/manifest", manifest)
   for (name, contents) in segments { write_file("s/segments/{name}", contents) }
 }
@@ -19,12 +20,12 @@ const undated_segment: [u8] = embed "samples/undated_store/segments/1.segment"
 
 // Puts in s a store from a later build, which had hex words but not months as slots. It has the
 // slot word NA, and the line "Jan 31 23:59:01 fan NA ff ok".
-pub fn install_undated() {
+fn install_undated() {
   write_file("s/manifest", undated_manifest)
   write_file("s/segments/1.segment", undated_segment)
 }
 
-pub fn check_reading() {
+fn check_reading() {
   expect output("cat s").bytes == added
   expect counts("kinds s") == [(4, 12), (1, 3), (2, 2), (3, 2), (5, 2), (7, 1)]
   expect output("search s --new-after v2") == "beam 03 lost\n"
@@ -41,11 +42,62 @@ pub fn check_reading() {
 }
 
 // Each line has to be cut and worded as it was then, or it would get a new kind.
-pub fn check_adding_again() {
+fn check_adding_again() {
   _ = output("mark s v3")
   expect output("add s", added) == "added 22 lines from line 23, with 0 new kinds\n"
   expect output("merge s").starts_with("kinds: 6 -> 6\n")
   expect counts("kinds s") == [(4, 24), (1, 6), (2, 4), (3, 4), (5, 4), (7, 2)]
   expect counts("kinds s --new-after v3") == []
   expect output("cat s").bytes == concat([added, "\n", added])
+}
+
+test "a store that an earlier build saved can be read and added to" with scenarios {
+  with_machine([], () => {
+    install()
+    check_reading()
+    check_adding_again()
+  })
+}
+
+test "a kind that an earlier build saved can be unified" with scenarios {
+  with_machine([], () => {
+    install()
+    _ = output("add s", "terms X2AP eth0 A3 face e7 -9 +2 5ms RU-0042\n")
+    before = output("cat s")
+    expect run_command("unify s 5 6") == refusal("kind 6 has already been unified into another")
+    expect output("unify s 8 3") == "unified kind 8 into kind 3\n"
+    expect counts("kinds s") == [(4, 12), (1, 3), (3, 3), (2, 2), (5, 2), (7, 1)]
+    expect output("cat s") == before
+  })
+}
+
+test "an older store goes on taking hex words as fixed, and a copy of it doesn't" with scenarios {
+  with_machine([], () => {
+    install()
+    for change in ["add s", "mark s v3", "merge s"] { _ = output(change, "rx ff 00\n") }
+    _ = output("add s", "rx ff 01\n")
+    expect counts("kinds s --new-after v3") == []
+    expect output("kinds s 'rx '").ends_with("  rx ff <1>\n")
+    expect output("compare s v3 'rx '").ends_with("  rx ff <*>\n")
+
+    _ = output("init t")
+    _ = output("add t", output("cat s"))
+    expect output("kinds t 'rx '").ends_with("  rx <1> <2>\n")
+  })
+}
+
+test "a store from before months were slots goes on taking them as fixed" with scenarios {
+  with_machine([], () => {
+    install_undated()
+    _ = output("mark s v2")
+    _ = output("add s", "Jan 31 23:59:02 fan 7 00 ok\nFeb  1 00:00:01 fan NA ff ok\n")
+    expect numbers_found("--new-after v2") == "3"
+    expect output("compare s v2") == """
+      lines: 1 -> 2
+      before  after  change  wording
+           0      1     new  Feb  <*> <*>:<*>:<*> fan <*> <*> ok
+           1      1   x0.50  Jan <*> <*>:<*>:<*> fan <*> <*> ok
+
+      """
+  })
 }

@@ -2,30 +2,27 @@
 import file_details
 import io
 import sim
-import server/scenarios { main_host, run_command }
-import ./commands { output, state_of }
+import server/scenarios { main_host, run_command, write_file }
+import ./commands { output, start_and_pause, state_of }
+import ./stores { morning, store_files, with_morning, with_store }
 
-pub fn rename(from: Path, to: Path) {
+fn rename(from: Path, to: Path) {
   main_host().run_function(() => io.rename(from, to) catch e { panic("{e}") })
 }
 
-pub fn remove(path: Path) {
+fn remove(path: Path) {
   main_host().run_function(() => io.remove(path) catch e { panic("{e}") })
 }
 
-pub fn point_link(at: Path, target: Path) {
+fn point_link(at: Path, target: Path) {
   main_host().run_function(() => file_details.make_symlink(target, "link") catch e { panic("{e}") })
   rename("link", at)
 }
 
-pub fn move_files(from: Path, to: Path) {
-  for name in ["manifest", "segments"] { rename("{from}/{name}", "{to}/{name}") }
-}
-
-pub type Rotation = move_folder | point_link
+type Rotation = move_folder | point_link
 
 // Gets the store in s ready to be replaced by an empty one, which this makes in new.
-pub fn Rotation.prepare(self) {
+fn Rotation.prepare(self) {
   _ = output("init new")
   if self is :point_link {
     rename("s", "old")
@@ -34,7 +31,7 @@ pub fn Rotation.prepare(self) {
 }
 
 // Leaves the store that was s in old, and the new one in s.
-pub fn Rotation.happen(self) {
+fn Rotation.happen(self) {
   match self {
     :move_folder => {
       rename("s", "old")
@@ -42,6 +39,26 @@ pub fn Rotation.happen(self) {
     }
     :point_link => point_link("s", "new")
   }
+}
+
+test "an add finishes on its own store, and leaves alone the one that replaced it" with scenarios {
+  with_store("", () => {
+    (way, earlier) = (each(Rotation.all), each("", "boot 1\n"))
+    way.prepare()
+    _ = output("add s", earlier)
+    adding = start_and_pause("add s")
+    way.happen()
+    _ = output("add s", "fan stopped 1\n")
+    _ = output("mark s v2")
+    _ = output("add s", "fan stopped 2\n")
+    adding.type_text("slow feed 1\n")
+    adding.close_input()
+
+    expect adding.wait_for_exit(1m) == 0
+    expect output("cat s") == "fan stopped 1\nfan stopped 2\n"
+    expect output("info s").ends_with("mark v2: before line 2\n")
+    expect output("cat old") == "{earlier}slow feed 1\n"
+  })
 }
 
 // Gives an empty store something for every command to do. Each word makes a different store.
@@ -54,7 +71,7 @@ fn fill(store: Str, word: Str) {
 // Rotates s just before the command's file operation with this number. The command has to do to one
 // store just what it does to an undisturbed twin, and leave the other alone. Returns false if it
 // ended before that operation.
-pub fn check_during(command: Str, operands: Str, way: Rotation, operation: Int) -> Bool {
+fn check_during(command: Str, operands: Str, way: Rotation, operation: Int) -> Bool {
   way.prepare()
   fill("s", "east")
   fill("new", "north")
@@ -77,4 +94,92 @@ pub fn check_during(command: Str, operands: Str, way: Rotation, operation: Int) 
   (own, other) = if has_started { ("old", "s") } else { ("s", "old") }
   expect state_of(own) == state_of("twin") and state_of(other) == untouched
   true
+}
+
+test "whenever a store is rotated, each command finishes on the one that it started with"
+    with scenarios {
+  (command, operands) = each(
+    ("add", "morning"),
+    ("mark", "v2"),
+    ("merge", ""),
+    ("unify", "1 2"),
+    ("cat", ""),
+    ("search", "fan"),
+    ("kinds", ""),
+    ("values", "1 --kind 1"),
+    ("compare", "v1"),
+    ("info", ""),
+  )
+
+  way = each(Rotation.all)
+  var operation = 1, was_rotated = true
+  while was_rotated {
+    with_store("", () => {
+      was_rotated = check_during(command, operands, way, operation)
+    })
+
+    operation += 1
+  }
+}
+
+fn move_files(from: Path, to: Path) {
+  for name in ["manifest", "segments"] { rename("{from}/{name}", "{to}/{name}") }
+}
+
+test "if a store's files are moved out of its folder, its writers fail and change nothing"
+    with scenarios {
+  with_morning(() => {
+    adding = start_and_pause("add s")
+    waiting = start_and_pause(each("add s morning", "mark s v2", "merge s"))
+    for other in ["old", "new"] { _ = output("init {other}") }
+    move_files("s", "old")
+    _ = output("add old", "fan 1\n")
+    _ = output("add new", "fan 2\n")
+    move_files("new", "s")
+    before = store_files()
+    adding.type_text(each("", "slow feed 1\n"))
+    adding.close_input()
+
+    expect adding.wait_for_exit(1m) == 1 and waiting.wait_for_exit(1m) == 1
+    expect waiting.stderr() == "radiolog: the store's files were moved out of s, or removed\n"
+    expect store_files() == before and output("cat old") == morning + "fan 1\n"
+  })
+}
+
+test "a waiting add stores the file that it was given, and not its successor" with scenarios {
+  with_store("", () => {
+    slow = start_and_pause("add s")
+    adding = start_and_pause("add s morning")
+    rename("morning", "morning.1")
+    write_file("morning", "log opened\n")
+    slow.close_input()
+    expect adding.wait_for_exit(1m) == 0
+    expect output("cat s") == morning
+  })
+}
+
+type LogEvent = renamed | removed | replaced | linked_elsewhere
+
+fn LogEvent.happen(self) {
+  write_file("other", "log opened\n")
+  match self {
+    :renamed => rename("log", "log.1")
+    :removed => remove("log")
+    :replaced => rename("other", "log")
+    :linked_elsewhere => point_link("log", "other")
+  }
+}
+
+test "a waiting add stores all of its file, whatever becomes of the name" with scenarios {
+  with_store("", () => {
+    (is_link, more) = (each(false, true), each("", "fan 1\n"))
+    if is_link { point_link("log", "morning") } else { rename("morning", "log") }
+    slow = start_and_pause("add s")
+    adding = start_and_pause("add s log")
+    main_host().run_function(() => io.append_lines("log", more) catch e { panic("{e}") })
+    each(LogEvent.all).happen()
+    slow.close_input()
+    expect adding.wait_for_exit(1m) == 0
+    expect output("cat s") == morning + more
+  })
 }
