@@ -16,9 +16,12 @@ pub fn start_and_pause(arguments: Str) -> HostProcess {
   process
 }
 
-pub fn state_of(store: Str) -> List<Text> {
-  ["cat", "kinds", "info"].map(report => output("{report} {store}"))
+// The commands that, between them, print all that a store holds.
+pub fn state_commands(store: Str) -> List<Text> {
+  ["cat", "kinds", "info"].map(report => "{report} {store}")
 }
+
+pub fn state_of(store: Str) -> List<Text> { state_commands(store).map(command => output(command)) }
 
 pub fn refusal(message: Str) -> CommandResult {
   CommandResult { exit_code: 1, stderr: "radiolog: {message}\n" }
