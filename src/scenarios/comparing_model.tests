@@ -1,9 +1,10 @@
 // Compares a store's two sides with the real main, and checks the whole answer against a slow
 // reading of the rules. That knows nothing of kinds, merges, shares or segments, except for which
 // lines were lost.
-import server/scenarios { run_command, write_file }
+import server/scenarios { run_command }
 import ../wording { Share }
 import ./commands { output }
+import ./harm { damage, junk }
 import ./model { Rule, Token, with_modeled_store }
 import ./stores { with_store }
 
@@ -58,7 +59,7 @@ fn check(lines: [Stored], rule: Rule, question: Question) {
   if question.before is not none { arguments.add(" --before end") }
   if question.value is some(value) { arguments.add(" --value {value.spelling}") }
   lost = lines.filter(stored => stored.is_lost)
-  for stored in lost { write_file("s/segments/{stored.part}.segment", "damaged") }
+  for stored in lost { damage("s/segments/{stored.part}.segment", junk) }
   answer = run_command(arguments)
 
   missed = lost.filter(stored => stored.number < mark or start <= stored.number < end)

@@ -1,16 +1,14 @@
 // What each command does when a store's files are damaged, missing or from another store.
 // damage_model.tests and comparing_model.tests damage generated stores.
-import server/scenarios { CommandResult, main_host, read_file_bytes, run_command, write_file }
+import server/scenarios { CommandResult, read_file_bytes, run_command, write_file }
 import ../store
 import ./commands { output, refusal }
+import ./harm { damage, junk }
 import ./operations { Operation }
 import ./stores {
-  morning, saved_file, segment_files, store_files, with_morning, with_rewording, with_store,
+  morning, remove, saved_file, segment_files, store_files, with_morning, with_rewording, with_store,
   with_upgrade,
 }
-
-// The size stays the same, so the damage only shows when the file is read.
-fn damage(path: Str) { write_file(path, saved_file(path).reversed()) }
 
 // What a report gives if the first of `with_morning`'s segments can't be read.
 fn without_first_segment(report: Str, reason: Str) -> CommandResult {
@@ -28,13 +26,10 @@ fn without_first_segment(report: Str, reason: Str) -> CommandResult {
   CommandResult { ..refusal("left out lines 1 to 2: {reason}"), stdout }
 }
 
-test "a changed or truncated file is reported" (position: u16, flipped: u8) with scenarios {
+test "a changed or truncated file is reported" (position: u16, bits: u8) with scenarios {
   with_morning(() => {
     path = each("s/manifest", "s/segments/1.segment")
-    var saved = saved_file(path)
-    at = Int(position) % saved.size
-    if flipped == 0 { saved.truncate(at) } else { saved[at] ^= flipped }
-    write_file(path, saved)
+    damage(path, if bits == 0 { :cut_at(position) } else { :flipped(position, bits) })
     report = each("cat s", "search s fan", "kinds s")
     reason = "\"{path}\" is damaged"
     expect run_command(report)
@@ -44,7 +39,7 @@ test "a changed or truncated file is reported" (position: u16, flipped: u8) with
 
 test "a segment in another's place is reported" with scenarios {
   with_morning(() => {
-    write_file("s/segments/1.segment", saved_file("s/segments/2.segment"))
+    damage("s/segments/1.segment", :replaced_by(saved_file("s/segments/2.segment")))
     expect run_command("cat s")
       == without_first_segment("cat s", "\"s/segments/1.segment\" is damaged")
   })
@@ -52,7 +47,7 @@ test "a segment in another's place is reported" with scenarios {
 
 test "a missing segment is reported" with scenarios {
   with_morning(() => {
-    main_host().edit_disk(disk => { _ = disk.files.swap_remove("s/segments/1.segment") })
+    damage("s/segments/1.segment", :missing)
     reason = "\"s/segments/1.segment\": no such file or folder"
     report = each("cat s", "search s fan", "kinds s")
     expect run_command(report) == without_first_segment(report, reason)
@@ -63,7 +58,7 @@ test "a missing segment is reported" with scenarios {
 test "the segments around a missing one can still be read" with scenarios {
   with_store("", () => {
     for text in ["fan 1\n", "fan 2\nbeam lost\n", "beam lost\nfan 3"] { _ = output("add s", text) }
-    main_host().edit_disk(disk => { _ = disk.files.swap_remove("s/segments/2.segment") })
+    damage("s/segments/2.segment", :missing)
     (arguments, printed) = each(
       ("cat s", "fan 1\nbeam lost\nfan 3"),
       ("search s -n fan", "1:fan 1\n5:fan 3\n"),
@@ -79,10 +74,8 @@ test "the segments around a missing one can still be read" with scenarios {
 
 test "if the whole folder of segments is gone, each of them is named" with scenarios {
   with_morning(() => {
-    main_host().edit_disk(disk => {
-      disk.files.retain((path, _) => not path.starts_with("s/segments/"))
-      _ = disk.folders.swap_remove("s/segments")
-    })
+    for number in segment_files() { damage("s/segments/{number}.segment", :missing) }
+    remove("s/segments")
 
     answer = run_command("cat s")
     expect answer.stdout == "" and answer.exit_code == 1
@@ -100,7 +93,7 @@ test "damage is ignored just if its segment has no line within the limits" with 
     (start, end) = (each(1..=7), each(1..=7))
     _ = output("mark s start --line {start}")
     _ = output("mark s end --line {end}")
-    damage("s/segments/2.segment")
+    damage("s/segments/2.segment", :reversed)
 
     within = [1, 2, 3, 4, 5, 6].filter(number => start <= number < end)
     kept = within.filter(number => number is not 3 | 4)
@@ -150,7 +143,7 @@ test "a store of dumps and placeholders is listed and searched, even after damag
     expect output("search s -n --kind 1 --slot 3=be")
       == "1:rx pdu 0a ff be 17\n9:rx pdu de ad be ef\n"
 
-    write_file("s/segments/3.segment", "damaged")
+    damage("s/segments/3.segment", junk)
     partial = refusal("left out lines 3 to 3: \"s/segments/3.segment\" is damaged")
     expect run_command("search s -n --value NA")
       == CommandResult { ..partial, stdout: "4:counters NA 3 NA 9\n" }
@@ -161,7 +154,7 @@ test "a store of dumps and placeholders is listed and searched, even after damag
 
 test "with damage before the mark, a comparison calls nothing new" with scenarios {
   with_upgrade(() => {
-    write_file("s/segments/2.segment", "damaged")
+    damage("s/segments/2.segment", junk)
     expect output("search s -n --after v2 calibration") == """
       8:RU-01 calibration of branch 3 failed in 95 ms
       12:RU-01 calibration of branch 2 passed in 41 ms
@@ -191,7 +184,7 @@ test "a message from before --after isn't new, and damage there is reported" wit
     arguments = "compare s v2 --after v1 handover failed"
     expect output(arguments) == "{top}     0      3   again  {wording}"
 
-    damage("s/segments/1.segment")
+    damage("s/segments/1.segment", :reversed)
     partial = refusal("left out lines 1 to 3: \"s/segments/1.segment\" is damaged")
     expect run_command(arguments)
       == CommandResult { ..partial, stdout: "{top}     0      3       ?  {wording}" }
@@ -201,7 +194,7 @@ test "a message from before --after isn't new, and damage there is reported" wit
 test "a merge that meets a damaged segment changes nothing" with scenarios {
   with_morning(() => {
     before = output("info s")
-    damage("s/segments/2.segment")
+    damage("s/segments/2.segment", :reversed)
     expect run_command("merge s") == refusal("\"s/segments/2.segment\" is damaged")
     expect output("info s") == before and segment_files() == [1, 2]
   })
@@ -217,7 +210,7 @@ test "a merge that fails leaves no segments behind, and other people's files are
     _ = output("add s", "long enough\n".repeat(2 * store.segments_at_once()))
     for line in ["c", "d"] { _ = output("add s", "{line}\n") }
     last = 2 * store.segments_at_once() + 4
-    damage("s/segments/{last}.segment")
+    damage("s/segments/{last}.segment", :reversed)
     expect run_command("merge s") == refusal("\"s/segments/{last}.segment\" is damaged")
     expect read_file_bytes("s/segments/{last + 1}.segment") is none
     expect read_file_bytes("s/segments/notes.txt") == "mine".bytes
@@ -228,7 +221,7 @@ test "any damaged segment stops unify, even one that has neither kind" with scen
   with_rewording(() => {
     _ = output("add s", "fan on\n")
     path = "s/segments/{each(1..=3)}.segment"
-    damage(path)
+    damage(path, :reversed)
     before = store_files()
     expect run_command("unify s 1 3") == refusal("\"{path}\" is damaged")
     expect store_files() == before
@@ -241,7 +234,7 @@ test "a damaged manifest stops every command, and nothing is written over" with 
 
     // Four zeros are the right checksum for nothing at all.
     damaged = copy saved[..each(0, saved.size - 1)] + List.filled(each(0, 4), u8(0))
-    write_file("s/manifest", damaged)
+    damage("s/manifest", :replaced_by(damaged))
     expect run_command(each(Operation.all).arguments) == refusal("\"s/manifest\" is damaged")
     expect read_file_bytes("s/manifest") == damaged
 
@@ -250,46 +243,39 @@ test "a damaged manifest stops every command, and nothing is written over" with 
   })
 }
 
+// Merges s, and returns the manifest that it had until then.
+fn stale_manifest() -> List<u8> {
+  stale = saved_file("s/manifest")
+  _ = output("merge s")
+  stale
+}
+
+fn foreign_manifest() -> List<u8> {
+  _ = output("init t")
+  _ = output("add t", "another store's line 1\n")
+  saved_file("t/manifest")
+}
+
 test "a manifest from before a merge doesn't get the merged segment removed" with scenarios {
   with_morning(() => {
-    stale = saved_file("s/manifest")
-    _ = output("merge s")
-    write_file("s/manifest", stale)
+    damage("s/manifest", :replaced_by(stale_manifest()))
     marked = run_command("mark s v2")
     expect segment_files() == [1, 3]
     expect marked == refusal("\"s/segments/2.segment\": no such file or folder")
   })
 }
 
-type Mishap = segment_lost | segment_cut_short | stale_manifest | foreign_manifest
-
-// Leaves s with a manifest that doesn't go with its segments.
-fn Mishap.happen(self) {
-  match self {
-    :segment_lost => {
-      path = "s/segments/{each(1, 2)}.segment"
-      main_host().edit_disk(disk => { _ = disk.files.swap_remove(path) })
-    }
-    :segment_cut_short => {
-      path = "s/segments/{each(1, 2)}.segment"
-      write_file(path, saved_file(path)[..10])
-    }
-    :stale_manifest => {
-      stale = saved_file("s/manifest")
-      _ = output("merge s")
-      write_file("s/manifest", stale)
-    }
-    :foreign_manifest => {
-      _ = output("init t")
-      _ = output("add t", "another store's line 1\n")
-      write_file("s/manifest", saved_file("t/manifest"))
-    }
-  }
-}
+// The file that doesn't go with the rest of its store.
+type Misfit = segment | stale_manifest | foreign_manifest
 
 test "if the manifest and the segments disagree, commands fail and touch nothing" with scenarios {
   with_morning(() => {
-    each(Mishap.all).happen()
+    match each(Misfit.all) {
+      :segment => damage("s/segments/{each(1, 2)}.segment", each(:missing, :cut_at(10)))
+      :stale_manifest => damage("s/manifest", :replaced_by(stale_manifest()))
+      :foreign_manifest => damage("s/manifest", :replaced_by(foreign_manifest()))
+    }
+
     before = store_files()
     operation = each(Operation.all)
     failed = run_command(operation.arguments)

@@ -1,20 +1,9 @@
 // Damages any of a store's segments, and checks what can still be read against a plain list of the
 // other segments' lines.
-import server/scenarios { main_host, read_file_bytes, run_command, write_file }
+import server/scenarios { run_command }
 import ./commands { output }
+import ./harm { Harm, damage }
 import ./stores { with_store }
-
-type Harm = missing | cut_short | changed | unreadable
-
-fn Harm.happen(self, path: Str) {
-  saved = read_file_bytes(path) else panic("the store has this file")
-  match self {
-    :missing => main_host().edit_disk(disk => { _ = disk.files.swap_remove(path) })
-    :cut_short => write_file(path, saved[..saved.size - 1])
-    :changed => write_file(path, saved.reversed())
-    :unreadable => main_host().edit_disk(disk => disk.denied.push(path))
-  }
-}
 
 type Message = fan | beam
 
@@ -47,7 +36,7 @@ fn check_reading(parts: Parts, ends_mid_line: Bool) {
   }
 
   for index, part in parts {
-    if part.harm is some(harm) { harm.happen("s/segments/{index + 1}.segment") }
+    if part.harm is some(harm) { damage("s/segments/{index + 1}.segment", harm) }
   }
 
   kept = lines.filter(line => not line.is_lost)

@@ -4,14 +4,10 @@ import io
 import sim
 import server/scenarios { main_host, run_command, write_file }
 import ./commands { output, start_and_pause, state_of }
-import ./stores { morning, store_files, with_morning, with_store }
+import ./stores { morning, remove, store_files, with_morning, with_store }
 
 fn rename(from: Path, to: Path) {
   main_host().run_function(() => io.rename(from, to) catch e { panic("{e}") })
-}
-
-fn remove(path: Path) {
-  main_host().run_function(() => io.remove(path) catch e { panic("{e}") })
 }
 
 fn point_link(at: Path, target: Path) {

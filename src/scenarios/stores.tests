@@ -1,5 +1,6 @@
 // The stores that most scenarios start from, and ways to look at their files.
-import server/scenarios { read_file_bytes }
+import io
+import server/scenarios { main_host, read_file_bytes }
 import ../main { with_machine }
 import ./commands { output }
 
@@ -87,4 +88,9 @@ pub fn segment_files() -> List<Int> {
 
 pub fn store_files() -> List<List<u8>> {
   segment_files().map(n => saved_file("s/segments/{n}.segment")) + [saved_file("s/manifest")]
+}
+
+// Removes a file or an empty folder.
+pub fn remove(path: Path) {
+  main_host().run_function(() => io.remove(path) catch e { panic("{e}") })
 }
