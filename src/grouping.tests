@@ -1,6 +1,4 @@
-import ./slots { SlotRule }
-
-fn wording_of(line: Str) -> Wording { Wording.of_line(line, SlotRule()) }
+import ./wording { wording_of }
 
 fn groups_of(lines: [Str], share: Share) -> List<Size> {
   var groups = Groups.new(share)

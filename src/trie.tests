@@ -1,7 +1,4 @@
-import ./slots { SlotRule }
-import ./wording { Wording }
-
-fn wording_of(line: Str) -> Wording { Wording.of_line(line, SlotRule()) }
+import ./wording { wording_of }
 
 fn Trie.proposed(self, line: Str) -> List<Size> {
   var found = List<Size>()

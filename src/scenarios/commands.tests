@@ -9,9 +9,10 @@ pub fn output(arguments: Str, input: [u8] = []) -> Text {
   result.stdout
 }
 
-// Starts a command, and lets it run until it has to wait.
-pub fn start_and_pause(arguments: Str) -> HostProcess {
+// Starts a command with the first of its input, and lets it run until it has to wait.
+pub fn start_and_pause(arguments: Str, typed: Str = "") -> HostProcess {
   process = start_command(arguments)
+  process.type_text(typed)
   expect tasks.sleep(1s) is :woke
   process
 }

@@ -31,9 +31,7 @@ test "of two inits at once, only one makes the store" with scenarios {
 
 test "a store can be read while an add waits for its input" with scenarios {
   with_morning(() => {
-    adding = start_command("add s")
-    adding.type_text(morning.repeat(20))
-    expect tasks.sleep(1s) is :woke
+    adding = start_and_pause("add s", morning.repeat(20))
     expect output("cat s") == morning
     adding.close_input()
     expect adding.wait_for_exit(1m) == 0
@@ -58,10 +56,8 @@ test "an add whose file can't be opened fails without waiting" with scenarios {
 
 test "a mark is refused if an add stored lines while it waited" with scenarios {
   with_morning(() => {
-    adding = start_command("add s")
-    expect tasks.sleep(1s) is :woke
-    marking = start_command("mark s v2")
-    expect tasks.sleep(1s) is :woke
+    adding = start_and_pause("add s")
+    marking = start_and_pause("mark s v2")
     adding.type_text("watchdog reset 2\n")
     adding.close_input()
     expect adding.wait_for_exit(1m) == 0
@@ -79,12 +75,9 @@ test "a mark that waits goes where it was given, or is refused" with scenarios {
   with_morning(() => {
     (before, after) = (each("", "fan 1\n"), each("", "watchdog reset 2\n"))
     (position, is_killed) = (each("", "--line 5"), each(false, true))
-    adding = start_command("add s")
-    adding.type_text(before)
-    expect tasks.sleep(1s) is :woke
+    adding = start_and_pause("add s", before)
     other = start_command(each("info s", "merge s", "mark s v1 --line 1"))
-    marking = start_command("mark s v2 {position}")
-    expect tasks.sleep(1s) is :woke
+    marking = start_and_pause("mark s v2 {position}")
     adding.type_text(after)
     if is_killed { adding.signal(:kill) } else { adding.close_input() }
 
