@@ -4,7 +4,7 @@ import server/scenarios { CommandResult, read_file_bytes, run_command, write_fil
 import ../store
 import ./commands { output, refusal }
 import ./harm { damage, junk }
-import ./operations { Operation }
+import ./operations { Operation, with_marked_morning }
 import ./stores {
   morning, remove, saved_file, segment_files, store_files, with_morning, with_rewording, with_store,
   with_upgrade,
@@ -229,13 +229,13 @@ test "any damaged segment stops unify, even one that has neither kind" with scen
 }
 
 test "a damaged manifest stops every command, and nothing is written over" with scenarios {
-  with_morning(() => {
+  with_marked_morning(() => {
     saved = saved_file("s/manifest")
 
     // Four zeros are the right checksum for nothing at all.
     damaged = copy saved[..each(0, saved.size - 1)] + List.filled(each(0, 4), u8(0))
     damage("s/manifest", :replaced_by(damaged))
-    expect run_command(each(Operation.all).arguments) == refusal("\"s/manifest\" is damaged")
+    expect run_command(each(Operation.all).arguments()) == refusal("\"s/manifest\" is damaged")
     expect read_file_bytes("s/manifest") == damaged
 
     write_file("s/manifest", saved)
@@ -253,6 +253,7 @@ fn stale_manifest() -> List<u8> {
 fn foreign_manifest() -> List<u8> {
   _ = output("init t")
   _ = output("add t", "another store's line 1\n")
+  _ = output("mark t v1")
   saved_file("t/manifest")
 }
 
@@ -269,7 +270,7 @@ test "a manifest from before a merge doesn't get the merged segment removed" wit
 type Misfit = segment | stale_manifest | foreign_manifest
 
 test "if the manifest and the segments disagree, commands fail and touch nothing" with scenarios {
-  with_morning(() => {
+  with_marked_morning(() => {
     match each(Misfit.all) {
       :segment => damage("s/segments/{each(1, 2)}.segment", each(:missing, :cut_at(10)))
       :stale_manifest => damage("s/manifest", :replaced_by(stale_manifest()))
@@ -278,10 +279,15 @@ test "if the manifest and the segments disagree, commands fail and touch nothing
 
     before = store_files()
     operation = each(Operation.all)
-    failed = run_command(operation.arguments)
-    start = if operation is :cat | :search | :values { "left out lines " } else { "\"s/segments/" }
-    expect failed.exit_code == 1 and failed.stderr.starts_with("radiolog: {start}")
-    expect failed.stderr.contains(": \"s/segments/")
+    answer = run_command(operation.arguments())
+    if operation.access is :reads_manifest {
+      expect answer.exit_code == 0
+    } else {
+      start = if operation.access is :reads_segments { "left out lines " } else { "\"s/segments/" }
+      expect answer.exit_code == 1 and answer.stderr.starts_with("radiolog: {start}")
+      expect answer.stderr.contains(": \"s/segments/")
+    }
+
     expect store_files() == before
   })
 }

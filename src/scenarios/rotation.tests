@@ -4,6 +4,7 @@ import io
 import sim
 import server/scenarios { main_host, run_command, write_file }
 import ./commands { output, start_and_pause, state_of }
+import ./operations { Operation }
 import ./stores { morning, remove, store_files, with_morning, with_store }
 
 fn rename(from: Path, to: Path) {
@@ -57,31 +58,31 @@ test "an add finishes on its own store, and leaves alone the one that replaced i
   })
 }
 
-// Gives an empty store something for every command to do. Each word makes a different store.
+// Gives an empty store what every operation needs. Each word makes a different store.
 fn fill(store: Str, word: Str) {
-  _ = output("add {store}", "fan {word.size} of unit {word} stopped\n")
+  _ = output("add {store}", "fan {word.size} of unit {word} stopped\nbeam lost\n")
   _ = output("mark {store} v1")
   _ = output("add {store}", "fan {word.size} of unit {word} started\n")
 }
 
-// Rotates s just before the command's file operation with this number. The command has to do to one
-// store just what it does to an undisturbed twin, and leave the other alone. Returns false if it
-// ended before that operation.
-fn check_during(command: Str, operands: Str, way: Rotation, operation: Int) -> Bool {
+// Rotates s just before a step of the command, where each use of a file is a step. The command has
+// to do to one store just what it does to an undisturbed twin, and leave the other alone. Returns
+// false if it ended before that step.
+fn check_during(operation: Operation, way: Rotation, step: Int) -> Bool {
   way.prepare()
   fill("s", "east")
   fill("new", "north")
   _ = output("init twin")
 
   // A command that has yet to touch a file starts with the new store.
-  has_started = operation > 1
+  has_started = step > 1
   fill("twin", if has_started { "east" } else { "north" })
   untouched = state_of(if has_started { "new" } else { "s" })
-  expected = run_command("{command} twin {operands}")
+  expected = run_command(operation.arguments("twin"))
   (answer, rotated) = sim.pause_at_file_operation(
-    operation,
+    step,
     1m,
-    () => run_command("{command} s {operands}"),
+    () => run_command(operation.arguments("s")),
     _ => way.happen(),
   )
 
@@ -94,27 +95,11 @@ fn check_during(command: Str, operands: Str, way: Rotation, operation: Int) -> B
 
 test "whenever a store is rotated, each command finishes on the one that it started with"
     with scenarios {
-  (command, operands) = each(
-    ("add", "morning"),
-    ("mark", "v2"),
-    ("merge", ""),
-    ("unify", "1 2"),
-    ("cat", ""),
-    ("search", "fan"),
-    ("kinds", ""),
-    ("values", "1 --kind 1"),
-    ("compare", "v1"),
-    ("info", ""),
-  )
-
-  way = each(Rotation.all)
-  var operation = 1, was_rotated = true
+  (operation, way) = (each(Operation.all), each(Rotation.all))
+  var step = 1, was_rotated = true
   while was_rotated {
-    with_store("", () => {
-      was_rotated = check_during(command, operands, way, operation)
-    })
-
-    operation += 1
+    with_store("", () => { was_rotated = check_during(operation, way, step) })
+    step += 1
   }
 }
 

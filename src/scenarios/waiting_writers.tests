@@ -6,21 +6,17 @@ import server/scenarios {
   HostProcess, check_concurrent, main_host, run_command, start_command, write_file,
 }
 import ./commands { output, refusal, start_and_pause, state_commands, state_of }
-import ./operations { Operation }
+import ./operations { Operation, with_marked_morning }
 import ./stores { morning, with_morning, with_store }
 
-test "two commands at once act as if one ran after the other" (first: Operation, second: Operation)
-    with scenarios {
+test "two commands at once act as if one ran after the other" with scenarios {
+  (first, second) = (each(Operation.all), each(Operation.all))
+
   // A mark gives way to an add, and to nothing else.
   busy: List<Text> = if first is :add or second is :add { ["while this mark waited"] } else { [] }
-  with_morning(
-    () => check_concurrent(
-      first.arguments,
-      second.arguments,
-      reads: state_commands("s"),
-      busy: busy,
-    )
-  )
+  with_marked_morning(() => {
+    check_concurrent(first.arguments(), second.arguments(), reads: state_commands("s"), busy: busy)
+  })
 }
 
 test "of two inits at once, only one makes the store" with scenarios {
