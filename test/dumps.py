@@ -1,8 +1,8 @@
 #!/usr/bin/env python3
 """Adds many dumps, MAC addresses and rows with placeholders with $PROGRAM. Each makes one kind."""
-import os
 import random
-import subprocess
+
+from program import run
 
 rng = random.Random(1)
 
@@ -17,12 +17,6 @@ MESSAGES = {
     "macs": lambda: f"peer {rng.randbytes(6).hex(':')} added\n",
     "counters": lambda: f"counters {' '.join(counter() for _ in range(40))}\n",
 }
-
-
-def run(*arguments, text=""):
-    done = subprocess.run(
-        [os.environ["PROGRAM"], *arguments], input=text, stdout=subprocess.PIPE, text=True, check=True)
-    return done.stdout
 
 
 for store, message in MESSAGES.items():

@@ -1,19 +1,12 @@
 #!/usr/bin/env python3
 """Adds many rows of on/off flags with $PROGRAM, which has to take seconds and not minutes."""
-import os
 import random
-import subprocess
 import sys
+
+from program import run
 
 # The kinds that an earlier build gave, in up to ten minutes, with one flag in this many off.
 KINDS = {2: 213_128, 5: 110_449, 10: 18_180, 20: 2_855}
-
-
-def run(*arguments, text=""):
-    done = subprocess.run(
-        [os.environ["PROGRAM"], *arguments],
-        input=text, stdout=subprocess.PIPE, text=True, check=True, timeout=60)
-    return done.stdout
 
 
 # slow/flags.sh runs the other odds.

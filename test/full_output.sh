@@ -3,14 +3,16 @@
 set -eu
 
 echo 'fan 1 on' > lines
-"$PROGRAM" init store
+"$PROGRAM" init store > /dev/full
 "$PROGRAM" add store lines
+"$PROGRAM" mark store v1
 for user in ann bob; do echo "user $user logged in" | "$PROGRAM" add store; done
 
 # A report fails. A change doesn't, since it's saved before its summary is printed.
-for report in cat search kinds info; do
+for report in 'cat store' 'search store' 'kinds store' 'values store 1 --kind 1' \
+    'compare store v1' 'info store'; do
   code=0
-  "$PROGRAM" $report store > /dev/full 2> errors || code=$?
+  "$PROGRAM" $report > /dev/full 2> errors || code=$?
   [ $code = 1 ]
   grep -q 'the disk is full' errors
 done

@@ -1,8 +1,8 @@
 #!/usr/bin/env python3
-"""Runs two million lines of a made-up radio network through every command of $PROGRAM."""
-import os
+"""Has $PROGRAM store, merge, search and count two million lines of a made-up radio network."""
 import random
-import subprocess
+
+from program import info, run
 
 USERS = ["ann", "bob", "carla", "dmitri", "eve", "farid"]
 CAUSES = ["coverage", "load", "quality", "mobility"]
@@ -31,16 +31,9 @@ def radio_lines(count):
         yield f"2027-01-05 {clock} RU-{rng.randrange(300):04} {message(rng)}\n"
 
 
-def run(command, *arguments, text=""):
-    done = subprocess.run(
-        [os.environ["PROGRAM"], command, "store", *arguments],
-        input=text, stdout=subprocess.PIPE, text=True, check=True)
-    return done.stdout
-
-
 def kinds(*conditions):
     """Returns each listed kind's id, number of lines and wording."""
-    rows = [row.split(None, 3) for row in run("kinds", *conditions).splitlines()[1:]]
+    rows = [row.split(None, 3) for row in run("kinds", "store", *conditions).splitlines()[1:]]
     return [(kind, int(count), wording) for kind, count, _, wording in rows]
 
 
@@ -49,17 +42,17 @@ first = "2027-01-04 23:59:59.000 RU-0001 INFO  [oam] user root logged in from 10
 novel = "2027-01-06 00:00:00.000 RU-0001 WARN  [phy] beam 07 failed to recover\n"
 lines = [first, *radio_lines(2_000_000), novel]
 
-run("init")
-run("add", text=first)
-run("add", text="".join(lines[1:1_000_000]))
-run("mark", "v2")
-run("add", text="".join(lines[1_000_000:]))
-assert run("merge").startswith("kinds: 8 -> 7\n")
+run("init", "store")
+run("add", "store", text=first)
+run("add", "store", text="".join(lines[1:1_000_000]))
+run("mark", "store", "v2")
+run("add", "store", text="".join(lines[1_000_000:]))
+assert run("merge", "store").startswith("kinds: 8 -> 7\n")
 
 everything = "".join(lines)
-assert run("cat") == everything
+assert run("cat", "store") == everything
 assert sum(count for _, count, _ in kinds()) == len(lines)
-assert run("search", "--new-after", "v2") == novel
+assert run("search", "store", "--new-after", "v2") == novel
 
 for conditions, wanted in [
     (["ll=007 cause=lo"], "ll=007 cause=lo"),
@@ -68,9 +61,9 @@ for conditions, wanted in [
     (["--kind", "1", "--slot", "6=eve"], " user eve "),
 ]:
     expected = [line for line in lines if wanted in line]
-    assert expected and run("search", *conditions) == "".join(expected), conditions
+    assert expected and run("search", "store", *conditions) == "".join(expected), conditions
     assert sum(count for _, count, _ in kinds(*conditions)) == len(expected), conditions
 
-info = dict(row.split(": ") for row in run("info").splitlines())
-assert int(info["bytes of text"]) == len(everything)
-assert int(info["bytes in segments"]) < len(everything) / 7
+sizes = info("store")
+assert int(sizes["bytes of text"]) == len(everything)
+assert int(sizes["bytes in segments"]) < len(everything) / 7

@@ -1,14 +1,6 @@
 #!/usr/bin/env python3
 """Has $PROGRAM unify a reworded message in two million lines, and leave a similar pair apart."""
-import os
-import subprocess
-
-
-def run(command, *arguments, text=""):
-    done = subprocess.run(
-        [os.environ["PROGRAM"], command, "store", *arguments],
-        input=text, stdout=subprocess.PIPE, text=True, check=True)
-    return done.stdout
+from program import info, run
 
 
 def side(noun, outcome):
@@ -18,24 +10,20 @@ def side(noun, outcome):
         for n in range(1_000_000)]
 
 
-def segment_count():
-    return dict(row.split(": ") for row in run("info").splitlines())["segments"]
-
-
 before, after = side("status", "passed"), side("state", "failed")
-run("init")
-run("add", text="".join(before))
-run("add", text="".join(after))
-segments = segment_count()
+run("init", "store")
+run("add", "store", text="".join(before))
+run("add", "store", text="".join(after))
+segments = info("store")["segments"]
 
-assert run("unify", "3", "1") == "unified kind 3 into kind 1\n"
-assert segment_count() == segments
-assert run("cat") == "".join(before + after)
-assert [row.split(None, 3) for row in run("kinds").splitlines()[1:]] == [
+assert run("unify", "store", "3", "1") == "unified kind 3 into kind 1\n"
+assert info("store")["segments"] == segments
+assert run("cat", "store") == "".join(before + after)
+assert [row.split(None, 3) for row in run("kinds", "store").splitlines()[1:]] == [
     ["1", "1800000", "1", "<1> pdcp buffer <2> bearer=<3> bytes=<4>"],
     ["2", "100000", "2", "<1> calibration of branch <2> passed in <3> ms"],
     ["4", "100000", "1000002", "<1> calibration of branch <2> failed in <3> ms"],
 ]
 
 reworded = "".join(line for line in after if " state " in line)
-assert run("search", "--kind", "1", "--slot", "2=state") == reworded
+assert run("search", "store", "--kind", "1", "--slot", "2=state") == reworded

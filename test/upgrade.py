@@ -1,9 +1,9 @@
 #!/usr/bin/env python3
 """Asks $PROGRAM what an upgrade changed in four million lines, before and after a merge."""
 import collections
-import os
 import random
-import subprocess
+
+from program import run
 
 # Each message's lines before the upgrade and after it, and its change, in the order of the rows.
 MESSAGES = [
@@ -13,13 +13,6 @@ MESSAGES = [
     (50_000, 49_988, "x0.90", "{} calibration of branch {} passed in {} ms"),
     (5_601, 0, "gone", "{} sleep mode {} entered for {} s"),
 ]
-
-
-def run(command, *arguments, text=""):
-    done = subprocess.run(
-        [os.environ["PROGRAM"], command, "store", *arguments],
-        input=text, stdout=subprocess.PIPE, text=True, check=True)
-    return done.stdout
 
 
 def side(rng, column):
@@ -32,9 +25,9 @@ def side(rng, column):
 
 rng = random.Random(1)
 before, after = side(rng, 0), side(rng, 1)
-run("init")
-run("add", text="".join(before + after))
-run("mark", "v2", "--line", str(len(before) + 1))
+run("init", "store")
+run("add", "store", text="".join(before + after))
+run("mark", "store", "v2", "--line", str(len(before) + 1))
 
 comparison = "lines: 1900000 -> 2100000\n before    after  change  wording\n" + "".join(
     f"{earlier:7}  {later:7}  {change:>6}  {form.replace('{}', '<*>')}\n"
@@ -51,8 +44,8 @@ units = "lines  first line  value\n" + "".join(
     f"{count:5}  {first_lines[unit]:10}  {unit}\n" for unit, count in failures.most_common())
 
 for _ in range(2):
-    assert run("compare", "v2") == comparison
-    [kind] = [row.split()[0] for row in run("kinds", "handover").splitlines()[1:]]
-    assert run("values", "1", "--kind", kind, "--after", "v2", "failed") == units
-    assert run("search", "--after", "v2") == "".join(after)
-    run("merge")
+    assert run("compare", "store", "v2") == comparison
+    [kind] = [row.split()[0] for row in run("kinds", "store", "handover").splitlines()[1:]]
+    assert run("values", "store", "1", "--kind", kind, "--after", "v2", "failed") == units
+    assert run("search", "store", "--after", "v2") == "".join(after)
+    run("merge", "store")

@@ -1,23 +1,9 @@
 #!/usr/bin/env python3
 """Rotates a store and its logs while adds of $PROGRAM wait, and kills some of the adds."""
 import os
-import subprocess
 import time
 
-
-def start(*arguments):
-    return subprocess.Popen(
-        [os.environ["PROGRAM"], *arguments], stdin=subprocess.PIPE, stdout=subprocess.PIPE, text=True)
-
-
-def finish(process, text=""):
-    printed, _ = process.communicate(text, timeout=60)
-    assert process.returncode == 0, process.args
-    return printed
-
-
-def run(*arguments, text=""):
-    return finish(start(*arguments), text)
+from program import finish, run, start
 
 
 def start_waiting(log):
@@ -36,7 +22,7 @@ run("init", "store")
 # This is more than a pipe holds, so the add has its turn once it's written.
 fed = "slow feed 1\n" * 100_000
 slow = start("add", "store")
-slow.stdin.write(fed)
+slow.stdin.write(fed.encode())
 slow.stdin.flush()
 
 parts = [f"part {number}\n" * 1000 for number in range(12)]
