@@ -7,6 +7,7 @@ import ./comparison { Counts, Line }
 import ./filter { Filter, FilterWithKind }
 import ./interval { Interval }
 import ./manifest { Manifest }
+import ./numbers { Damaged }
 import ./search { Effort, Matches, Query }
 import ./segment { Segment }
 import ./slot_values
@@ -15,9 +16,8 @@ import ./store { Coverage, Store }
 
 pub fn cat(store: Store, held: Manifest) -> Coverage {
   last_segment_start = held.next_line() - (held.segments.last()?.line_count else 0)
-  var coverage = Coverage.partial
-  io.with_stdout(print => {
-    coverage = store.scan(
+  print_as_read(print => {
+    store.scan(
       held,
       _ => true,
       (opened, first_line) => {
@@ -28,8 +28,33 @@ pub fn cat(store: Store, held: Manifest) -> Coverage {
       text => print(text),
     )
   })
+}
 
-  coverage
+// Runs a report that may be too long to hold, and so prints as it reads.
+fn print_as_read(report: fn(fn([u8]) fails io.Error) -> Coverage fails io.Error) -> Coverage {
+  // `with_stdout` doesn't pass on its function's result.
+  var coverage: Coverage? = none
+  io.with_stdout(print => { coverage = report(print) })
+  coverage else panic("the report has run")
+}
+
+// Like `Store.scan`, but gives `read` each segment with its matches. It reads the segments that
+// have any of the query's lines, or of `also_needed`.
+fn scan_matches<R: Copy + Owned, E>(
+  store: Store,
+  held: Manifest,
+  query: Query,
+  also_needed: Interval? = none,
+  read: pure fn(Segment, LineNumber, Matches) -> R fails Damaged,
+  handle: fn(R) fails E,
+) -> Coverage {
+  known = held.catalog.ids()
+  store.scan(
+    held,
+    lines => lines.overlaps(query.lines) or (also_needed is some(more) and lines.overlaps(more)),
+    (opened, first_line) => read(opened, first_line, matches_in(opened, first_line, query, known)),
+    handle,
+  )
 }
 
 // A query only has kinds from the catalog, so the lines of any other would quietly be left out.
@@ -49,6 +74,16 @@ fn matches_in(
 // The matching lines of one segment.
 data Excerpt { text: List<u8>, line_count: Size, effort: Effort }
 
+fn Excerpt.of(within: Segment, first_line: LineNumber, found: Matches, numbered: Bool) -> Excerpt {
+  places = found.places(within)
+  var text = List<u8>()
+  within.rebuild(places, edit text, (place, edit out) => {
+    if numbered { out.extend("{first_line + place.line}:") }
+  })
+
+  Excerpt { text, line_count: places.size, effort: found.effort }
+}
+
 pub fn print_matches(
   store: Store,
   held: Manifest,
@@ -57,22 +92,13 @@ pub fn print_matches(
   stats: Bool,
 ) -> Coverage {
   query = wanted.query(held)
-  known = held.catalog.ids()
-  var effort = Effort {}, rebuilt = 0, coverage = Coverage.partial
-  io.with_stdout(print => {
-    coverage = store.scan(
+  var effort = Effort {}, rebuilt = 0
+  coverage = print_as_read(print => {
+    scan_matches(
+      store,
       held,
-      lines => lines.overlaps(query.lines),
-      (opened, first_line) => {
-        found = matches_in(opened, first_line, query, known)
-        places = found.places(opened)
-        var text = List<u8>()
-        opened.rebuild(places, edit text, (place, edit out) => {
-          if numbered { out.extend("{first_line + place.line}:") }
-        })
-
-        Excerpt { text, line_count: places.size, effort: found.effort }
-      },
+      query,
+      (opened, first_line, found) => Excerpt.of(opened, first_line, found, numbered),
       excerpt => {
         print(excerpt.text)
         rebuilt += excerpt.line_count
@@ -95,12 +121,12 @@ pub fn print_matches(
 // Lists the kinds that have matching lines, commonest first. No line is rebuilt for this.
 pub fn print_kinds(store: Store, held: Manifest, wanted: Filter) -> Coverage {
   query = wanted.query(held)
-  known = held.catalog.ids()
   var counts = Map<KindId, Size>()
-  coverage = store.scan(
+  coverage = scan_matches(
+    store,
     held,
-    lines => lines.overlaps(query.lines),
-    (opened, first_line) => matches_in(opened, first_line, query, known).count_by_kind,
+    query,
+    (_, _, found) => found.count_by_kind,
     more => {
       for kind, count in more { counts.get_or_insert(kind, 0) += count }
     },
@@ -119,15 +145,14 @@ pub fn print_kinds(store: Store, held: Manifest, wanted: Filter) -> Coverage {
 // Lists the values that the matching lines have in a slot of their kind, commonest first.
 pub fn print_values(store: Store, held: Manifest, slot: Size, wanted: FilterWithKind) -> Coverage {
   query = wanted.query(held)
-  known = held.catalog.ids()
   at = filter.position_of_slot(filter.find_kind(held, wanted.kind else never), slot)
   var tally = slot_values.Tally()
-  coverage = store.scan(
+  coverage = scan_matches(
+    store,
     held,
-    lines => lines.overlaps(query.lines),
-    (opened, first_line) => {
-      places = matches_in(opened, first_line, query, known).places(opened)
-      slot_values.Tally.of(opened, first_line, places, at)
+    query,
+    (opened, first_line, found) => {
+      slot_values.Tally.of(opened, first_line, found.places(opened), at)
     },
     more => tally.add(more),
   )
@@ -145,15 +170,15 @@ pub fn print_values(store: Store, held: Manifest, slot: Size, wanted: FilterWith
 pub fn print_comparison(store: Store, held: Manifest, name: Str, wanted: Filter) -> Coverage {
   mark = held.line_of_mark(name)
   query = wanted.query(held)
-  known = held.catalog.ids()
   earlier = Interval { start: 1, end: mark }
   later = Interval { start: mark, end: held.next_line() }
   var tally = comparison.Tally(), sizes = Counts {}, earlier_read = 0
-  coverage = store.scan(
+  coverage = scan_matches(
+    store,
     held,
-    lines => lines.overlaps(earlier) or lines.overlaps(query.lines),
-    (opened, first_line) => {
-      found = matches_in(opened, first_line, query, known)
+    query,
+    also_needed: earlier,
+    (opened, first_line, found) => {
       lines = Interval { start: first_line, end: first_line + opened.line_count() }
       (lines, messages_in(opened, found, mark - first_line, held.slot_rule))
     },
