@@ -1,6 +1,10 @@
 // Counts the lines on each side of a mark by message, and says how each message changed. Nothing
 // here looks at kinds, which depend on merges, the share and the size of a segment.
+import ./catalog { LineNumber }
+import ./interval { Interval }
 import ./pieces
+import ./search { Matches }
+import ./segment { Segment }
 import ./slots { SlotRule }
 import ./survey
 import ./wording { Wording }
@@ -10,13 +14,87 @@ pub type Side = before | after
 // A number of lines on each side of the mark.
 pub data Counts { before: Size = 0, after: Size = 0 }
 
-pub data Line { text: [u8], side: Side, is_match: Bool }
+// What's compared. `mark` is the first line after the mark, and `limits` has the lines within
+// --after and --before.
+pub data Scope { mark: LineNumber, limits: Interval, rule: SlotRule }
+
+// These are needed whatever the limits, since any of them could show that a message isn't new.
+pub fn Scope.earlier_lines(self) -> Interval { Interval { start: 1, end: @mark } }
+
+// What's known from the segments that have been read. A damaged one adds nothing to it.
+pub type Comparison {
+  tally: Tally,
+
+  // Each side's lines within the limits, whether or not they match.
+  pub readonly sizes: Counts = Counts {},
+
+  // How many of `Scope.earlier_lines` have been read.
+  earlier_read: Size = 0,
+}
+
+pub fn Comparison.new() -> Comparison { Comparison { tally: Tally() } }
+
+// Compares the lines of one segment, given the number of its first.
+pub fn Comparison.of(
+  opened: Segment,
+  first_line: LineNumber,
+  found: Matches,
+  scope: Scope,
+) -> Comparison {
+  lines = Interval { start: first_line, end: first_line + opened.line_count() }
+  within_limits = lines.overlap(scope.limits)
+  before = within_limits.overlap(scope.earlier_lines()).size()
+  Comparison {
+    tally: messages_in(opened, found, scope.mark - first_line, scope.rule),
+    sizes: Counts { before, after: within_limits.size() - before },
+    earlier_read: lines.overlap(scope.earlier_lines()).size(),
+  }
+}
+
+// The mark is before the line at index `mark`, which may be outside the segment. Every line before
+// it is looked at, since even one that doesn't match shows that its message isn't new.
+fn messages_in(opened: Segment, found: Matches, mark: Int, rule: SlotRule) -> Tally {
+  places = opened.places().filter(place => place.line < mark or found.includes(place))
+  var text = List<u8>()
+  opened.rebuild(places, edit text, (_, edit _out) => {})
+  texts = segment.lines_of(text)
+  lines = List.filled_by(places.size, index => {
+    Line {
+      text: texts[index],
+      side: if places[index].line < mark { :before } else { :after },
+      is_match: found.includes(places[index]),
+    }
+  })
+
+  Tally.of(lines, rule)
+}
+
+// Adds a comparison of lines that come after this one's.
+pub fn Comparison.add(edit self, later: Comparison) {
+  @tally.add(later.tally)
+  @sizes.before += later.sizes.before
+  @sizes.after += later.sizes.after
+  @earlier_read += later.earlier_read
+}
+
+// There's no answer if a side has no lines.
+pub fn Comparison.empty_side(self) -> Side? {
+  if @sizes.before == 0 { :before } else if @sizes.after == 0 { :after } else { none }
+}
+
+// Call this once every segment that can be read has been added. Any earlier line that's still
+// unread is then hidden by damage.
+pub fn Comparison.rows(self, scope: Scope) -> List<Row> {
+  @tally.rows(hides_earlier: @earlier_read < scope.earlier_lines().size())
+}
+
+data Line { text: [u8], side: Side, is_match: Bool }
 
 // A message's matching lines, and the wording of the first.
-pub data Message { counts: Counts = Counts {}, wording: Text }
+data Message { counts: Counts = Counts {}, wording: Text }
 
 // Each message goes by its `survey.write_key`.
-pub type Tally {
+type Tally {
   // In the order of their first matching lines.
   matched: Map<List<u8>, Message> = Map(),
 
@@ -50,13 +128,13 @@ spec fn Tally.is_of(self, lines: [Line], rule: SlotRule) -> Bool {
   }
 }
 
-pub fn Tally.new() -> Tally {
+fn Tally.new() -> Tally {
   claim every rule: SlotRule { result.is_of([], rule) }
 
   Tally {}
 }
 
-pub fn Tally.of(lines: [Line], rule: SlotRule) -> Tally {
+fn Tally.of(lines: [Line], rule: SlotRule) -> Tally {
   claim result.is_of(lines, rule)
 
   var tally = Tally(), key = List<u8>()
@@ -82,7 +160,7 @@ pub fn Tally.of(lines: [Line], rule: SlotRule) -> Tally {
 }
 
 // Adds a tally of lines that come after this one's.
-pub fn Tally.add(edit self, later: Tally) {
+fn Tally.add(edit self, later: Tally) {
   // It doesn't matter where the lines were divided.
   claim every rule: SlotRule {
     every first: [Line] {
@@ -126,7 +204,7 @@ fn change_of(counts: Counts, was_passed_over: Bool, hides_earlier: Bool) -> Chan
 
 pub data Row { counts: Counts, change: Change, wording: Text }
 
-pub fn Tally.rows(self, hides_earlier: Bool) -> List<Row> {
+fn Tally.rows(self, hides_earlier: Bool) -> List<Row> {
   // Each message gets one row.
   claim is_permutation(result, @unsorted_rows(hides_earlier))
 

@@ -3,7 +3,7 @@ import error
 import io
 import unicode
 import ./catalog { KindId, LineNumber }
-import ./comparison { Counts, Line }
+import ./comparison { Comparison, Scope }
 import ./filter { Filter, FilterWithKind }
 import ./interval { Interval }
 import ./manifest { Manifest }
@@ -170,36 +170,24 @@ pub fn print_values(store: Store, held: Manifest, slot: Size, wanted: FilterWith
 pub fn print_comparison(store: Store, held: Manifest, name: Str, wanted: Filter) -> Coverage {
   mark = held.line_of_mark(name)
   query = wanted.query(held)
-  earlier = Interval { start: 1, end: mark }
-  later = Interval { start: mark, end: held.next_line() }
-  var tally = comparison.Tally(), sizes = Counts {}, earlier_read = 0
+  scope = Scope { mark, limits: query.lines, rule: held.slot_rule }
+  var compared = Comparison()
   coverage = scan_matches(
     store,
     held,
     query,
-    also_needed: earlier,
-    (opened, first_line, found) => {
-      lines = Interval { start: first_line, end: first_line + opened.line_count() }
-      (lines, messages_in(opened, found, mark - first_line, held.slot_rule))
-    },
-    ((lines, more)) => {
-      tally.add(more)
-      earlier_read += lines.overlap(earlier).size()
-      sizes.before += lines.overlap(query.lines).overlap(earlier).size()
-      sizes.after += lines.overlap(query.lines).overlap(later).size()
-    },
+    also_needed: scope.earlier_lines(),
+    (opened, first_line, found) => Comparison.of(opened, first_line, found, scope),
+    more => compared.add(more),
   )
 
-  if sizes.before == 0 {
-    fail error.other("there are no lines to compare before mark {name}")
+  if compared.empty_side() is some(side) {
+    fail error.other("there are no lines to compare {side.name} mark {name}")
   }
 
-  if sizes.after == 0 {
-    fail error.other("there are no lines to compare after mark {name}")
-  }
-
+  sizes = compared.sizes
   var rows: List<List<Text>> = [["before", "after", "change", "wording"]]
-  for row in tally.rows(hides_earlier: earlier_read < earlier.size()) {
+  for row in compared.rows(scope) {
     rows.push(["{row.counts.before}", "{row.counts.after}", row.change_text(sizes), row.wording])
   }
 
@@ -209,24 +197,6 @@ pub fn print_comparison(store: Store, held: Manifest, name: Str, wanted: Filter)
   })
 
   coverage
-}
-
-// The mark is before the line at index `mark`, which may be outside the segment. Every line before
-// it is looked at, since even one that doesn't match shows that its message isn't new.
-fn messages_in(opened: Segment, found: Matches, mark: Int, rule: SlotRule) -> comparison.Tally {
-  places = opened.places().filter(place => place.line < mark or found.includes(place))
-  var text = List<u8>()
-  opened.rebuild(places, edit text, (_, edit _out) => {})
-  texts = segment.lines_of(text)
-  lines = List.filled_by(places.size, index => {
-    Line {
-      text: texts[index],
-      side: if places[index].line < mark { :before } else { :after },
-      is_match: found.includes(places[index]),
-    }
-  })
-
-  comparison.Tally.of(lines, rule)
 }
 
 pub fn print_info(held: Manifest) {
