@@ -1,13 +1,12 @@
 // radiolog: a log store that keeps lines as templates and values. README.md describes the commands.
 import bytes
 import cli
-import error
 import io
 import system { raw_name_bytes }
 import ./catalog { KindId, LineNumber }
 import ./filter { Filter, FilterWithKind }
 import ./ingest
-import ./manifest { Manifest, SegmentBytes }
+import ./manifest { Manifest, MarkPlace, SegmentBytes }
 import ./merge
 import ./pieces
 import ./reports
@@ -94,14 +93,12 @@ fn add(folder: Path, file: Path?) {
 fn mark(folder: Path, name: Str, before: LineNumber?) {
   opened = store.open(folder)
   line = opened.change((edit changed) => {
-    // The mark may have waited for an add, whose lines could be from either side of the upgrade.
-    if before is none and opened.first_line_since_opened(changed) is some(first) {
-      fail error.other(
-        "lines were added while this mark waited, from line {first} on. To place it, give --line"
-      )
+    place: MarkPlace = match before {
+      some(chosen) => :before(chosen)
+      none => :after_all(opened.next_line_when_opened(changed))
     }
 
-    changed.mark(name, before)
+    changed.mark(name, place)
   })
 
   confirm("marked {name} before line {line}")

@@ -51,16 +51,35 @@ pub fn Manifest.line_of_mark(self, name: Str) -> LineNumber {
   @marks.get(name) else fail error.other("there's no mark {name}")
 }
 
-// Marks an upgrade that came just before this line, or else after the last. Returns the line.
-pub fn Manifest.mark(edit self, name: Str, before: LineNumber?) -> LineNumber {
-  // Otherwise a script that's run again would move its mark, and hide the kinds that were new.
-  if before is none and @marks.get(name) is some(line) and line != @next_line() {
-    fail error.other("mark {name} is already before line {line}. To move it, give --line")
-  }
+// Where a mark was asked for. One that's after the lines so far may then wait for its turn, so it
+// has the number that the next line had when it was given.
+pub type MarkPlace = before(line: LineNumber) | after_all(next_line: LineNumber)
 
-  line = before else @next_line()
-  if line > @next_line() {
-    fail error.other("--line can be at most {@next_line()}, the next line")
+// Marks an upgrade, and returns the first line after it.
+pub fn Manifest.mark(edit self, name: Str, place: MarkPlace) -> LineNumber {
+  line = match place {
+    :before(chosen) => {
+      if chosen > @next_line() {
+        fail error.other("--line can be at most {@next_line()}, the next line")
+      }
+
+      chosen
+    }
+    :after_all(next) => {
+      // Lines that were stored meanwhile could be from either side of the upgrade.
+      if next != @next_line() {
+        fail error.other(
+          "lines were added while this mark waited, from line {next} on. To place it, give --line"
+        )
+      }
+
+      // Otherwise a script that's run again would move its mark, and hide the kinds that were new.
+      if @marks.get(name) is some(marked) and marked != next {
+        fail error.other("mark {name} is already before line {marked}. To move it, give --line")
+      }
+
+      next
+    }
   }
 
   @marks[name] = line

@@ -96,12 +96,11 @@ pub fn Store.change<R: Owned, E>(self, edit_store: fn(edit Manifest) -> R fails 
   outcome
 }
 
-// Returns the first of the lines that were stored since the store was opened, if there are any.
-// `now` is the manifest that `change` has just loaded.
-pub fn Store.first_line_since_opened(self, now: Manifest) -> LineNumber? {
-  if @has_file(manifest_name, @first_manifest.stat()) { return none }
-  first = @decode_manifest(@first_manifest.read_all()).next_line()
-  if first == now.next_line() { none } else { first }
+// Returns the number that the next line had when the store was opened. `now` is the manifest that
+// `change` has just loaded.
+pub fn Store.next_line_when_opened(self, now: Manifest) -> LineNumber {
+  if @has_file(manifest_name, @first_manifest.stat()) { return now.next_line() }
+  @decode_manifest(@first_manifest.read_all()).next_line()
 }
 
 // Saves a sealed segment under the next number. The caller still has to list the entry.
