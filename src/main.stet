@@ -10,9 +10,10 @@ import ./manifest { Manifest, MarkPlace, SegmentBytes }
 import ./merge
 import ./pieces
 import ./reports
+import ./scanning { Coverage }
 import ./segment
 import ./slots { SlotRule }
-import ./store { Coverage, Store }
+import ./store { Store }
 import ./wording { Share }
 
 // No command reads a saved segment or a manifest without testing its checksum.

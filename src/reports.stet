@@ -5,19 +5,19 @@ import unicode
 import ./catalog { KindId, LineNumber }
 import ./comparison { Comparison, Scope }
 import ./filter { Filter, FilterWithKind }
-import ./interval { Interval }
 import ./manifest { Manifest }
-import ./numbers { Damaged }
-import ./search { Effort, Matches, Query }
+import ./scanning { Coverage, scan, scan_matches }
+import ./search { Effort, Matches }
 import ./segment { Segment }
 import ./slot_values
 import ./slots { SlotRule }
-import ./store { Coverage, Store }
+import ./store { Store }
 
 pub fn cat(store: Store, held: Manifest) -> Coverage {
   last_segment_start = held.next_line() - (held.segments.last()?.line_count else 0)
   print_as_read(print => {
-    store.scan(
+    scan(
+      store,
       held,
       _ => true,
       (opened, first_line) => {
@@ -36,39 +36,6 @@ fn print_as_read(report: fn(fn([u8]) fails io.Error) -> Coverage fails io.Error)
   var coverage: Coverage? = none
   io.with_stdout(print => { coverage = report(print) })
   coverage else panic("the report has run")
-}
-
-// Like `Store.scan`, but gives `read` each segment with its matches. It reads the segments that
-// have any of the query's lines, or of `also_needed`.
-fn scan_matches<R: Copy + Owned, E>(
-  store: Store,
-  held: Manifest,
-  query: Query,
-  also_needed: Interval? = none,
-  read: pure fn(Segment, LineNumber, Matches) -> R fails Damaged,
-  handle: fn(R) fails E,
-) -> Coverage {
-  known = held.catalog.ids()
-  store.scan(
-    held,
-    lines => lines.overlaps(query.lines) or (also_needed is some(more) and lines.overlaps(more)),
-    (opened, first_line) => read(opened, first_line, matches_in(opened, first_line, query, known)),
-    handle,
-  )
-}
-
-// A query only has kinds from the catalog, so the lines of any other would quietly be left out.
-fn matches_in(
-  opened: Segment,
-  first_line: LineNumber,
-  query: Query,
-  known: Set<KindId>,
-) -> Matches {
-  if not opened.groups.all(group => known.has(group.kind)) {
-    panic("a segment has a kind that isn't in the catalog")
-  }
-
-  search.find(opened, first_line, query)
 }
 
 // The matching lines of one segment.

@@ -9,7 +9,6 @@ import error
 import file_trees
 import io
 import ./catalog { LineNumber }
-import ./interval { Interval }
 import ./numbers { Damaged }
 import ./manifest { Entry, Manifest }
 import ./segment { Segment }
@@ -129,49 +128,6 @@ pub fn Store.read_segment<R: Owned>(self, entry: Entry, read: fn(Segment) -> R f
   saved = @folder_of(entry.number).read(segment_name(entry.number))
   if saved.size != entry.saved_bytes or crc.crc32c(0, saved) != entry.crc { fail @damaged(path) }
   read(segment.open(saved)) catch _ { fail @damaged(path) }
-}
-
-// Whether an answer came from all of the segments that it needed.
-pub type Coverage = whole | partial
-
-type Reading<R> = intact(R) | lost(LogLine)
-
-// Passes `handle` what `read` makes of each segment whose lines are needed, in order. `read` is
-// given the number of the segment's first line, and runs for several segments at once. A needed
-// segment that can't be read is reported on standard error, and left out.
-pub fn Store.scan<R: Copy + Owned, E>(
-  self,
-  held: Manifest,
-  is_needed: fn(Interval) -> Bool,
-  read: pure fn(Segment, LineNumber) -> R fails Damaged,
-  handle: fn(R) fails E,
-) -> Coverage {
-  var numbered = List<(Entry, LineNumber)>(), next_line: LineNumber = 1
-  for entry in held.segments {
-    end = next_line + entry.line_count
-    if is_needed(Interval { start: next_line, end }) { numbered.push((entry, next_line)) }
-    next_line = end
-  }
-
-  var coverage = Coverage.whole
-  for batch in numbered.chunks(segments_at_once()) {
-    readings: List<Reading<R>> = cores.map(batch, ((entry, first_line)) => {
-      :intact(@read_segment(entry, opened => read(opened, first_line))) catch e { :lost("{e}") }
-    })
-
-    for index, (entry, first_line) in batch {
-      match readings[index] {
-        :intact(result) => handle(result)
-        :lost(reason) => {
-          last_line = first_line + entry.line_count - 1
-          Log.line("radiolog: left out lines {first_line} to {last_line}: {reason}")
-          coverage = :partial
-        }
-      }
-    }
-  }
-
-  coverage
 }
 
 // An open store moves with its folder. But if the folder is emptied, as by `mv STORE/* elsewhere`,

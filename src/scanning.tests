@@ -1,6 +1,5 @@
 import sim
 import tasks
-import ./interval { Interval }
 
 test "lines of a kind that the catalog has lost aren't quietly skipped" {
   opened = segment.open(segment.seal("fan on\nbeam lost\n", [1, 2]).contents)
