@@ -5,6 +5,7 @@ import bytes { Bytes }
 import error
 import parallel
 import ./grouping { Groups }
+import ./pieces
 import ./survey { Sample, Survey }
 import ./trie { Trie }
 import ./wording { Share, Wording }
@@ -16,6 +17,12 @@ pub type LineNumber = Int where it >= 1
 
 // `example` is the text of the kind's first line.
 pub data Kind { id: KindId, wording: Wording, first_line: LineNumber, example: List<u8> }
+
+// Returns where the slot is among the pieces of the kind's lines.
+pub fn Kind.position_of_slot(self, slot: Size) -> Size {
+  word = @wording.word_of_slot(slot) else fail error.other("kind {@id} has no slot {slot}")
+  pieces.position_of_word(word)
+}
 
 pub type Catalog {
   pub readonly share: Share,
@@ -67,6 +74,14 @@ pub proof fn ids_are_unique(of: Catalog) {
 pub fn Catalog.new(share: Share) -> Catalog { Catalog { share } }
 
 pub fn Catalog.ids(self) -> Set<KindId> { Set.of(@kinds.map(kind => kind.id)) }
+
+pub fn Catalog.kind(self, id: KindId) -> read Kind { @kinds[@position_of(id)] }
+
+fn Catalog.position_of(self, id: KindId) -> Size {
+  if id >= @next_id { fail error.other("there's no kind {id}") }
+  @kinds.find_where(kind => kind.id == id)
+    else fail error.other("kind {id} has already been unified into another")
+}
 
 // Unifies the kinds that have turned out to be the same. Returns, for each id that's gone, the id
 // of the kind that now has its lines.
@@ -198,12 +213,6 @@ pub fn Catalog.unify_pair(edit self, older: KindId, newer: KindId) {
 
   @kinds[kept].wording = unified
   _ = @kinds.remove(gone)
-}
-
-pub fn Catalog.position_of(self, id: KindId) -> Size {
-  if id >= @next_id { fail error.other("there's no kind {id}") }
-  @kinds.find_where(kind => kind.id == id)
-    else fail error.other("kind {id} has already been unified into another")
 }
 
 // A catalog, with the index that adding lines needs.

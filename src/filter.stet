@@ -1,6 +1,5 @@
 // The arguments that choose lines, and the query that they stand for in a store.
 import cli
-import error
 import system { raw_name_bytes }
 import ./catalog { Kind, KindId, LineNumber }
 import ./interval { Interval }
@@ -116,7 +115,7 @@ fn Filter.conditions(self, held: Manifest) -> List<Condition> {
   proof catalog.ids_are_unique(held.catalog)
   var in_slots = List<Condition>()
   if @kind is some(id) {
-    kind = find_kind(held, id)
+    kind = held.catalog.kind(id)
     for (slot, value) in @slots { in_slots.push(slot_condition(kind, slot, value)) }
   }
 
@@ -153,15 +152,5 @@ fn slot_condition(kind: Kind, slot: Size, value: Value) -> Condition {
     }
   }
 
-  :value_at(position_of_slot(kind, slot), raw_name_bytes(value))
-}
-
-pub fn find_kind(held: Manifest, id: KindId) -> read Kind {
-  held.catalog.kinds[held.catalog.position_of(id)]
-}
-
-// Returns where the slot is among the pieces of the kind's lines.
-pub fn position_of_slot(kind: Kind, slot: Size) -> Size {
-  word = kind.wording.word_of_slot(slot) else fail error.other("kind {kind.id} has no slot {slot}")
-  pieces.position_of_word(word)
+  :value_at(kind.position_of_slot(slot), raw_name_bytes(value))
 }

@@ -112,7 +112,7 @@ pub fn print_kinds(store: Store, held: Manifest, wanted: Filter) -> Coverage {
 // Lists the values that the matching lines have in a slot of their kind, commonest first.
 pub fn print_values(store: Store, held: Manifest, slot: Size, wanted: FilterWithKind) -> Coverage {
   query = wanted.query(held)
-  at = filter.position_of_slot(filter.find_kind(held, wanted.kind else never), slot)
+  at = held.catalog.kind(wanted.kind else never).position_of_slot(slot)
   var tally = slot_values.Tally()
   coverage = scan_matches(
     store,
