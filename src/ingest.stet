@@ -1,7 +1,8 @@
 // Reads lines, and seals them into a store.
 import io
 import parallel
-import ./catalog { Classifier, KindId, LineNumber }
+import ./catalog { KindId, LineNumber }
+import ./classifier { Classifier }
 import ./manifest { Manifest, SegmentBytes }
 import ./segment
 import ./store { Store, segments_at_once }

@@ -1,15 +1,5 @@
 // The terms that the steps of an add are described in.
-part of catalog
-
-proof fn all_in_order(kinds: [Kind]) {
-  require is_oldest_first(kinds)
-
-  claim every later in 0..kinds.size {
-    every earlier in 0..later {
-      kinds[earlier].id < kinds[later].id and kinds[earlier].first_line < kinds[later].first_line
-    }
-  }
-}
+part of classifier
 
 // Whether all of the earlier kinds are still there, with the same words and all of their messages.
 spec fn keeps_kinds(later: [Kind], earlier: [Kind]) -> Bool {
