@@ -120,7 +120,7 @@ pub fn Catalog.unify_kinds(edit self) -> Map<KindId, KindId> {
   }
 
   proof all_in_order(@kinds)
-  (kept, positions) = unified_kinds(@kinds, @share)
+  UnifiedKinds { kept, positions } = unified_kinds(@kinds, @share)
   var successors = Map<KindId, KindId>()
   for at, kind in @kinds {
     invariant every done in 0..at {
@@ -137,23 +137,25 @@ pub fn Catalog.unify_kinds(edit self) -> Map<KindId, KindId> {
   successors
 }
 
-// Returns the kinds that are left, and the position among them that each went to. The oldest kind
-// in each group gives it its id and its first line.
-fn unified_kinds(kinds: [Kind], share: Share) -> (List<Kind>, List<Size>) {
+// The kinds that are left, and the position among them that each of the earlier kinds went to.
+data UnifiedKinds { kept: List<Kind>, positions: List<Size> }
+
+// The oldest kind in each group gives it its id and its first line.
+fn unified_kinds(kinds: [Kind], share: Share) -> UnifiedKinds {
   proved require is_oldest_first(kinds)
   proved require every kind in kinds { wording.keeps_share(kind.wording, share) }
 
-  claim is_oldest_first(result.0) and every kind in result.0 {
+  claim is_oldest_first(result.kept) and every kind in result.kept {
     wording.keeps_share(kind.wording, share)
       and kinds.size > 0
       and kind.id <= kinds[kinds.size - 1].id
   }
 
   // No kind is lost, and none comes out looking newer than it was.
-  claim result.1.size == kinds.size and every at, position in result.1 {
-    position < result.0.size
-      and wording.stands_for(result.0[position].wording, kinds[at].wording)
-      and result.0[position].first_line <= kinds[at].first_line
+  claim result.positions.size == kinds.size and every at, position in result.positions {
+    position < result.kept.size
+      and wording.stands_for(result.kept[position].wording, kinds[at].wording)
+      and result.kept[position].first_line <= kinds[at].first_line
   }
 
   var groups = Groups.new(share), kept = List<Kind>(), positions = List<Size>()
@@ -171,7 +173,7 @@ fn unified_kinds(kinds: [Kind], share: Share) -> (List<Kind>, List<Size>) {
     positions.push(group)
   }
 
-  (kept, positions)
+  UnifiedKinds { kept, positions }
 }
 
 // Unifies just these two kinds, into the older one. Naming them doesn't waive the required share.

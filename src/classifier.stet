@@ -66,21 +66,28 @@ pub fn Classifier.classify(
   }
 
   proof all_in_order(@catalog.kinds)
-  (kind_of_sample, new_kinds) = @choose_kinds(found)
+  Choices { kind_of_sample, new_kinds } = @choose_kinds(found)
   @add_kinds(new_kinds, lines, first_line)
   found.sample_of_line.map(sample => kind_of_sample[sample])
 }
 
-// Returns each sample's kind, and the kinds that have yet to be added, with their first lines.
-fn Classifier.choose_kinds(edit self, found: Survey) -> (List<KindId>, List<Sample>) {
+// A kind that has yet to be added, and the index of its first line in the batch.
+data NewKind { wording: Wording, line: Size }
+
+// The ids in `kind_of_sample` suppose that `new_kinds` are added next, in order.
+data Choices { kind_of_sample: List<KindId>, new_kinds: List<NewKind> }
+
+fn Classifier.choose_kinds(edit self, found: Survey) -> Choices {
   claim has_same_kinds(@catalog, old @catalog)
-  claim are_new_kinds(result.1, @catalog.share)
-  claim result.0.size == found.samples.size and every at, sample in found.samples {
-    is_known(@catalog.kinds, result.0[at], sample.wording)
-      or is_new(result.1, result.0[at] - @catalog.next_id, sample)
+  claim are_new_kinds(result.new_kinds, @catalog.share)
+  claim result.kind_of_sample.size == found.samples.size and every at, sample in found.samples {
+    is_known(@catalog.kinds, result.kind_of_sample[at], sample.wording)
+      or is_new(result.new_kinds, result.kind_of_sample[at] - @catalog.next_id, sample)
   }
 
-  claim every at, id in result.0 { is_oldest(old @catalog.kinds, id, found.samples[at].wording) }
+  claim every at, id in result.kind_of_sample {
+    is_oldest(old @catalog.kinds, id, found.samples[at].wording)
+  }
 
   fits = parallel.map(found.samples, sample => @oldest_fit(sample.wording))
   var groups = Groups.new(@catalog.share), kind_of_sample = List<KindId>(), firsts = List<Size>()
@@ -107,13 +114,13 @@ fn Classifier.choose_kinds(edit self, found: Survey) -> (List<KindId>, List<Samp
   }
 
   new_kinds = List.filled_by(firsts.size, group => {
-    Sample { wording: groups.wordings[group], line: firsts[group] }
+    NewKind { wording: groups.wordings[group], line: firsts[group] }
   })
 
-  (kind_of_sample, new_kinds)
+  Choices { kind_of_sample, new_kinds }
 }
 
-fn Classifier.add_kinds(edit self, new_kinds: [Sample], lines: [[u8]], first_line: LineNumber) {
+fn Classifier.add_kinds(edit self, new_kinds: [NewKind], lines: [[u8]], first_line: LineNumber) {
   proved require are_new_kinds(new_kinds, @catalog.share)
   proved require every kind in @catalog.kinds { kind.first_line < first_line }
 

@@ -40,13 +40,13 @@ spec fn is_oldest_fit(of: Catalog, position: Size?, message: Wording) -> Bool {
   }
 }
 
-spec fn is_new(new_kinds: [Sample], at: Int, sample: Sample) -> Bool {
+spec fn is_new(new_kinds: [NewKind], at: Int, sample: Sample) -> Bool {
   0 <= at < new_kinds.size
     and wording.stands_for(new_kinds[at].wording, sample.wording)
     and new_kinds[at].line <= sample.line
 }
 
-spec fn are_new_kinds(new_kinds: [Sample], share: Share) -> Bool {
+spec fn are_new_kinds(new_kinds: [NewKind], share: Share) -> Bool {
   (every added in new_kinds { wording.keeps_share(added.wording, share) })
     and every at in 1..new_kinds.size { new_kinds[at - 1].line < new_kinds[at].line }
 }
