@@ -7,7 +7,7 @@ pub fn kinds_of(
   lines: [[u8]],
   first_line: LineNumber = 1,
 ) -> List<KindId> {
-  classifier.classify(lines, Survey.of(lines, SlotRule()), first_line)
+  classifier.classify(lines, Survey.of(lines, SlotRule.current()), first_line)
 }
 
 test "a batch's similar lines become kinds" {
@@ -80,7 +80,7 @@ test "among many like kinds, a line gets the oldest that it fits" {
 
     known = classifier.catalog
     for index, id in kinds_of(edit classifier, lines.map(line => line.bytes), 200 * batch + 1) {
-      added = Wording.of_line(lines[index], SlotRule())
+      added = Wording.of_line(lines[index], SlotRule.current())
       oldest = known.kinds.first_where(kind => {
         wording.unify(kind.wording, added, share)?.words == kind.wording.words
       })

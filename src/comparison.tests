@@ -14,7 +14,7 @@ fn listed(tally: Tally, hides_earlier: Bool = false) -> List<Text> {
 
 test "lines are one message if only their slots and separators differ" {
   lines = [before("fan  1 on"), before("1 fan on"), after("fan=NA,on"), after("fan 1 off")]
-  expect listed(Tally.of(lines, SlotRule([copy "NA".bytes])))
+  expect listed(Tally.of(lines, SlotRule.current([copy "NA".bytes])))
     == ["0 1 new fan <*> off", "1 1 x1.00 fan  <*> on", "1 0 gone <*> fan on"]
 }
 
@@ -33,8 +33,8 @@ test "each change is listed in its place, wherever the lines are divided" {
   ]
 
   (cut, hides_earlier) = (each(0..=lines.size), each(false, true))
-  var tally = Tally.of(lines[..cut], SlotRule())
-  tally.add(Tally.of(lines[cut..], SlotRule()))
+  var tally = Tally.of(lines[..cut], SlotRule.current())
+  tally.add(Tally.of(lines[cut..], SlotRule.current()))
   expect listed(tally, hides_earlier) == [
     "0 2 {if hides_earlier { "?" } else { "new" }} fresh <*>",
     "0 1 again back <*>",

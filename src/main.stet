@@ -140,7 +140,7 @@ fn run(command: Command) -> u8 {
 
   match command {
     :init(folder, settings) => {
-      rule = SlotRule(settings.slot_words.map(word => raw_name_bytes(word.text())))
+      rule = SlotRule.current(settings.slot_words.map(word => raw_name_bytes(word.text())))
       store.create(folder.path(), Manifest(settings.share, settings.segment_bytes, rule))
     }
     :add(folder, file) => add(folder.path(), file?.path())

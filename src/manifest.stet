@@ -28,7 +28,7 @@ pub data Manifest {
   // The first line after each upgrade, by the name that it was marked with.
   marks: Map<Text, LineNumber> = Map(),
 
-  // The default is for the stores that were made before this was saved.
+  // The default is for the stores that were made before this was saved. See `SlotRule`.
   slot_rule: SlotRule = SlotRule { takes_hex: false },
 }
 

@@ -1,8 +1,18 @@
 // Which of a line's words are slots from the start, before it's compared with any other line.
 
 // A store keeps the rule that it was made with. Under another, a message that it already has could
-// get a new wording, and be listed as new.
+// get a new wording, and be listed as new. So there are three generations of stores, which the
+// tests call by these names:
+//
+//   generation    takes_hex  slot_words  takes_dates  its build saved
+//   before_hex    false      none        false        no rule at all
+//   before_dates  true       any         false        no takes_dates
+//   current       true       any         true         the whole rule
+//
+// The defaults, here and in `Manifest`, stand for what an earlier build didn't save, so they can't
+// change. A new store's rule comes from `SlotRule.current`.
 pub data SlotRule {
+  // Whether a hex word, such as ff, is a slot when it's beside another or beside a value.
   takes_hex: Bool,
 
   // Placeholders such as NA, in the order that they were given.
@@ -12,7 +22,7 @@ pub data SlotRule {
   takes_dates: Bool = false,
 }
 
-pub fn SlotRule.new(slot_words: [List<u8>] = []) -> SlotRule {
+pub fn SlotRule.current(slot_words: [List<u8>] = []) -> SlotRule {
   SlotRule { takes_hex: true, slot_words: Set.of(slot_words), takes_dates: true }
 }
 

@@ -1,5 +1,5 @@
 test "lines that differ only in numbers and gaps share a sample" {
-  survey = Survey.of(["fan 1", "fan=02 ", "1 fan", "fan", "fan 3"], SlotRule())
+  survey = Survey.of(["fan 1", "fan=02 ", "1 fan", "fan", "fan 3"], SlotRule.current())
   expect survey.sample_of_line == [0, 0, 1, 2, 0]
   expect survey.samples.map(sample => sample.line) == [0, 2, 3]
 }

@@ -1,6 +1,6 @@
 import zone
 
-pub fn wording_of(line: Str) -> Wording { Wording.of_line(line, SlotRule()) }
+pub fn wording_of(line: Str) -> Wording { Wording.of_line(line, SlotRule.current()) }
 
 fn unified(first: Str, others: [Str], share: Share) -> Text? {
   var wording = wording_of(first)

@@ -151,5 +151,5 @@ test "a comparison leaves out and reports just the damage that it meets" (
   parts: Parts,
   question: Question,
 ) with scenarios {
-  with_store("", () => check(add(parts, merges: false), :plain, question))
+  with_store("", () => check(add(parts, merges: false), :current, question))
 }

@@ -33,19 +33,18 @@ pub fn Line.words(self) -> [Token] {
 
 fn Line.spelled(self) -> Text { @words().map(word => word.spelling).join(@gap.spelling) }
 
-// How a store tells its slots. An `older` one was made before hex words could be slots, and an
-// `undated` one before months and weekdays were.
-pub table Rule | settings: Str {
-  older        | ""
-  undated      | ""
-  plain        | ""
-  with_word    | "--slot-word n/a"
+// How a store tells its slots. The comment on `SlotRule` says what the generations are.
+pub table Rule      | settings: Str {
+  before_hex        | ""
+  before_dates      | ""
+  current           | ""
+  current_with_word | "--slot-word n/a"
 }
 
 fn Rule.is_value(self, word: Token) -> Bool {
   word.is_number
-    or (self is :with_word and word is :missing)
-    or (self is :plain | :with_word and word is :month)
+    or (self is :current_with_word and word is :missing)
+    or (self is :current | :current_with_word and word is :month)
 }
 
 // The line's words, with # for each that's a slot from the start. Two lines are the same message if
@@ -57,7 +56,8 @@ pub fn Line.message(self, rule: Rule) -> List<Text> {
       words.get(near) is some(word) and (rule.is_value(word) or word is :hex)
     })
 
-    is_slot = rule.is_value(words[at]) or (rule is not :older and words[at] is :hex and has_company)
+    is_slot =
+      rule.is_value(words[at]) or (rule is not :before_hex and words[at] is :hex and has_company)
     if is_slot { "#" } else { "{words[at].spelling}" }
   })
 }
@@ -260,15 +260,16 @@ fn check_searches(lines: [Line], choice: u8) {
   }
 }
 
+// Runs a test with an empty store in s. `init` can't make an earlier generation's, so this does.
 pub fn with_modeled_store(share: Share, segment_bytes: u8, rule: Rule, scene: fn()) {
   with_store("--share {share} --segment-bytes {Int(segment_bytes) + 1} {rule.settings}", () => {
-    if rule is :older | :undated {
+    if rule is :before_hex | :before_dates {
       var older = Manifest {
         catalog: catalog.Catalog(share),
         segment_bytes: Int(segment_bytes) + 1,
       }
 
-      if rule is :undated { older.slot_rule.takes_hex = true }
+      if rule is :before_dates { older.slot_rule.takes_hex = true }
       write_file("s/manifest", older.encode())
     }
 
@@ -295,7 +296,7 @@ test "a chain of unifies changes just the named kinds, and keeps the spec's rule
   // Similar lines get kinds of their own if they're added one at a time.
   adds: List<Step> = lines.map(line => :add([line]))
   unifies: List<Step> = picks.map(((first, second)) => :unify(first, second))
-  with_modeled_store(share, segment_bytes, :plain, () => {
-    check_steps(adds + unifies, share, :plain, 3)
+  with_modeled_store(share, segment_bytes, :current, () => {
+    check_steps(adds + unifies, share, :current, 3)
   })
 }

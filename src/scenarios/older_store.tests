@@ -1,28 +1,28 @@
-// Checks that a store which an earlier build saved still means what it did. That build added the
-// first 20 lines of samples/lines.txt, marked v2, added the rest and merged. If these checks fail,
-// people's stores would be misread, so don't mend them by saving samples/store again.
+// Checks that the stores which earlier builds saved, in samples/, still mean what they did. If
+// these tests fail, people's stores would be misread, so don't mend them by saving the samples
+// again. The comment on `SlotRule` says what the generations are.
 import server/scenarios { run_command, write_file }
 import ../main { with_machine }
 import ./commands { counts, numbers_found, output, refusal }
 
 const added: [u8] = embed "samples/lines.txt"
-const manifest: [u8] = embed "samples/store/manifest"
-const segments = embed "samples/store/segments/"
+const before_hex_manifest: [u8] = embed "samples/before_hex/manifest"
+const before_hex_segments = embed "samples/before_hex/segments/"
 
-// Puts the store in s.
-fn install() {
-  write_file("s/manifest", manifest)
-  for (name, contents) in segments { write_file("s/segments/{name}", contents) }
+// Puts the store in s. Its build added the first 20 lines of samples/lines.txt, marked v2, added
+// the rest and merged.
+fn install_before_hex() {
+  write_file("s/manifest", before_hex_manifest)
+  for (name, contents) in before_hex_segments { write_file("s/segments/{name}", contents) }
 }
 
-const undated_manifest: [u8] = embed "samples/undated_store/manifest"
-const undated_segment: [u8] = embed "samples/undated_store/segments/1.segment"
+const before_dates_manifest: [u8] = embed "samples/before_dates/manifest"
+const before_dates_segment: [u8] = embed "samples/before_dates/segments/1.segment"
 
-// Puts in s a store from a later build, which had hex words but not months as slots. It has the
-// slot word NA, and the line "Jan 31 23:59:01 fan NA ff ok".
-fn install_undated() {
-  write_file("s/manifest", undated_manifest)
-  write_file("s/segments/1.segment", undated_segment)
+// Puts the store in s. It has the slot word NA, and the line "Jan 31 23:59:01 fan NA ff ok".
+fn install_before_dates() {
+  write_file("s/manifest", before_dates_manifest)
+  write_file("s/segments/1.segment", before_dates_segment)
 }
 
 fn check_reading() {
@@ -53,7 +53,7 @@ fn check_adding_again() {
 
 test "a store that an earlier build saved can be read and added to" with scenarios {
   with_machine([], () => {
-    install()
+    install_before_hex()
     check_reading()
     check_adding_again()
   })
@@ -61,7 +61,7 @@ test "a store that an earlier build saved can be read and added to" with scenari
 
 test "a kind that an earlier build saved can be unified" with scenarios {
   with_machine([], () => {
-    install()
+    install_before_hex()
     _ = output("add s", "terms X2AP eth0 A3 face e7 -9 +2 5ms RU-0042\n")
     before = output("cat s")
     expect run_command("unify s 5 6") == refusal("kind 6 has already been unified into another")
@@ -73,7 +73,7 @@ test "a kind that an earlier build saved can be unified" with scenarios {
 
 test "an older store goes on taking hex words as fixed, and a copy of it doesn't" with scenarios {
   with_machine([], () => {
-    install()
+    install_before_hex()
     for change in ["add s", "mark s v3", "merge s"] { _ = output(change, "rx ff 00\n") }
     _ = output("add s", "rx ff 01\n")
     expect counts("kinds s --new-after v3") == []
@@ -88,7 +88,7 @@ test "an older store goes on taking hex words as fixed, and a copy of it doesn't
 
 test "a store from before months were slots goes on taking them as fixed" with scenarios {
   with_machine([], () => {
-    install_undated()
+    install_before_dates()
     _ = output("mark s v2")
     _ = output("add s", "Jan 31 23:59:02 fan 7 00 ok\nFeb  1 00:00:01 fan NA ff ok\n")
     expect numbers_found("--new-after v2") == "3"
