@@ -60,7 +60,7 @@ spec fn Filter.allows_line(self, kind: Kind, line: [[u8]]) -> Bool {
 
 spec fn has_in_slot(line: [[u8]], kind: Kind, slot: Int, value: [u8]) -> Bool {
   any word in 0..line.size / 2 {
-    kind.wording.is_slot(word, slot) and line[2 * word + 1] == value
+    kind.wording.has_slot_number(word, slot) and line[2 * word + 1] == value
   }
 }
 

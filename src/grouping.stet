@@ -87,7 +87,7 @@ fn Groups.candidates(self, added: Wording, keys: [u64]) -> List<Size> {
 }
 
 // A hash of each fixed word, with its position and the wording's length. A wording that's all slots
-// has one key, for its length alone.
+// has one key, for its length alone. `sketch_of` needs these to be in the order of the words.
 fn index_keys(of: Wording) -> List<u64> {
   length = u64(of.words.size) <<% 32
   var keys = List<u64>()
@@ -100,6 +100,8 @@ fn index_keys(of: Wording) -> List<u64> {
 }
 
 // A byte for each word, which is 0 just for a slot. These are far quicker to compare than words.
+// `keys` has to be the wording's `index_keys`, in their order: the nth fixed word takes its byte
+// from the nth key, which saves hashing it again.
 fn sketch_of(of: Wording, keys: [u64]) -> List<u8> {
   var sketch = List.filled(of.words.size, u8(0)), fixed = 0
   for at, word in of.words {

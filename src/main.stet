@@ -26,6 +26,7 @@ type Command =
   | add(store: cli.File, file: cli.FileOrDash?)  // seal a file's lines, or standard input's
   | mark(store: cli.File, name: MarkName, Position)  // record an upgrade, after the lines so far
   | merge(store: cli.File)  // unify similar kinds, and join small segments
+  // Two labels can't be the same, and the help drops an underscore at the end, so it shows ID ID.
   | unify(store: cli.File, id: KindId, id_: KindId)  // make just these two kinds one
   | cat(store: cli.File)  // print every line, exactly as it was added
   | search(store: cli.File, Filter, Display)  // print the lines that meet all of the conditions

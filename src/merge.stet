@@ -6,9 +6,9 @@ import ./segment { Sealed }
 import ./store { Store, segments_at_once }
 
 // How many there were before a merge, and after it.
-pub data Change { before: Size, after: Size }
+pub data BeforeAndAfter { before: Size, after: Size }
 
-pub data Merged { kinds: Change, segments: Change }
+pub data Merged { kinds: BeforeAndAfter, segments: BeforeAndAfter }
 
 pub fn run(store: Store, edit changed: Manifest) -> Merged {
   (kinds_before, segments_before) = (changed.catalog.kinds.size, changed.segments.size)
@@ -16,8 +16,8 @@ pub fn run(store: Store, edit changed: Manifest) -> Merged {
   reseal_runs(store, edit changed, runs_of(changed.segments, changed.segment_bytes), successors)
 
   Merged {
-    kinds: Change { before: kinds_before, after: changed.catalog.kinds.size },
-    segments: Change { before: segments_before, after: changed.segments.size },
+    kinds: BeforeAndAfter { before: kinds_before, after: changed.catalog.kinds.size },
+    segments: BeforeAndAfter { before: segments_before, after: changed.segments.size },
   }
 }
 

@@ -93,7 +93,7 @@ spec fn SlotRule.may_be_value(self, row: [[u8]], at: Int) -> Bool {
   0 <= at < row.size and (is_hex_word(row[at]) or @always_takes(row[at]))
 }
 
-pub fn SlotRule.is_slot(self, row: [[u8]], at: Size) -> Bool {
+pub fn SlotRule.is_slot_from_start(self, row: [[u8]], at: Size) -> Bool {
   require at < row.size
 
   claim result == @starts_as_slot(row, at)

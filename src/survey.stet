@@ -87,7 +87,7 @@ pub fn write_key(line: [u8], rule: SlotRule, edit key: List<u8>) {
     invariant key == ended(fixed_texts(line_pieces, rule)[..word], ' ')
 
     at = pieces.position_of_word(word)
-    if not rule.is_slot(line_pieces, at) { key.extend(line_pieces[at]) }
+    if not rule.is_slot_from_start(line_pieces, at) { key.extend(line_pieces[at]) }
     key.push(' ')
   }
 }

@@ -42,7 +42,7 @@ pub fn Wording.of_line(line: [u8], rule: SlotRule) -> Wording {
   var words = List<Word>()
   for at, piece in row {
     if at % 2 == 1 {
-      words.push(if rule.is_slot(row, at) { :slot } else { :fixed(copy piece) })
+      words.push(if rule.is_slot_from_start(row, at) { :slot } else { :fixed(copy piece) })
     }
   }
 
@@ -152,7 +152,7 @@ pub fn unify(a: Wording, b: Wording, share: Share) -> Wording? {
 
 // Whether the word at this position is the slot with this number. Words are counted from 0, and
 // slots from 1.
-pub spec fn Wording.is_slot(self, at: Int, slot: Int) -> Bool {
+pub spec fn Wording.has_slot_number(self, at: Int, slot: Int) -> Bool {
   0 <= at < @words.size
     and @words[at] is :slot
     and @words[..at].count(word => word is :slot) == slot - 1
@@ -160,7 +160,7 @@ pub spec fn Wording.is_slot(self, at: Int, slot: Int) -> Bool {
 
 // Returns which word is the slot with this number.
 pub fn Wording.word_of_slot(self, slot: Size) -> Size? {
-  claim every at in 0..@words.size { @is_slot(at, slot) == (result == at) }
+  claim every at in 0..@words.size { @has_slot_number(at, slot) == (result == at) }
   claim if result is some(at) { at < @words.size }
 
   var slots = 0
@@ -175,8 +175,7 @@ pub fn Wording.word_of_slot(self, slot: Size) -> Size? {
 }
 
 // Shows the wording with the gaps of one of its lines, and with its slots numbered from 1 or else
-// as
-// <*>. Tabs and carriage returns become spaces, since a table can't hold them.
+// as <*>. Tabs and carriage returns become spaces, since a table can't hold them.
 pub fn Wording.text(self, example: [u8], numbered: Bool = true) -> Text {
   var shown = List<u8>(), slots = 0
   for at, piece in pieces.cut(example) {
