@@ -1,7 +1,7 @@
 // The arguments that choose lines, and the query that they stand for in a store.
 import cli
 import system { raw_name_bytes }
-import ./catalog { Kind, KindId, LineNumber }
+import ./catalog { Kind, KindId }
 import ./interval { Interval }
 import ./manifest { Manifest }
 import ./pieces

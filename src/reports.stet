@@ -10,7 +10,6 @@ import ./scanning { Coverage, scan, scan_matches }
 import ./search { Effort, Matches }
 import ./segment { Segment }
 import ./slot_values
-import ./slots { SlotRule }
 import ./store { Store }
 
 pub fn cat(store: Store, held: Manifest) -> Coverage {
