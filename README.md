@@ -1,47 +1,114 @@
 # radiolog
 
-A log store that finds the fixed wording in repetitive messages. It seals lines as template numbers
-and values, and searches them without rebuilding any but those that it prints.
+radiolog is a command that stores repetitive logs, and shows you what an upgrade changed in them.
 
-Build it with `stet build -o tmp/radiolog`, and put that on your PATH.
+Radio units in a phone network print millions of lines that differ only in a few numbers and names.
+radiolog finds the wording that the lines have in common, so they take little room and are quick to
+search and count. Every line comes back exactly as you gave it, and in the same order.
+
+## Getting started
+
+Build the program with `stet build -o tmp/radiolog`, and put it on your PATH with
+`PATH=$PWD/tmp:$PATH`. You can then run the examples on this page, in order, in an empty folder.
+
+First make a store, which is a folder, and add some lines to it. These come from standard input, but
+you can also name a file after the store.
 
 ```console
-$ radiolog init logs
-$ radiolog add logs <<END
-10:00:01 RU-0042 cell=007 attach accepted for ann
-10:00:02 RU-0042 fan speed  900 rpm
-10:00:03 RU-0107 fan speed 1200 rpm
+$ radiolog init radio
+$ radiolog add radio <<END
+RU-01 handover of ue=7 to cell=1 completed
+RU-01 handover of ue=8 to cell=2 failed
+RU-02 sleep mode entered for 30 s
+RU-02 handover of ue=9 to cell=1 completed
 END
-added 3 lines from line 1, with 2 new kinds
-$ radiolog mark logs v2
-marked v2 before line 4
-$ radiolog add logs <<END
-11:00:01 RU-0107 cell=012 attach accepted for bob
-11:00:02 RU-0107 beam 03 lost
+added 4 lines from line 1, with 2 new kinds
+```
+
+When you upgrade the radio units, mark that place in the store, and go on adding lines.
+
+```console
+$ radiolog mark radio v2
+marked v2 before line 5
+$ radiolog add radio <<END
+RU-02 handover of ue=10 to cell=02 failed
+RU-01 calibration of branch 3 failed in 95 ms
+RU-02 handover of ue=11 to cell=2 failed
+RU-01 handover of ue=12 to cell=1 completed
+RU-01 handover of ue=13 to cell=2 failed
 END
-added 2 lines from line 4, with 2 new kinds
-$ radiolog merge logs
-kinds: 4 -> 3
-segments: 2 -> 1
-$ radiolog kinds logs
+added 5 lines from line 5, with 1 new kind
+```
+
+Then ask what changed.
+
+```console
+$ radiolog compare radio v2
+lines: 4 -> 5
+before  after  change  wording
+     0      1     new  <*> calibration of branch <*> failed in <*> ms
+     1      3   x2.40  <*> handover of ue=<*> to cell=<*> failed
+     2      1   x0.40  <*> handover of ue=<*> to cell=<*> completed
+     1      0    gone  <*> sleep mode entered for <*> s
+```
+
+Each row is one message, with `<*>` in place of its numbers. A calibration has failed for the first
+time, failed handovers have 2.4 times the share of the lines that they had, and no unit sleeps any
+more. Some changes don't show here, so read "Limits" before you rely on it.
+
+## Words that this page uses
+
+- A **word** is a part of a line between separators. The separators are spaces, tabs, carriage
+  returns and `= , ; : ( ) [ ] { } < > " ' |`.
+- A **slot** is a place in a line where the word varies. The other words are **fixed**, and a
+  **wording** shows both. A word that looks like a number is a **slot from the start**, before any
+  other line is seen. "Which words are slots" has the rules.
+- A **message** is what a line says, apart from its slots from the start. Two lines are the same
+  message if they have those slots in the same places, and the same other words, whatever separates
+  them.
+- A **kind** is a group of similar messages. It has an id, and a wording with a slot wherever they
+  differ. To **unify** two kinds is to make them one.
+- The **share** is the percentage of their fixed words that messages need in common to be one kind.
+- A **segment** is a file that holds a run of the store's lines. To **seal** lines is to pack them
+  into a segment, which never changes afterward. For each of its kinds, a segment has the values of
+  the slots and a **template**, which is the text that those lines have in common.
+- A **mark** is a name for the place between two lines where an upgrade happened.
+
+## Counting and searching
+
+`kinds` counts the lines by kind, and numbers each kind's slots. Here the completed and the failed
+handovers are two messages, but they're similar enough to be one kind.
+
+```console
+$ radiolog kinds radio
 kind  lines  first line  wording
-   1      2           1  <1>:<2>:<3> <4> cell=<5> attach accepted for <6>
-   2      2           2  <1>:<2>:<3> <4> fan speed  <5> rpm
-   4      1           5  <1>:<2>:<3> <4> beam <5> lost
-$ radiolog kinds logs --new-after v2
+   1      7           1  <1> handover of ue=<2> to cell=<3> <4>
+   2      1           3  <1> sleep mode entered for <2> s
+   3      1           6  <1> calibration of branch <2> failed in <3> ms
+$ radiolog kinds radio --new-after v2
 kind  lines  first line  wording
-   4      1           5  <1>:<2>:<3> <4> beam <5> lost
-$ radiolog search logs --kind 1 --slot 5=007
-10:00:01 RU-0042 cell=007 attach accepted for ann
-$ radiolog search logs -n --value RU-0107 'fan speed'
-3:10:00:03 RU-0107 fan speed 1200 rpm
+   3      1           6  <1> calibration of branch <2> failed in <3> ms
+```
+
+`values` counts what's in one slot, such as the cells where handovers failed after the upgrade, and
+`search` prints the lines themselves.
+
+```console
+$ radiolog values radio 3 --kind 1 --after v2 failed
+lines  first line  value
+    2           7  2
+    1           5  02
+$ radiolog search radio --kind 1 --slot 3=02
+RU-02 handover of ue=10 to cell=02 failed
+$ radiolog search radio -n --value RU-02 'sleep mode'
+3:RU-02 sleep mode entered for 30 s
 ```
 
 ## Commands
 
 | Command | What it does |
 |-|-|
-| `init STORE` | Makes an empty store. `--share` is the percentage of fixed words that templates must share to be unified (70), and `--segment-bytes` the most text in a segment (4 MiB). `--slot-word WORD`, which may be repeated, makes that word always a slot. |
+| `init STORE` | Makes an empty store. `--share` sets the share, which is otherwise 70. `--segment-bytes` sets the most text in a segment, which is otherwise 4 MiB. `--slot-word WORD`, which may be repeated, makes that word always a slot. |
 | `add STORE [FILE]` | Seals the lines of a file or of standard input. They all appear at once, when the input ends. |
 | `mark STORE NAME` | Records an upgrade after the lines so far, or before `--line N`. Without `--line`, it's refused if an add stores lines while it waits its turn, since they could be from either side of the upgrade. NAME can't be empty or have a control character. |
 | `merge STORE` | Unifies similar kinds, and joins small segments. |
@@ -50,7 +117,7 @@ $ radiolog search logs -n --value RU-0107 'fan speed'
 | `search STORE [CONDITION...]` | Prints the matching lines. `-n` numbers them, and `--stats` says how much was skipped. |
 | `kinds STORE [CONDITION...]` | Counts the matching lines by kind, commonest first. |
 | `values STORE N --kind ID [CONDITION...]` | Counts the matching lines by what's in slot `<N>` of that kind: commonest first, and then earliest. Each value comes with its first matching line. `02` isn't `2`. |
-| `compare STORE MARK [CONDITION...]` | Counts the matching lines on each side of the mark by message, whatever their kinds. See "What an upgrade changed". |
+| `compare STORE MARK [CONDITION...]` | Counts the matching lines on each side of the mark by message, whatever their kinds. See "Reading a comparison". |
 | `info STORE` | Shows the sizes, the settings and the marks. |
 
 A line matches if it meets all of the conditions:
@@ -65,41 +132,16 @@ A line matches if it meets all of the conditions:
 | `--before MARK` | is before this mark |
 | `--after MARK` | is after this mark. With `--before`, that keeps the lines between two marks |
 
-A merge unifies whole kinds, and compares each with at most 128 others, so copies of one message can
-end up under two kinds. `--kind` can therefore miss some of them, and so can `--new-after`. A search
-by text or `--value` finds them all.
+The exit code is 1 for a failure, 2 for a wrong command line, and otherwise 0, even if nothing
+matched. A report whose reader has gone, as with `| head`, ends with 141. A change that was saved
+exits with 0, even if its summary couldn't be printed.
 
-Words are separated by spaces, tabs, carriage returns and `= , ; : ( ) [ ] { } < > " ' |`. The exit
-code is 1 for a failure, 2 for a wrong command line, and otherwise 0, even if nothing matched. A
-report whose reader has gone, as with `| head`, ends with 141. A change that was saved exits with 0,
-even if its summary couldn't be printed.
+## Reading a comparison
 
-If short messages that differ in a name, such as `login ann`, each get a kind of their own, use a
-lower `--share`. Every command loads all of the kinds, at a kilobyte or more of memory each, and
-lines that have no wording in common take more room than their text. Millions of blank lines, or one
-line of tens of megabytes, take gigabytes of memory to add.
+`kinds` can hide a change, since `completed` and `failed` may share a kind, so `compare` goes by
+message instead.
 
-## What an upgrade changed
-
-`kinds` can hide a change, since `completed` and `failed` may share a kind. `compare` goes by
-message instead. Two lines are one message if they have slots from the start in the same places, and
-the same other words, whatever separates them. The limit is that each name, such as `ann`, makes its
-own message.
-
-```console
-$ radiolog compare radio v2
-lines: 6 -> 8
-before  after  change  wording
-     0      1     new  <*> calibration of branch <*> failed in <*> ms
-     1      3   x2.25  <*> handover of ue=<*> to cell=<*> failed
-     5      4   x0.60  <*> handover of ue=<*> to cell=<*> completed
-$ radiolog values radio 3 --kind 1 --after v2 failed
-lines  first line  value
-    2           9  2
-    1           7  02
-```
-
-The first line gives each side's size: all of its lines within `--after` and `--before`, whatever
+Its first line gives each side's size: all of its lines within `--after` and `--before`, whatever
 the other conditions. If either is 0, nothing is printed and the exit code is 1. Each message with a
 matching line gets a row, worded as the first such line is. The rows come in this order:
 
@@ -113,6 +155,23 @@ matching line gets a row, worded as the first such line is. The rows come in thi
 
 Ties go to the row with more lines, and then to the earlier first matching line.
 
+## Limits
+
+- **`compare` can't see a change inside a slot or a separator.** `5G_CELL_UP` and `5G_CELL_DOWN`
+  both count as numbers, so going from one to the other is no change. Nor is going from `< 85` to
+  `> 85`, since `<` and `>` are separators. In a colored log, the color's code joins `passed` or
+  `failed` and makes it a number, so that change is hidden too, and `--value failed` doesn't match.
+  A search by text finds all of these.
+- **Each name makes its own message,** so `login bob` is new in `compare` even after `login ann`.
+- **An empty field moves later values to other slots.** `cnt 5,,7` and `cnt 5,9,` are one kind, and
+  `values` counts the 7 and the 9 in the same slot, though they're from different columns.
+- **An add of a live feed keeps none of its lines if it's stopped,** as by Ctrl-C. An add stores its
+  lines only when its input ends, so write a feed to files, and add those.
+- **Copies of one message can end up under two kinds,** because a merge unifies whole kinds, and
+  compares each with at most 128 others. `--kind` can therefore miss some of them, and so can
+  `--new-after`. A search by text or `--value` finds them all.
+- **Lines with little in common are slow and bulky.** See "Slow or bulky input".
+
 ## Unifying two kinds
 
 If an upgrade rewords `buffer status` as `buffer state`, a merge makes them one kind again, but it
@@ -120,6 +179,19 @@ may also fold `failed` into `passed`. `unify` changes only the two kinds that yo
 order, and joins no segments.
 
 ```console
+$ radiolog init pdcp
+$ radiolog add pdcp <<END
+RU-01 pdcp buffer status bearer=1 bytes=0040
+RU-01 calibration of branch 2 passed in 40 ms
+RU-02 pdcp buffer status bearer=2 bytes=512
+END
+added 3 lines from line 1, with 2 new kinds
+$ radiolog add pdcp <<END
+RU-02 pdcp buffer state bearer=2 bytes=007
+RU-01 calibration of branch 3 failed in 95 ms
+RU-01 pdcp buffer state bearer=1 bytes=64
+END
+added 3 lines from line 4, with 2 new kinds
 $ radiolog unify pdcp 3 1
 unified kind 3 into kind 1
 $ radiolog kinds pdcp
@@ -138,16 +210,19 @@ words in common. So at 70%, `link is up` and `link is down` are refused. That ex
 an id that's unknown or already unified, or any damaged or missing segment. The same id twice exits
 with 2. A refusal changes nothing.
 
-## Slots
+## Which words are slots
 
-A number is a slot from the start, and most other words are fixed until similar lines show that they
-vary. A hex word has an even number of characters, all from `0-9a-f` or all from `0-9A-F`. It's a
-slot from the start if the word before or after it is a hex word, or is a slot from the start by
-another rule. So dumps of one length make one kind, and so do MAC addresses, while `dB`, `added`,
-and `be` in `could not be sent` stay fixed. The limit is that `dead` in `link 3 dead` becomes a
-slot. So if a store has the kind `unit port <1> dead now`, from `eth0` and `eth1`, then
-`unit port eth10 dead now` gets a new kind, and can be listed as new. A merge unifies the two only
-if they share enough.
+A number is a slot from the start. A word counts as a number if it has two digits or more. It also
+counts if it has one digit, and either begins with a digit or a sign, or is all from `0-9a-f`. So
+`RU-01`, `-9`, `5ms` and `e7` are numbers, while `S1AP` and `eth0` aren't. Most other words are
+fixed until similar lines show that they vary.
+
+A hex word has an even number of characters, all from `0-9a-f` or all from `0-9A-F`. It's a slot
+from the start if the word before or after it is a hex word, or is a slot from the start by another
+rule. So dumps of one length make one kind, and so do MAC addresses, while `dB`, `added`, and `be`
+in `could not be sent` stay fixed. The limit is that `dead` in `link 3 dead` becomes a slot. So if a
+store has the kind `unit port <1> dead now`, from `eth0` and `eth1`, then `unit port eth10 dead now`
+gets a new kind, and can be listed as new. A merge unifies the two only if they share enough.
 
 If a placeholder such as `NA` can stand in place of a number, give it to `init` as a `--slot-word`,
 and exactly that word is always a slot from the start. Otherwise rows of numbers and `NA` make a
@@ -166,17 +241,27 @@ A store that was made before any of these rules goes on without that rule, in la
 that its old lines never look new when they come again. Without the last, a new month still makes
 its messages new. To get the rules, or other slot words, copy its lines into a new store:
 
-```sh
-radiolog cat old > lines && radiolog init new && radiolog add new lines
+```console
+$ radiolog cat radio > lines
+$ radiolog init copy
+$ radiolog add copy lines
+added 9 lines from line 1, with 3 new kinds
+$ radiolog mark copy v2 --line 5
+marked v2 before line 5
 ```
 
-Give `init` the settings that `info old` shows, and make each of its marks again with
-`radiolog mark new NAME --line N`. The lines keep their numbers, and the kinds get new ids.
+Give `init` the settings that `info` shows for the old store, and make each of the marks that it
+lists again. The lines keep their numbers, and the kinds get new ids.
 
 A build that lacks any of these rules can't read a store that this one has made or changed, and
 calls its manifest damaged.
 
 ## Slow or bulky input
+
+If short messages that differ in a name, such as `login ann`, each get a kind of their own, use a
+lower `--share`. Every command loads all of the kinds, at a kilobyte or more of memory each, and
+lines that have no wording in common take more room than their text. Millions of blank lines, or one
+line of tens of megabytes, take gigabytes of memory to add.
 
 A message with many words that vary, but aren't slots from the start, can make a kind for most of
 its lines. Its store is then several times the size of its text, and every command has to load those
@@ -235,11 +320,15 @@ own, it takes 7 s and 1.5 GB of memory.
 
 ## What's proved, and what's tested
 
+A proof covers every input, and a test only those that it tries. In short, the rules for kinds, for
+searching a segment and for counting a comparison's lines are proved. That a whole store gives the
+right answers, and survives crashes, damage and other commands, is only tested.
+
 **Proved**
 
 Each proof is about one part of a store: its list of kinds, a single segment, or the lines that
 `compare` is given. They hold for the calls that succeed. That a valid command isn't refused is only
-tested. A message here is what it is in `compare`, so each name makes its own.
+tested.
 - Two wordings are unified only if they share the required proportion of each one's fixed words.
   Through any adds, merges and unifies, a kind still fits each line that it was given, and still has
   that proportion of the line's fixed words.
@@ -290,8 +379,8 @@ The code that joins those parts into a store is only tested:
 - Similar kinds do get unified, and copies of a message get the same kind until a merge. NOTES.md
   has the limits of both.
 - Words are separated by the bytes that are listed above, and numbers, hex words, slot words, months
-  and weekdays are told from fixed words as this page and NOTES.md say. Stores that earlier builds
-  saved, in src/samples, are read and added to as they were then.
+  and weekdays are told from fixed words as this page says. Stores that earlier builds
+  saved, in src/scenarios/samples, are read and added to as they were then.
 - A command happens completely or not at all, under simulated kills, power cuts and disk failures,
   and beside other commands. A reader that's stuck doesn't hold up a merge, or lose lines to it.
 - A command finishes on the store that it started with, whenever that store is rotated. A waiting
@@ -301,3 +390,25 @@ The code that joins those parts into a store is only tested:
   manifest. An older manifest is noticed only if a segment that it lists has gone.
 - Damage costs only the lines of the damaged segments, and an answer that lacks them exits with 1.
 - A mark that waited goes where it was given or is refused. A mark with a bad name is refused.
+- The examples on this page print what they show.
+
+## Finding your way in the code
+
+| To see how | Read these, in src/ |
+|-|-|
+| the command line is read | main.stet, filter.stet |
+| a line gets its wording | pieces.stet, slots.stet, wording.stet |
+| an add gives lines their kinds | ingest.stet, survey.stet, classifier.stet, trie.stet, grouping.stet |
+| kinds are kept and unified | catalog.stet, merge.stet |
+| lines are sealed | segment.stet, template.stet, column.stet, numbers.stet |
+| a store is opened and changed | store.stet, manifest.stet, store_files.stet, turns.stet |
+| a search finds its lines | scanning.stet, search.stet, probe.stet |
+| the reports are made | reports.stet, comparison.stet, slot_values.stet |
+
+A function's claims are at its top, and longer proofs are in src/proofs. A module's own tests are
+beside it. The tests in src/scenarios run whole commands on a simulated machine, with a file for
+each subject. The helpers that they share are there too, in commands.tests, stores.tests, harm.tests
+and operations.tests. The scripts in test/ run the built program.
+
+To check a change, run `stet prove --thorough` and then `stet test --thorough --scripts`. That
+leaves out one slow script, which you can run with `PROGRAM=$PWD/tmp/radiolog slow/flags.sh`.
